@@ -1,0 +1,33 @@
+// What a player can type.
+import ./names
+
+const default_room = "1a"
+
+// A player's name and their room, which together identify a connection.
+pub data Address { name: Text, room: Text }
+
+pub type Command = who | quit
+
+// Reads a player's first line, which is NAME or NAME ROOM.
+pub fn parse_address(line: Str) -> Address? {
+  match line.words().list() {
+    [name] => Address { name: try names.parse(name), room: default_room }
+    [name, room] => Address { name: try names.parse(name), room: try names.parse(room) }
+    else => none
+  }
+}
+
+expect parse_address(" ann ") == Address { name: "Ann", room: "1a" }
+expect parse_address("ann attic") == Address { name: "Ann", room: "Attic" }
+expect parse_address(each("", "ann !", "a b c")) is none
+
+pub fn parse(line: Str) -> Command? {
+  match line.lower_ascii().words().list() {
+    ["who"] => :who
+    ["quit"] => :quit
+    else => none
+  }
+}
+
+expect parse(" WHO ") == :who
+expect parse(each("", "whom", "who is it")) is none

@@ -1,0 +1,99 @@
+// Handles one connection: it passes the player's commands to the school, and sends their outbox.
+import net
+import shared_state
+import tasks
+import server/listener
+import ./command { Address }
+import ./names
+import ./school { Shared }
+
+const max_line_size = 256
+
+const welcome = """
+  ROLL CALL FOR BOOMERANGS
+  What's your name? For a room of your own, add its name too, as in: ann attic
+  """
+
+pub const options: listener.Options = listener.Options {
+  shutdown_timeout: 4s,
+  read_timeout: 60s,
+  limits: tasks.Limits { cpu: :per_slice(10s), memory: 16 << 20 },
+}
+
+// However the connection ends, its Member is dropped, and the player leaves their room.
+unique type Member { address: Address } cleanup leave(address)
+
+fn leave(address: Address) {
+  shared_state.change(Shared, (state, tx) => state.leave(edit tx, address))
+}
+
+pub fn handle_connection(edit connection: listener.Connection) {
+  connection.send("{welcome}\n")
+  member = enroll(edit connection)
+  connection.idle_timeout = forever  // A player may only listen. TCP keepalive drops a dead one.
+  loop {
+    outbox = shared_state.change(Shared, (state, _) => state.take_outbox(member.address))
+    connection.send(outbox.text)
+    if outbox.is_last { return }
+
+    line = next_line(edit connection, member.address) else continue
+    match command.parse(line) {
+      none => connection.send("Pardon?\n")
+      some(:quit) => return connection.send("Goodbye. You'll be back.\n")
+      some(typed) =>
+        shared_state.change(Shared, (state, tx) => state.obey(edit tx, member.address, typed))
+    }
+  }
+}
+
+// Asks for a name until the player gives one that their room accepts.
+fn enroll(edit connection: listener.Connection) -> Member {
+  loop {
+    connection.mark_idle()
+    address = command.parse_address(connection.read_line(max_line_size).utf8_lossy()) else {
+      connection.send(
+        "A name is one word of up to {names.max_length} letters or digits. Try again.\n"
+      )
+      continue
+    }
+
+    shared_state.change(Shared, (state, tx) => state.join(edit tx, address)) catch refusal {
+      connection.send(match refusal {
+        :name_taken => "That name is taken. Try another.\n"
+        :room_full => "That room is full. Type your name and another room's.\n"
+      })
+
+      continue
+    }
+
+    return Member { address }
+  }
+}
+
+// Returns none for a line that's blank or too long, or if there's something to send first.
+fn next_line(edit connection: listener.Connection, address: Address) -> Text? {
+  connection.mark_idle()
+  line = connection.read_line_or(
+    max_line_size,
+    school.doorbell(address),
+    () => shared_state.read(Shared, state => state.has_letters(address)),
+  ) catch :too_long {
+    connection.skip_line()
+    connection.send("That line is too long.\n")
+    none
+  }
+
+  text = (try line).utf8_lossy()
+  if text.is_blank() { none } else { text }
+}
+
+// The listener calls this whenever a connection ends, unless handle_connection returned normally.
+pub fn send_goodbye(socket: net.Conn, reason: listener.EndReason) {
+  match reason {
+    :full => _ = Net.write(socket, "The school is full. Try again later.\n")
+    :draining => _ = Net.write(socket, "The school is closing. Goodbye.\n")
+    :idle => _ = Net.write(socket, "You took too long. Goodbye.\n")
+    :too_long => _ = Net.write(socket, "That line is too long. Goodbye.\n")
+    :stopped(_) | :closed | :aborted => {}
+  }
+}
