@@ -8,16 +8,26 @@ pub type Turn = Int where 1 <= it <= last_turn
 pub type Length = Int where 1 <= it <= last_turn
 
 pub type Phase =
-  | window   // Seated pupils may slip out.
-  | calling  // The substitute chooses a name.
+  | window           // Seated pupils may slip out.
+  | calling          // The substitute chooses a name.
+  | answering(Seat)  // Seated pupils may answer to that name.
   | over
 
-pub data Flight { pupil: Seat, first_turn: Turn, length: Length }
+pub type Cause = silence | chorus
+pub data Catch { turn: Turn, cause: Cause }
+pub data Flight { pupil: Seat, first_turn: Turn, length: Length, caught: Catch? = none }
+
+// What really happened when a name was called.
+pub data Roll { turn: Turn, called: Seat, was_out: Bool, voices: List<Seat> }
+
+// What the substitute makes of a roll. After anything but one voice, they learn whether the pupil
+// who was called is out.
+pub type Verdict = one_voice | exposed(Cause) | false_alarm(Cause)
 
 // All that reaches the substitute.
-pub type Sound = whooshes(Size)
+pub type Sound = whooshes(Size) | call(Seat) | reply(called: Seat, verdict: Verdict)
 
-pub type Refusal = not_now | not_a_pupil | outside | past_the_bell
+pub type Refusal = not_now | not_a_pupil | outside | past_the_bell | already_answered
 
 pub type Lesson {
   pub readonly class_size: Size,
@@ -25,6 +35,8 @@ pub type Lesson {
   pub readonly turn: Turn = 1,
   pub readonly phase: Phase = :window,
   pub readonly flights: List<Flight> = [],
+  pub readonly voices: List<Seat> = [],  // who has answered so far in this turn
+  pub readonly rolls: List<Roll> = [],
   pub readonly heard: List<Sound> = [],
 }
   // Every flight has begun, and ends before the bell.
@@ -39,6 +51,12 @@ pub type Lesson {
         @flights[earlier].first_turn + @flights[earlier].length <= @flights[later].first_turn
       }
     }
+  }
+
+  // Only a pupil who is in the room has a voice, and each has just one.
+  claim @phase is :answering(_) or @voices.is_empty()
+  claim every voice in @voices {
+    @is_pupil(voice) and not @is_out(voice) and @voices.count(other => other == voice) == 1
   }
 
   // Once a flight has begun, nothing shortens, lengthens or cancels it.
@@ -113,13 +131,80 @@ pub fn Lesson.close_window(edit self) {
   @phase = :calling
 }
 
-pub fn Lesson.close_roll(edit self) {
-  require @phase is :calling
+pub fn Lesson.call(edit self, pupil: Seat) fails Refusal {
+  claim succeeds == (old @phase is :calling and @is_pupil(pupil))
+  claim if succeeds { @phase == :answering(pupil) } else { self == old self }
+  claim @flights == old @flights
 
+  if @phase is not :calling { fail Refusal.not_now }
+  if not @is_pupil(pupil) { fail Refusal.not_a_pupil }
+  @heard.push(:call(pupil))
+  @phase = :answering(pupil)
+}
+
+pub fn Lesson.answer(edit self, pupil: Seat) fails Refusal {
+  claim succeeds
+    == (@phase is :answering(_)
+      and @is_pupil(pupil)
+      and not @is_out(pupil)
+      and not (old @voices).has(pupil))
+  claim self == Lesson { ..old self, voices: @voices }
+  claim @voices == if succeeds { old @voices + [pupil] } else { old @voices }
+
+  if not @is_pupil(pupil) { fail Refusal.not_a_pupil }
+  if @is_out(pupil) { fail Refusal.outside }
+  if @phase is not :answering(_) { fail Refusal.not_now }
+  if @voices.has(pupil) { fail Refusal.already_answered }
+  @voices.push(pupil)
+}
+
+// This is given only the number of voices, so it can't depend on whose they were.
+table judge(voices: Size, is_out: Bool) -> Verdict {
+  1 | _     => :one_voice
+  0 | true  => :exposed(:silence)
+  0 | false => :false_alarm(:silence)
+  _ | true  => :exposed(:chorus)
+  _ | false => :false_alarm(:chorus)
+}
+
+// Judges the answers, and moves on to the next turn.
+pub fn Lesson.close_roll(edit self) {
+  require @phase is :answering(_)
+
+  // The called pupil's current flight is caught unless there was one voice. No other is touched.
+  claim @flights.size == old @flights.size
+  claim every at, flight in old @flights {
+    if old @phase == :answering(flight.pupil)
+        and flight.covers(old @turn)
+        and old @voices.size != 1 {
+      @flights[at].caught is not none
+    } else {
+      @flights[at] == flight
+    }
+  }
+
+  claim if old @turn == last_turn { @phase is :over } else { @turn == old @turn + 1 }
+
+  :answering(called) = @phase else never
+  was_out = @is_out(called)
+  verdict = judge(@voices.size, was_out)
+  if verdict is :exposed(cause) {
+    for edit flight in @flights {
+      if flight.pupil == called { flight.catch_if_out(@turn, cause) }
+    }
+  }
+
+  @heard.push(:reply(called, verdict))
+  @rolls.push(Roll { turn: @turn, called, was_out, voices: replace(edit @voices, []) })
   if @turn == last_turn {
     @phase = :over
   } else {
     @turn += 1
     @phase = :window
   }
+}
+
+// A flight is caught only once, and flies on afterward.
+fn Flight.catch_if_out(edit self, turn: Turn, cause: Cause) {
+  if @covers(turn) and @caught is none { @caught = Catch { turn, cause } }
 }

@@ -1,10 +1,15 @@
 // Seat 0 is in charge of pupils 1 to 4.
 fn new_lesson() -> Lesson { Lesson.new(5, 0) }
 
-fn Lesson.pass_turn(edit self) {
-  @close_window()
+// Plays the rest of a turn.
+fn Lesson.roll(edit self, called: Seat, voices: [Seat]) {
+  if @phase is :window { @close_window() }
+  @call(called)
+  for voice in voices { @answer(voice) }
   @close_roll()
 }
+
+fn Lesson.pass_turn(edit self) { @roll(4, [4]) }
 
 test "a boomerang is out for exactly the turns that it chose" {
   length = each(1..=9)
@@ -27,7 +32,7 @@ test "a flight can't be changed, begun late, or outlast the lesson" {
   expect lesson.fly(1, 1) fails :outside
   lesson.close_window()
   expect lesson.fly(2, 1) fails :not_now
-  lesson.close_roll()
+  lesson.pass_turn()
   expect lesson.fly(2, 10) fails :past_the_bell
 }
 
@@ -38,5 +43,53 @@ test "the substitute hears a whoosh for each boomerang that goes out or comes in
   lesson.pass_turn()
   lesson.fly(1, 2)
   for _ in 0..3 { lesson.pass_turn() }
-  expect lesson.heard == [:whooshes(2), :whooshes(2), :whooshes(0), :whooshes(2)]
+  expect lesson.heard.filter(sound => sound is :whooshes(_))
+    == [:whooshes(2), :whooshes(2), :whooshes(0), :whooshes(2)]
+}
+
+test "one voice passes, whoever it belongs to" {
+  var lesson = new_lesson()
+  lesson.fly(1, 2)
+  called = each(1, 2)
+  lesson.roll(called, [each(2, 3, 4)])
+  expect lesson.heard.last() == :reply(called, :one_voice)
+  expect lesson.flights[0].caught is none
+}
+
+test "silence or a chorus exposes only the absentee, who can't turn back" {
+  var lesson = new_lesson()
+  lesson.fly(1, 3)
+  lesson.fly(2, 3)
+  cause = each(Cause.silence, Cause.chorus)
+  lesson.roll(1, if cause is :silence { [] } else { [3, 4] })
+  expect lesson.heard.last() == :reply(1, :exposed(cause))
+  expect lesson.flights[1].caught is none
+  expect lesson.is_out(1)
+
+  lesson.roll(1, [])
+  expect lesson.flights[0].caught == Catch { turn: 1, cause }
+}
+
+test "a pupil who has landed can't be exposed" {
+  var lesson = new_lesson()
+  lesson.fly(1, 1)
+  lesson.pass_turn()
+  lesson.roll(1, [])
+  expect lesson.heard.last() == :reply(1, :false_alarm(:silence))
+  expect lesson.flights[0].caught is none
+}
+
+test "only a seated pupil can answer, once, after the call" {
+  var lesson = new_lesson()
+  lesson.fly(1, 1)
+  lesson.close_window()
+  expect lesson.answer(2) fails :not_now
+  expect lesson.call(0) fails :not_a_pupil
+  lesson.call(1)
+  expect lesson.call(2) fails :not_now
+  expect lesson.answer(0) fails :not_a_pupil
+  expect lesson.answer(1) fails :outside
+  lesson.answer(2)
+  expect lesson.answer(2) fails :already_answered
+  expect lesson.voices == [2]
 }
