@@ -1,6 +1,7 @@
 // The rules of one lesson. There's no clock here: the game says when each phase ends.
 
 pub const last_turn = 10
+pub const max_looks = 2
 
 // A position in the class register.
 pub type Seat = Size
@@ -9,11 +10,12 @@ pub type Length = Int where 1 <= it <= last_turn
 
 pub type Phase =
   | window           // Seated pupils may slip out.
-  | calling          // The substitute chooses a name.
+  | calling          // The substitute chooses a name, and may turn around first.
   | answering(Seat)  // Seated pupils may answer to that name.
   | over
 
-pub type Cause = silence | chorus
+pub type Mistake = silence | chorus
+pub type Cause = roll(Mistake) | look
 pub data Catch { turn: Turn, cause: Cause }
 pub data Flight { pupil: Seat, first_turn: Turn, length: Length, caught: Catch? = none }
 
@@ -22,12 +24,23 @@ pub data Roll { turn: Turn, called: Seat, was_out: Bool, voices: List<Seat> }
 
 // What the substitute makes of a roll. After anything but one voice, they learn whether the pupil
 // who was called is out.
-pub type Verdict = one_voice | exposed(Cause) | false_alarm(Cause)
+pub type Verdict = one_voice | exposed(Mistake) | false_alarm(Mistake)
 
 // All that reaches the substitute.
-pub type Sound = whooshes(Size) | call(Seat) | reply(called: Seat, verdict: Verdict)
+pub type Sound =
+  | whooshes(Size)
+  | look(out: List<Seat>)
+  | call(Seat)
+  | reply(called: Seat, verdict: Verdict)
 
-pub type Refusal = not_now | not_a_pupil | outside | past_the_bell | already_answered
+pub type Refusal =
+  | not_now
+  | not_a_pupil
+  | outside
+  | past_the_bell
+  | already_answered
+  | already_looked
+  | no_looks_left
 
 pub type Lesson {
   pub readonly class_size: Size,
@@ -37,6 +50,7 @@ pub type Lesson {
   pub readonly flights: List<Flight> = [],
   pub readonly voices: List<Seat> = [],  // who has answered so far in this turn
   pub readonly rolls: List<Roll> = [],
+  pub readonly looks: List<Turn> = [],  // when the substitute turned around
   pub readonly heard: List<Sound> = [],
 }
   // Every flight has begun, and ends before the bell.
@@ -59,6 +73,18 @@ pub type Lesson {
     @is_pupil(voice) and not @is_out(voice) and @voices.count(other => other == voice) == 1
   }
 
+  // Nobody is caught on a turn when they were in their seat.
+  claim every flight in @flights {
+    if flight.caught is some(caught) { flight.covers(caught.turn) }
+  }
+
+  // A turn around can't be taken back, so there are never more than two in all.
+  claim @looks.size <= 2
+  claim every method { old @looks.size <= @looks.size }
+
+  // Being caught can't be undone.
+  claim every method { keeps_catches(old @flights, @flights) }
+
   // Once a flight has begun, nothing shortens, lengthens or cancels it.
   claim every method { keeps_schedule(old @flights, @flights) }
 
@@ -67,6 +93,12 @@ spec fn keeps_schedule(before: [Flight], after: [Flight]) -> Bool {
     after[at].pupil == before[at].pupil
       and after[at].first_turn == before[at].first_turn
       and after[at].length == before[at].length
+  }
+}
+
+spec fn keeps_catches(before: [Flight], after: [Flight]) -> Bool {
+  before.size <= after.size and every at in 0..before.size {
+    before[at].caught is none or after[at].caught == before[at].caught
   }
 }
 
@@ -97,6 +129,10 @@ pub fn Lesson.pupils(self) -> List<Seat> {
 pub fn Lesson.is_out(self, seat: Seat) -> Bool {
   @flights.any(flight => flight.pupil == seat and flight.covers(@turn))
 }
+
+pub fn Lesson.absentees(self) -> List<Seat> { @pupils().filter(pupil => @is_out(pupil)) }
+
+pub fn Lesson.looks_left(self) -> Int { max_looks - @looks.size }
 
 // This counts the current turn.
 pub fn Lesson.turns_left(self) -> Length { last_turn + 1 - @turn }
@@ -129,6 +165,30 @@ pub fn Lesson.close_window(edit self) {
   returns = @flights.count(flight => flight.return_turn() == @turn)
   @heard.push(:whooshes(departures + returns))
   @phase = :calling
+}
+
+// The substitute still calls a name afterward.
+pub fn Lesson.turn_around(edit self) fails Refusal {
+  claim succeeds == (@phase is :calling and old @looks.size < 2 and not (old @looks).has(@turn))
+  claim if succeeds { @looks == old @looks + [@turn] } else { self == old self }
+
+  // Everyone who is out is caught, and no other flight is touched.
+  claim @flights.size == old @flights.size
+  claim every at, flight in old @flights {
+    if succeeds and flight.covers(@turn) {
+      @flights[at].caught is not none
+    } else {
+      @flights[at] == flight
+    }
+  }
+
+  if @looks_left() == 0 { fail Refusal.no_looks_left }
+  if @phase is not :calling { fail Refusal.not_now }
+  if @looks.has(@turn) { fail Refusal.already_looked }
+  out = @absentees()
+  @heard.push(:look(out))
+  @looks.push(@turn)
+  for edit flight in @flights { flight.catch_if_out(@turn, :look) }
 }
 
 pub fn Lesson.call(edit self, pupil: Seat) fails Refusal {
@@ -188,9 +248,9 @@ pub fn Lesson.close_roll(edit self) {
   :answering(called) = @phase else never
   was_out = @is_out(called)
   verdict = judge(@voices.size, was_out)
-  if verdict is :exposed(cause) {
+  if verdict is :exposed(mistake) {
     for edit flight in @flights {
-      if flight.pupil == called { flight.catch_if_out(@turn, cause) }
+      if flight.pupil == called { flight.catch_if_out(@turn, :roll(mistake)) }
     }
   }
 

@@ -60,14 +60,14 @@ test "silence or a chorus exposes only the absentee, who can't turn back" {
   var lesson = new_lesson()
   lesson.fly(1, 3)
   lesson.fly(2, 3)
-  cause = each(Cause.silence, Cause.chorus)
-  lesson.roll(1, if cause is :silence { [] } else { [3, 4] })
-  expect lesson.heard.last() == :reply(1, :exposed(cause))
+  mistake = each(Mistake.all)
+  lesson.roll(1, if mistake is :silence { [] } else { [3, 4] })
+  expect lesson.heard.last() == :reply(1, :exposed(mistake))
   expect lesson.flights[1].caught is none
   expect lesson.is_out(1)
 
   lesson.roll(1, [])
-  expect lesson.flights[0].caught == Catch { turn: 1, cause }
+  expect lesson.flights[0].caught == Catch { turn: 1, cause: :roll(mistake) }
 }
 
 test "a pupil who has landed can't be exposed" {
@@ -92,4 +92,27 @@ test "only a seated pupil can answer, once, after the call" {
   lesson.answer(2)
   expect lesson.answer(2) fails :already_answered
   expect lesson.voices == [2]
+}
+
+test "turning around catches everyone who is out, and works twice" {
+  var lesson = new_lesson()
+  lesson.fly(1, 1)
+  lesson.fly(2, 5)
+  lesson.pass_turn()
+  lesson.fly(3, 1)
+  expect lesson.turn_around() fails :not_now
+  lesson.close_window()
+  lesson.turn_around()
+  expect lesson.heard.last() == :look([2, 3])
+  expect lesson.flights.map(flight => flight.caught is not none) == [false, true, true]
+  expect lesson.turn_around() fails :already_looked
+
+  lesson.pass_turn()
+  lesson.close_window()
+  lesson.turn_around()
+  expect lesson.heard.last() == :look([2])
+
+  lesson.pass_turn()
+  lesson.close_window()
+  expect lesson.turn_around() fails :no_looks_left
 }
