@@ -118,12 +118,7 @@ pub fn Lesson.new(class_size: Size, substitute: Seat) -> Lesson {
 pub fn Lesson.is_pupil(self, seat: Seat) -> Bool { seat < @class_size and seat != @substitute }
 
 pub fn Lesson.pupils(self) -> List<Seat> {
-  var pupils = List<Seat>()
-  for seat in 0..@class_size {
-    if @is_pupil(seat) { pupils.push(seat) }
-  }
-
-  pupils
+  List.filled_by(@class_size, seat => Seat(seat)).filter(seat => @is_pupil(seat))
 }
 
 pub fn Lesson.is_out(self, seat: Seat) -> Bool {
@@ -188,7 +183,7 @@ pub fn Lesson.turn_around(edit self) fails Refusal {
   out = @absentees()
   @heard.push(:look(out))
   @looks.push(@turn)
-  for edit flight in @flights { flight.catch_if_out(@turn, :look) }
+  @flights = @flights.map(flight => flight.caught_if_out(@turn, :look))
 }
 
 pub fn Lesson.call(edit self, pupil: Seat) fails Refusal {
@@ -250,7 +245,7 @@ pub fn Lesson.close_roll(edit self) {
   verdict = judge(@voices.size, was_out)
   if verdict is :exposed(mistake) {
     for edit flight in @flights {
-      if flight.pupil == called { flight.catch_if_out(@turn, :roll(mistake)) }
+      if flight.pupil == called { flight = flight.caught_if_out(@turn, :roll(mistake)) }
     }
   }
 
@@ -265,6 +260,10 @@ pub fn Lesson.close_roll(edit self) {
 }
 
 // A flight is caught only once, and flies on afterward.
-fn Flight.catch_if_out(edit self, turn: Turn, cause: Cause) {
-  if @covers(turn) and @caught is none { @caught = Catch { turn, cause } }
+fn Flight.caught_if_out(self, turn: Turn, cause: Cause) -> Flight {
+  if @covers(turn) and @caught is none {
+    Flight { ..self, caught: Catch { turn, cause } }
+  } else {
+    self
+  }
 }
