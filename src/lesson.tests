@@ -1,15 +1,9 @@
+import ./helpers { play_roll }
+
 // Seat 0 is in charge of pupils 1 to 4.
 fn new_lesson() -> Lesson { Lesson.new(5, 0) }
 
-// Plays the rest of a turn.
-fn Lesson.roll(edit self, called: Seat, voices: [Seat]) {
-  if @phase is :window { @close_window() }
-  @call(called)
-  for voice in voices { @answer(voice) }
-  @close_roll()
-}
-
-fn Lesson.pass_turn(edit self) { @roll(4, [4]) }
+fn Lesson.pass_turn(edit self) { play_roll(edit self, 4, [4]) }
 
 test "a boomerang is out for exactly the turns that it chose" {
   length = each(1..=9)
@@ -51,7 +45,7 @@ test "one voice passes, whoever it belongs to" {
   var lesson = new_lesson()
   lesson.fly(1, 2)
   called = each(1, 2)
-  lesson.roll(called, [each(2, 3, 4)])
+  play_roll(edit lesson, called, [each(2, 3, 4)])
   expect lesson.heard.last() == :reply(called, :one_voice)
   expect lesson.flights[0].caught is none
 }
@@ -61,12 +55,12 @@ test "silence or a chorus exposes only the absentee, who can't turn back" {
   lesson.fly(1, 3)
   lesson.fly(2, 3)
   mistake = each(Mistake.all)
-  lesson.roll(1, if mistake is :silence { [] } else { [3, 4] })
+  play_roll(edit lesson, 1, if mistake is :silence { [] } else { [3, 4] })
   expect lesson.heard.last() == :reply(1, :exposed(mistake))
   expect lesson.flights[1].caught is none
   expect lesson.is_out(1)
 
-  lesson.roll(1, [])
+  play_roll(edit lesson, 1, [])
   expect lesson.flights[0].caught == Catch { turn: 1, cause: :roll(mistake) }
 }
 
@@ -74,7 +68,7 @@ test "a pupil who has landed can't be exposed" {
   var lesson = new_lesson()
   lesson.fly(1, 1)
   lesson.pass_turn()
-  lesson.roll(1, [])
+  play_roll(edit lesson, 1, [])
   expect lesson.heard.last() == :reply(1, :false_alarm(:silence))
   expect lesson.flights[0].caught is none
 }

@@ -1,0 +1,65 @@
+// What a finished lesson is worth to each player.
+import ./lesson { Flight, Length, Lesson, Roll, Seat }
+
+pub const cover_points = 3
+pub const whole_class_points = 10
+pub const chorus_penalty = 2
+pub const catch_points = 3
+
+pub fn worth(length: Length) -> Int { length * length }
+
+// Staying out always pays better than two shorter flights over the same turns.
+claim every first: Length {
+  every second: Length {
+    if first + second <= 10 { worth(first + second) > worth(first) + worth(second) }
+  }
+}
+
+pub fn flying_points(lesson: Lesson, seat: Seat) -> Int {
+  claim result == lesson.flights.sum(flight => {
+    if flight.pupil == seat and flight.caught is none { flight.length * flight.length } else { 0 }
+  })
+
+  claim if lesson.flights.all(flight => flight.pupil != seat or flight.caught is not none) {
+    result == 0
+  }
+
+  lesson.flights.sum(flight => if flight.pupil == seat { earned(flight) } else { 0 })
+}
+
+fn earned(flight: Flight) -> Int {
+  if flight.caught is none { worth(flight.length) } else { 0 }
+}
+
+// Returns the pupil whose lone voice saved an absentee.
+pub fn rescuer(roll: Roll) -> Seat? {
+  [voice] = roll.voices else return none
+  if roll.was_out { voice } else { none }
+}
+
+// True if the only pupil left in the room answered for someone else.
+pub fn is_whole_class(lesson: Lesson, roll: Roll) -> Bool {
+  out = lesson.flights.count(flight => flight.covers(roll.turn))
+  rescuer(roll) is not none and out == lesson.pupils().size - 1
+}
+
+pub fn answering_points(lesson: Lesson, seat: Seat) -> Int {
+  lesson.rolls.sum(roll => {
+    if rescuer(roll) == seat {
+      if is_whole_class(lesson, roll) { whole_class_points } else { cover_points }
+    } else if roll.voices.size > 1 and roll.voices.has(seat) and seat != roll.called {
+      -chorus_penalty
+    } else {
+      0
+    }
+  })
+}
+
+pub fn catching_points(lesson: Lesson, seat: Seat) -> Int {
+  if seat != lesson.substitute { return 0 }
+  catch_points * lesson.flights.count(flight => flight.caught is not none)
+}
+
+pub fn points(lesson: Lesson, seat: Seat) -> Int {
+  flying_points(lesson, seat) + answering_points(lesson, seat) + catching_points(lesson, seat)
+}

@@ -1,0 +1,37 @@
+import ./helpers { play_roll }
+
+fn all_points(lesson: Lesson) -> List<Int> { List.filled_by(5, seat => points(lesson, seat)) }
+
+test "a flight earns its length squared, unless it's caught" {
+  var lesson = Lesson.new(5, 0)
+  lesson.fly(1, 4)
+  lesson.fly(2, 5)
+  play_roll(edit lesson, 2, [])
+  play_roll(edit lesson, 2, [])
+  expect all_points(lesson) == [3, 16, 0, 0, 0]
+}
+
+test "a lone voice is paid only for saving an absentee" {
+  var lesson = Lesson.new(5, 0)
+  lesson.fly(1, 1)
+  play_roll(edit lesson, 1, [2])
+  play_roll(edit lesson, 1, [3])
+  play_roll(edit lesson, 4, [4])
+  expect all_points(lesson) == [0, 1, 3, 0, 0]
+}
+
+test "a chorus costs everyone in it who wasn't called" {
+  var lesson = Lesson.new(5, 0)
+  play_roll(edit lesson, 1, [1, 2, 3])
+  expect all_points(lesson) == [0, 0, -2, -2, 0]
+}
+
+test "the last pupil in the room earns ten for being the whole class" {
+  var lesson = Lesson.new(5, 0)
+  lesson.fly(1, 2)
+  lesson.fly(2, 2)
+  lesson.fly(3, 1)
+  play_roll(edit lesson, 1, [4])
+  play_roll(edit lesson, 2, [4])
+  expect all_points(lesson) == [0, 4, 4, 1, 13]
+}
