@@ -1,0 +1,78 @@
+// Who is in the class, whose lesson it is, and the scores so far. A player keeps their seat for the
+// whole game, and the players take charge in the order of their seats.
+import ./computer { Character }
+import ./lesson { Seat }
+
+const min_class_size = 5
+pub const max_class_size = 30
+
+pub type Register {
+  pub readonly names: List<Text>,
+  pub readonly scores: List<Int>,
+  pub readonly in_charge: Seat,
+}
+  claim 5 <= @names.size and @scores.size == @names.size and @in_charge < @names.size
+
+  // Nobody loses their seat, and the lesson in charge never skips a seat or goes back.
+  claim every method {
+    old @names.size <= @names.size
+      and @names[..old @names.size] == old @names
+      and old @in_charge <= @in_charge <= old @in_charge + 1
+  }
+
+pub fn Register.new(people: [Text]) -> Register {
+  require not people.is_empty()
+
+  claim result.names.size == max(people.size, 5) and result.names[..people.size] == people
+  claim result.in_charge == 0
+
+  var names = copy people
+  for at in 0..min_class_size - people.size {
+    invariant names.size == people.size + at and names[..people.size] == people
+
+    names.push(Character.all[at].title)
+  }
+
+  Register { scores: List.filled(names.size, 0), names, in_charge: 0 }
+}
+
+pub fn Register.seat_of(self, name: Str) -> Seat? { @names.find_where(each => each == name) }
+
+// Gives a latecomer the last seat, if they have none and there's room.
+pub fn Register.admit(edit self, name: Str) {
+  claim @in_charge == old @in_charge
+
+  if @seat_of(name) is none and @names.size < max_class_size {
+    @names.push(name)
+    @scores.push(0)
+  }
+}
+
+pub fn Register.award(edit self, seat: Seat, points: Int) {
+  claim @in_charge == old @in_charge
+
+  @scores[seat] += points
+}
+
+pub fn Register.has_everyone_taught(self) -> Bool {
+  claim result == every seat in 0..@names.size { seat <= @in_charge }
+
+  @in_charge == @names.size - 1
+}
+
+pub fn Register.hand_over(edit self) {
+  require not @has_everyone_taught()
+
+  claim @in_charge == old @in_charge + 1
+
+  @in_charge += 1
+}
+
+pub fn Register.leaders(self) -> List<Text> {
+  var leaders = List<Text>()
+  for seat, name in @names {
+    if @scores[seat] == @scores.max() { leaders.push(name) }
+  }
+
+  leaders
+}
