@@ -125,6 +125,10 @@ pub fn Lesson.is_out(self, seat: Seat) -> Bool {
   @flights.any(flight => flight.pupil == seat and flight.covers(@turn))
 }
 
+pub fn Lesson.flight_on(self, seat: Seat, turn: Turn) -> Flight? {
+  @flights.first_where(flight => flight.pupil == seat and flight.covers(turn))
+}
+
 pub fn Lesson.absentees(self) -> List<Seat> { @pupils().filter(pupil => @is_out(pupil)) }
 
 pub fn Lesson.looks_left(self) -> Int { max_looks - @looks.size }

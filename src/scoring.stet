@@ -27,7 +27,7 @@ pub fn flying_points(lesson: Lesson, seat: Seat) -> Int {
   lesson.flights.sum(flight => if flight.pupil == seat { earned(flight) } else { 0 })
 }
 
-fn earned(flight: Flight) -> Int {
+pub fn earned(flight: Flight) -> Int {
   if flight.caught is none { worth(flight.length) } else { 0 }
 }
 
