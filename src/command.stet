@@ -1,4 +1,5 @@
 // What a player can type.
+import ./lesson { Length }
 import ./names
 
 const default_room = "1a"
@@ -6,6 +7,7 @@ const default_room = "1a"
 // A player's name and their room, which together identify a connection.
 pub data Address { name: Text, room: Text }
 
+pub type Move = fly(Length) | here | call(Text) | turn
 pub type Command = who | quit
 
 // Reads a player's first line, which is NAME or NAME ROOM.

@@ -133,6 +133,8 @@ pub fn Lesson.absentees(self) -> List<Seat> { @pupils().filter(pupil => @is_out(
 
 pub fn Lesson.looks_left(self) -> Int { max_looks - @looks.size }
 
+pub fn Lesson.may_look(self) -> Bool { @looks_left() > 0 and not @looks.has(@turn) }
+
 // This counts the current turn.
 pub fn Lesson.turns_left(self) -> Length { last_turn + 1 - @turn }
 

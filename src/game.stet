@@ -1,0 +1,245 @@
+// A game from the first lesson to the last: who plays each seat, how long each phase lasts, and
+// who is told what. `audience` is everyone who is connected to the room.
+import random { Rng }
+import unicode
+import ./command { Move }
+import ./computer
+import ./lesson { Lesson, Refusal, Seat, last_turn }
+import ./names { listed }
+import ./narration
+import ./post { Post }
+import ./register { Register }
+import ./scoring
+
+// The window and the answers always take their full time. If they ended once everyone had typed,
+// the substitute could learn something from the clock.
+const window_beats = 7
+const answer_beats = 4
+const call_beats = 12
+const computer_call_beats = 3
+const break_beats = 40
+
+pub type Game {
+  register: Register,
+  lesson: Lesson,
+  players: List<Text>,  // the people who are playing this lesson. The computer has the other seats.
+  rng: Rng,
+}
+
+pub fn Game.start(edit post: Post, audience: [Text], take rng: Rng) -> Game {
+  register = Register.new(audience)
+  var game = Game { lesson: next_lesson(register), register, players: copy audience, rng }
+  game.begin_lesson(edit post, audience)
+  game
+}
+
+fn next_lesson(register: Register) -> Lesson {
+  claim result.substitute == register.in_charge and result.class_size == register.names.size
+
+  Lesson.new(register.names.size, register.in_charge)
+}
+
+pub fn Game.is_over(self) -> Bool { @lesson.phase is :over and @register.has_everyone_taught() }
+
+// The computer takes over. Someone who returns under that name only listens until the next lesson,
+// so that the substitute can't use a second connection to look out of a vacant seat.
+pub fn Game.leave(edit self, name: Str) { @players.retain(player => player != name) }
+
+fn Game.seat_played_by(self, name: Str) -> Seat? {
+  if @players.has(name) { @register.seat_of(name) } else { none }
+}
+
+fn Game.is_computer(self, seat: Seat) -> Bool { not @players.has(@register.names[seat]) }
+
+pub fn Game.play(edit self, edit post: Post, audience: [Text], name: Str, move: Move) {
+  seat = @seat_played_by(name) else return post.tell(name, "You're only listening for now.")
+  if move is :call(_) | :turn and seat != @lesson.substitute {
+    return post.tell(name, "Only the substitute can do that.")
+  }
+
+  {
+    match move {
+      :fly(length) => {
+        @lesson.fly(seat, length)
+        stake = narration.points(scoring.worth(length))
+        post.tell(name, "Out you go, for {narration.turns(length)} and {stake}.")
+      }
+      :here => {
+        @lesson.answer(seat)
+        post.tell(name, "You say \"here\", and hope.")
+      }
+      :call(called) => {
+        pupil =
+          @register.seat_of(called) else return post.tell(name, "{called} isn't in the register.")
+        @call(edit post, audience, pupil)
+      }
+      :turn => @turn_around(edit post, audience)
+    }
+  } catch refusal {
+    post.tell(name, narration.explain(refusal))
+  }
+}
+
+// Ends the current phase, whose time is up.
+pub fn Game.ring(edit self, edit post: Post, audience: [Text]) {
+  require not @is_over()
+
+  {
+    match @lesson.phase {
+      :window => @close_window(edit post, audience)
+      :calling => @act_for_substitute(edit post, audience)
+      :answering(called) => @close_roll(edit post, audience, called)
+      :over => {
+        @register.hand_over()
+        for name in audience { @register.admit(name) }
+        @players = audience.filter(name => @register.seat_of(name) is not none)
+        @lesson = next_lesson(@register)
+        @begin_lesson(edit post, audience)
+      }
+    }
+  } catch _ {
+    panic("the computer only makes legal moves")
+  }
+}
+
+fn Game.begin_lesson(self, edit post: Post, audience: [Text]) {
+  number = "{@lesson.substitute + 1} OF {@lesson.class_size}"
+  substitute = @register.names[@lesson.substitute]
+  pupils = narration.named(@register.names, @lesson.pupils())
+  post.tell_all(audience, "\n===== LESSON {number} =====\n{substitute} is in charge of {pupils}.")
+  @begin_turn(edit post, audience)
+}
+
+fn Game.begin_turn(self, edit post: Post, audience: [Text]) {
+  looks = @lesson.looks_left().with_noun("look", "looks")
+  post.tell_all(
+    audience,
+    "\n--- Turn {@lesson.turn} of {last_turn}. The substitute has {looks} left. ---",
+  )
+  for name in @players {
+    seat = @seat_played_by(name) else panic("a player has a seat")
+    if @lesson.is_pupil(seat) {
+      post.tell(name, narration.window_prompt(@lesson, seat))
+    } else {
+      post.tell(name, "You write on the blackboard, and listen.")
+    }
+  }
+
+  post.alarm = window_beats
+}
+
+fn Game.close_window(edit self, edit post: Post, audience: [Text]) fails Refusal {
+  for pupil in @seated_computers() {
+    character = computer.character_for(@register.names[pupil])
+    choice =
+      computer.choose_flight(edit @rng, character, @lesson.turns_left(), @lesson.looks_left())
+    if choice is some(length) { @lesson.fly(pupil, length) }
+  }
+
+  @lesson.close_window()
+  @announce(edit post, audience)
+  post.alarm = if @is_computer(@lesson.substitute) { computer_call_beats } else { call_beats }
+}
+
+// This plays for the computer, and calls a name for a person who hasn't.
+fn Game.act_for_substitute(edit self, edit post: Post, audience: [Text]) fails Refusal {
+  if not @is_computer(@lesson.substitute) {
+    post.tell(
+      @register.names[@lesson.substitute],
+      "You dither, and read out the first name you see.",
+    )
+  } else if @lesson.may_look()
+      and computer.will_turn_around(
+        edit @rng,
+        @lesson.heard,
+        @lesson.turns_left(),
+        @lesson.looks_left(),
+      ) {
+    post.alarm = computer_call_beats
+    return @turn_around(edit post, audience)
+  }
+
+  pupil = computer.choose_name(edit @rng, @lesson.heard, @lesson.pupils())
+  @call(edit post, audience, pupil)
+}
+
+fn Game.turn_around(edit self, edit post: Post, audience: [Text]) fails Refusal {
+  @lesson.turn_around()
+  @announce(edit post, audience)
+}
+
+fn Game.call(edit self, edit post: Post, audience: [Text], pupil: Seat) fails Refusal {
+  @lesson.call(pupil)
+  @announce(edit post, audience)
+  post.alarm = answer_beats
+}
+
+fn Game.close_roll(edit self, edit post: Post, audience: [Text], called: Seat) fails Refusal {
+  others_seated = @lesson.pupils().size - @lesson.absentees().size - 1
+  for pupil in @seated_computers() {
+    if @lesson.voices.has(pupil) { continue }  // A person answered, and then left.
+    character = computer.character_for(@register.names[pupil])
+    if pupil == called
+        or (@lesson.is_out(called) and computer.will_cover(edit @rng, character, others_seated)) {
+      @lesson.answer(pupil)
+    }
+  }
+
+  @lesson.close_roll()
+  @announce(edit post, audience)
+  if @lesson.phase is :over {
+    @end_lesson(edit post, audience)
+  } else {
+    @begin_turn(edit post, audience)
+  }
+}
+
+fn Game.seated_computers(self) -> List<Seat> {
+  @lesson.pupils().filter(pupil => @is_computer(pupil) and not @lesson.is_out(pupil))
+}
+
+// Tells everyone the latest sound. Only those who are playing a pupil learn any more about it.
+fn Game.announce(self, edit post: Post, audience: [Text]) {
+  sound = @lesson.heard.last() else panic("there's a sound to announce")
+  post.tell_all(audience, narration.describe(sound, @register.names))
+  for name in @players {
+    seat = @seat_played_by(name) else panic("a player has a seat")
+    if @lesson.is_pupil(seat) {
+      if narration.aside(@lesson, @register.names, seat) is some(aside) { post.tell(name, aside) }
+    } else if @lesson.phase is :calling {
+      pupils = @lesson.pupils().map(pupil => @register.names[pupil])
+      post.tell(name, narration.substitute_prompt(pupils, @lesson.may_look(), @lesson.looks_left()))
+    }
+  }
+}
+
+// Points are awarded only at the bell, since a running score would show who had answered.
+fn Game.end_lesson(edit self, edit post: Post, audience: [Text]) {
+  for seat in 0..@lesson.class_size { @register.award(seat, scoring.points(@lesson, seat)) }
+  post.tell_all(audience, "\nTHE BELL RINGS.\n\n{@scoreboard()}")
+  if @register.has_everyone_taught() {
+    post.tell_all(audience, "SCHOOL'S OUT. Top of the class: {listed(@register.leaders())}.")
+  } else {
+    post.tell_all(
+      audience,
+      "After the break, {@register.names[@register.in_charge + 1]} is in charge.",
+    )
+    post.alarm = break_beats
+  }
+}
+
+fn Game.scoreboard(self) -> Text {
+  var rows: List<List<Text>> = [["", "flying", "answering", "catching", "total so far"]]
+  seats = List.filled_by(@lesson.class_size, seat => Seat(seat))
+  for seat in seats.sorted_by(each => -@register.scores[each]) {
+    rows.push([
+      @register.names[seat],
+      "{scoring.flying_points(@lesson, seat)}",
+      "{scoring.answering_points(@lesson, seat)}",
+      "{scoring.catching_points(@lesson, seat)}",
+      "{@register.scores[seat]}",
+    ])
+  }
+
+  unicode.format_table(rows, [:left, :right, :right, :right, :right])
+}

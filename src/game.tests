@@ -1,0 +1,83 @@
+const five: List<Text> = ["Sub", "Ann", "Bo", "Cy", "Di"]
+
+type Count = Int where 1 <= it <= 5
+
+fn Post.text_for(self, name: Str) -> Text {
+  @letters.filter(letter => letter.to == name).map(letter => letter.text).join("")
+}
+
+test "people play a turn, and only the substitute can call or turn around" {
+  var post = Post {}
+  var game = Game.start(edit post, five, random.new(1))
+  game.play(edit post, five, "Ann", :fly(2))
+  game.ring(edit post, five)
+  game.play(edit post, five, "Bo", each(Move.turn, Move.call("Cy")))
+  game.play(edit post, five, "Sub", :call("Zed"))
+  game.play(edit post, five, "Sub", :call("Ann"))
+  game.play(edit post, five, "Bo", :here)
+  game.ring(edit post, five)
+  expect post.text_for("Bo").contains("Only the substitute can do that.\n")
+  expect post.text_for("Sub") == """
+
+    ===== LESSON 1 OF 5 =====
+    Sub is in charge of Ann, Bo, Cy and Di.
+
+    --- Turn 1 of 10. The substitute has 2 looks left. ---
+    You write on the blackboard, and listen.
+    Whoosh. (1)
+    > Type: call NAME (Ann, Bo, Cy, Di). Or first: turn (2 left)
+    Zed isn't in the register.
+    The substitute calls: "Ann?"
+    "Here!" One voice. Ann is marked present.
+
+    --- Turn 2 of 10. The substitute has 2 looks left. ---
+    You write on the blackboard, and listen.
+
+    """
+}
+
+test "a game ends though nobody types, and everyone has had one lesson" (seed: u64, count: Count) {
+  people = five[..count]
+  var post = Post {}
+  var game = Game.start(edit post, people, random.new(seed))
+  while not game.is_over() {
+    expect post.alarm.take() is not none
+    game.ring(edit post, people)
+  }
+
+  text = post.text_for("Sub")
+  for name in game.register.names { expect text.count("\n{name} is in charge of") == 1 }
+  expect text.count("The substitute calls") == 50
+  expect text.contains("SCHOOL'S OUT.")
+}
+
+test "a pupil who leaves stays in the air, and on returning only listens until the next lesson" {
+  var post = Post {}
+  var game = Game.start(edit post, five, random.new(1))
+  game.play(edit post, five, "Ann", :fly(10))
+  game.leave("Ann")
+
+  audience = five + ["Late"]
+  post = Post {}
+  game.play(edit post, audience, "Ann", :here)
+  while game.lesson.phase is not :over {
+    expect game.lesson.is_out(1)
+    game.ring(edit post, audience)
+  }
+
+  expect post.text_for("Ann") == "You're only listening for now.\n" + post.text_for("Late")
+  game.ring(edit post, audience)
+  expect game.players == audience
+  expect game.lesson.substitute == 1 and game.lesson.class_size == 6
+}
+
+test "a pupil who answers and then leaves is still one voice" {
+  var post = Post {}
+  var game = Game.start(edit post, five, random.new(1))
+  game.ring(edit post, five)
+  game.play(edit post, five, "Sub", :call("Ann"))
+  game.play(edit post, five, "Ann", :here)
+  game.leave("Ann")
+  game.ring(edit post, five)
+  expect game.lesson.rolls[0].voices == [1]
+}
