@@ -8,7 +8,7 @@ const default_room = "1a"
 pub data Address { name: Text, room: Text }
 
 pub type Move = fly(Length) | here | call(Text) | turn
-pub type Command = who | quit
+pub type Command = start | move(Move) | who | help | quit
 
 // Reads a player's first line, which is NAME or NAME ROOM.
 pub fn parse_address(line: Str) -> Address? {
@@ -25,11 +25,20 @@ expect parse_address(each("", "ann !", "a b c")) is none
 
 pub fn parse(line: Str) -> Command? {
   match line.lower_ascii().words().list() {
+    ["start"] => :start
+    ["fly", turns] => :move(:fly(try Length.of(try turns.parse_digits(10))))
+    ["here"] | ["here!"] => :move(:here)
+    ["call", name] => :move(:call(try names.parse(name)))
+    ["turn"] | ["turn", "around"] => :move(:turn)
     ["who"] => :who
+    ["help"] => :help
     ["quit"] => :quit
     else => none
   }
 }
 
 expect parse(" WHO ") == :who
-expect parse(each("", "whom", "who is it")) is none
+expect parse("fly 10") == :move(:fly(10))
+expect parse("Call ZOË") == :move(:call("Zoë"))
+expect parse(each("", "whom", "who is it", "call", "here is Bo")) is none
+expect parse(each("fly", "fly 0", "fly -1", "fly 11", "fly 99999999999999999999999")) is none

@@ -1,4 +1,4 @@
-// roll-call --listen HOST:PORT
+// roll-call --listen HOST:PORT [--beat 1s]
 //
 // Serves Roll Call for Boomerangs to plain line-by-line clients.
 
@@ -9,13 +9,16 @@ import server/listener
 import ./school { Shared }
 import ./talk
 
+type Beat = Duration where 1ms <= it <= 1m, "has to be from 1ms to 1m"
+
 data Options is cli.Cli {
   listen: net.Address,  // where players connect
+  beat: Beat = 1s,      // the pace of the game, in which pupils have four beats to answer
 }
 
 fn main() {
-  Options { listen: address } = cli.read<Options>("roll-call")
-  with Shared = school.new() {
+  Options { listen: address, beat } = cli.read<Options>("roll-call")
+  with Shared = school.new(beat) {
     has_listened = listener.serve(
       address.host,
       address.port,
@@ -23,6 +26,7 @@ fn main() {
       port => Console.line("listening on {address.line_with_port(port)}"),
       connection => talk.handle_connection(edit connection),
       talk.send_goodbye,
+      background: school.keep_time,
     )
     if not has_listened { tasks.quit(1) }
   }

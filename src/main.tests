@@ -1,6 +1,6 @@
 // These tests run the real main on a simulated network and clock.
 import tasks
-import server/scenarios { checkpoint, close, send_sigterm, wait, write_bytes }
+import server/scenarios { checkpoint, close, send_sigterm, wait, write_bytes, write_bytes_until }
 
 fn with_server(scenario: fn()) {
   scenarios.run(main, settings: ["--listen", "127.0.0.1:8090"], scenario)
@@ -13,10 +13,24 @@ fn send(connection: Str, text: Str) -> Text {
 
 fn receive(connection: Str) -> Text { send(connection, "") }
 
+// Returns all that arrives until `marker` has.
+fn receive_until(connection: Str, marker: Str) -> Text {
+  reply = write_bytes_until(connection, "", 1m, so_far => so_far.bytes().contains(marker))
+  text = reply.bytes().utf8_lossy()
+  expect text.contains(marker)
+  text
+}
+
+// Starts a game in which Sub is in charge, and no seat is the computer's.
+fn start_class() {
+  for name in ["sub", "ann", "bo", "cy", "di"] { _ = send(name, "{name}\n") }
+  _ = send("sub", "start\n")
+}
+
 test "players meet in a room, and other rooms don't hear them" with scenarios {
   with_server(() => {
     expect receive("ann").starts_with("ROLL CALL FOR BOOMERANGS\n")
-    expect send("ann", "ann\r\n") == "Hello, Ann. In the room: Ann.\n"
+    expect send("ann", "ann\r\n").starts_with("Hello, Ann. In the room: Ann.\n")
     expect send("other", "ann attic\n").contains("In the room: Ann.\n")
     expect send("bo", "bo\n").contains("In the room: Ann and Bo.\n")
     expect receive("ann") == "Bo has arrived.\n"
@@ -64,5 +78,71 @@ test "a shutdown says goodbye, and doesn't wait for an idle player" with scenari
     expect since.exit_codes() == [0]
     expect checkpoint().at - since.at < 1000
     expect receive("ann") == "The school is closing. Goodbye.\n"
+  })
+}
+
+test "a computer pupil's name can't be taken" with scenarios {
+  with_server(() => { expect send("a", "wattle\n").contains("That name is taken.") })
+}
+
+test "pupils who answer at the same moment expose the absentee" with scenarios {
+  with_server(() => {
+    start_class()
+    _ = send("ann", "fly 3\n")
+    _ = receive_until("sub", "call NAME")
+    _ = send("sub", "call ann\n")
+    _ = simulate(only: [], () => tasks.map(["bo", "cy"], name => send(name, "here\nhere\n")))
+    expect receive_until("sub", "Turn 2")
+      .starts_with("\"H-Here-ere!\" More than one voice. Ann is EXPOSED!\n")
+    expect receive("ann").contains("You lose this flight's 9 points")
+  })
+}
+
+test "each phase lasts its time, and a call replaces the substitute's deadline" with scenarios {
+  with_server(() => {
+    start_class()
+    _ = receive_until("sub", "call NAME")
+    wait(10s)
+    _ = send("sub", "call ann\n")
+    var since = checkpoint().at
+    _ = send("ann", "here\n")
+    expect receive_until("sub", "Turn 2").contains("Ann is marked present.")
+    expect 3900 <= checkpoint().at - since <= 4100
+
+    since = checkpoint().at
+    expect send("bo", "here\n").ends_with("This isn't the moment for that.\n")
+    _ = receive_until("sub", "call NAME")
+    expect 6900 <= checkpoint().at - since <= 7100
+
+    since = checkpoint().at
+    expect receive_until("sub", "The substitute calls").starts_with("You dither")
+    expect 11900 <= checkpoint().at - since <= 12100
+  })
+}
+
+test "of players who start at once, one does" with scenarios {
+  with_server(() => {
+    for name in ["ann", "bo"] { _ = send(name, "{name}\n") }
+    replies = simulate(only: [], () => tasks.map(["ann", "bo"], name => send(name, "start\n")))
+    expect replies.all(reply => reply.count("LESSON 1 OF 5") == 1)
+    expect replies.count(reply => reply.contains("already")) == 1
+  })
+}
+
+test "the computer takes over from a substitute who leaves" with scenarios {
+  with_server(() => {
+    start_class()
+    close("sub")
+    expect receive_until("ann", "Turn 3").contains("Sub has gone home.")
+  })
+}
+
+test "a game ends when its room empties" with scenarios {
+  with_server(() => {
+    _ = send("ann", "ann\nstart\n")
+    close("ann")
+    expect send("bo", "bo\n").contains("type: start")
+    wait(1m)
+    expect receive("bo") == ""
   })
 }

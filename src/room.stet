@@ -1,34 +1,95 @@
-// One classroom, and the people who are connected to it.
+// One classroom: the people who are connected to it, and their game.
+import random
 import ./command { Command }
+import ./computer
+import ./game { Game }
 import ./names
 import ./post { Post }
+import ./register { max_class_size }
+import ./scoring { catch_points, chorus_penalty, cover_points, whole_class_points }
 
-const max_members = 30
+const start_prompt = "> When everyone is here, type: start"
 
-pub type Room { pub readonly members: List<Text> = [] }
+const rules: Text = """
+
+  Everyone takes a lesson as the substitute. The rest are boomerangs.
+  As a boomerang:
+    fly 3     Slip out for 3 turns. You can't come back early. If you aren't
+              caught, you earn the turns squared: 1, 4, 9, 16, 25...
+    here      Answer the roll, for anyone. ONE voice passes. Silence or two
+              voices exposes the absentee. Saving someone earns {cover_points}, or {whole_class_points} if
+              you're the only one left. Butting into a chorus costs {chorus_penalty}.
+  As the substitute, you hear a whoosh for each trip out or in:
+    call ann  Call a name. Each flight that you catch earns {catch_points}.
+    turn      Before you call, turn around and catch everyone who is out.
+              You can do that twice in a lesson.
+  At any time: who, help, quit
+
+  """
+
+pub type Room { pub readonly members: List<Text> = [], game: Game? = none }
 pub type JoinRefusal = name_taken | room_full
 
 pub fn Room.new() -> Room { Room {} }
 
 pub fn Room.join(edit self, edit post: Post, name: Str) fails JoinRefusal {
-  if @members.has(name) { fail JoinRefusal.name_taken }
-  if @members.size >= max_members { fail JoinRefusal.room_full }
+  if @members.has(name) or computer.character_named(name) is not none {
+    fail JoinRefusal.name_taken
+  }
+
+  if @members.size >= max_class_size { fail JoinRefusal.room_full }
 
   post.tell_all(@members, "{name} has arrived.")
   @members.push(name)
-  post.tell(name, "Hello, {name}. {@company()}")
+  post.tell(name, "Hello, {name}. {@company()}\n{rules}")
+  post.tell(
+    name,
+    if @game is none {
+      start_prompt
+    } else {
+      "A game is under way. Listen at the door until there's a seat for you."
+    },
+  )
 }
 
 pub fn Room.leave(edit self, edit post: Post, name: Str) {
   @members.retain(member => member != name)
+  if edit @game is some(game) { game.leave(name) }
   post.tell_all(@members, "{name} has gone home.")
 }
 
 pub fn Room.obey(edit self, edit post: Post, name: Str, command: Command) {
   match command {
+    :start => {
+      if @game is not none { return post.tell(name, "The game has already started.") }
+      @game = Game.start(edit post, @members, random.new(Random.bytes(8).load_le64(0)))
+    }
+    :move(move) => {
+      edit game = @game else return post.tell(name, start_prompt)
+      game.play(edit post, @members, name, move)
+    }
     :who => post.tell(name, @company())
+    :help => post.tell(name, rules)
     :quit => {}  // The connection ends, and that calls `leave`.
   }
+}
+
+// Called when the alarm that the game last asked for goes off.
+pub fn Room.ring(edit self, edit post: Post) {
+  edit game = @game else panic("only a game sets an alarm")
+  game.ring(edit post, @members)
+  if game.is_over() {
+    @game = none
+    post.tell_all(@members, "> To play again, type: start")
+  }
+}
+
+pub fn Room.abandon_game(edit self, edit post: Post) {
+  @game = none
+  post.tell_all(
+    @members,
+    "Sorry, the server made a mistake, and this game can't go on.\n{start_prompt}",
+  )
 }
 
 fn Room.company(self) -> Text { "In the room: {names.listed(@members)}." }

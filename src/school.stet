@@ -1,6 +1,6 @@
 // The state that all connections share: the rooms, and what each player has yet to be sent. A
 // change runs on a draft, so a panic in one room's rules leaves the others playing.
-import shared_state { SharedState, Table, Tx, Visitor }
+import shared_state { PriorityQueue, SharedState, Table, Tx, Visitor }
 import tasks
 import ./command { Address, Command }
 import ./post { Post }
@@ -8,20 +8,35 @@ import ./room { JoinRefusal, Room }
 
 const max_outbox_size = 256 << 10  // A player who falls further behind than this is disconnected.
 const letter_posted = tasks.Notify.new()
+const alarm_set = tasks.Notify.new()
 
 pub shared port Shared = SharedState<School>
 
 // If `is_last` is set, the connection ends once `text` has been sent.
 pub data Outbox { text: Text = "", is_last: Bool = false }
 
-pub type School { rooms: Table<Text, Room> = Table(), outboxes: Table<Address, Outbox> = Table() }
+// When a room's phase ends, and the room's name.
+type Alarm = (MonotonicTime, Text)
+
+pub type School {
+  beat: Duration,
+  rooms: Table<Text, Room> = Table(),
+  outboxes: Table<Address, Outbox> = Table(),
+  deadlines: Table<Text, MonotonicTime> = Table(),
+  // One that's no longer in `deadlines` is ignored.
+  alarms: PriorityQueue<Alarm> = PriorityQueue(),
+}
 
 fn School.visit_tables(edit self, edit visitor: Visitor) {
   @rooms.visit(edit visitor)
   @outboxes.visit(edit visitor)
+  @deadlines.visit(edit visitor)
+  @alarms.visit(edit visitor)
 }
 
-pub fn new() -> SharedState<School> { shared_state.new(School {}, School.visit_tables) }
+pub fn new(beat: Duration) -> SharedState<School> {
+  shared_state.new(School { beat }, School.visit_tables)
+}
 
 // Wakes a player's connection when there's something in their outbox.
 pub fn doorbell(address: Address) -> tasks.Notify {
@@ -39,7 +54,11 @@ pub fn School.leave(edit self, edit tx: Tx, address: Address) {
   var post = Post {}
   edit room = @rooms.at_to_edit(address.room)
   room.leave(edit post, address.name)
-  if room.members.is_empty() { @rooms.remove(address.room) }
+  if room.members.is_empty() {
+    @rooms.remove(address.room)
+    @deadlines.remove(address.room)
+  }
+
   @outboxes.remove(address)
   @deliver(edit tx, address.room, post)
 }
@@ -62,6 +81,56 @@ fn School.deliver(edit self, edit tx: Tx, room_name: Str, post: Post) {
     @outboxes.at_to_edit(address).add(letter.text)
     tx.wake_all(doorbell(address))
   }
+
+  if post.alarm is some(beats) {
+    deadline = Clock.monotonic() + @beat * beats
+    @deadlines.put(room_name, deadline)
+    @alarms.push((deadline, room_name))
+    tx.wake_all(alarm_set)
+  }
+}
+
+// Ends each room's phases on time, until the server stops.
+pub fn keep_time() {
+  while not tasks.is_canceled() {
+    next = next_deadline()
+    time_left = if next is some(deadline) { deadline - Clock.monotonic() } else { forever }
+    if time_left > 0s {
+      _ = alarm_set.wait_until(time_left, () => next_deadline() != next)
+      continue
+    }
+
+    alarm =
+      shared_state.change(Shared, (school, _) => school.alarms.pop()) else panic("an alarm is due")
+    tasks.isolated(
+      () => shared_state.change(Shared, (school, tx) => school.ring(edit tx, alarm))
+    ) catch why {
+      Log.line("a game failed: {why}")
+      shared_state.change(Shared, (school, tx) => school.abandon_game(edit tx, alarm.1))
+    }
+  }
+}
+
+fn next_deadline() -> MonotonicTime? {
+  shared_state.read(Shared, school => school.alarms.first().map(alarm => alarm.0))
+}
+
+fn School.ring(edit self, edit tx: Tx, alarm: Alarm) {
+  (deadline, room_name) = alarm
+  if @deadlines.get(room_name) != deadline { return }
+
+  var post = Post {}
+  @deadlines.remove(room_name)
+  @rooms.at_to_edit(room_name).ring(edit post)
+  @deliver(edit tx, room_name, post)
+}
+
+fn School.abandon_game(edit self, edit tx: Tx, room_name: Str) {
+  var post = Post {}
+  edit room = @rooms.get_to_edit(room_name) else return
+  room.abandon_game(edit post)
+  @deadlines.remove(room_name)
+  @deliver(edit tx, room_name, post)
 }
 
 fn Outbox.add(edit self, text: Str) {

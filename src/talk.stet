@@ -38,7 +38,7 @@ pub fn handle_connection(edit connection: listener.Connection) {
 
     line = next_line(edit connection, member.address) else continue
     match command.parse(line) {
-      none => connection.send("Pardon?\n")
+      none => connection.send("Pardon? For the commands, type: help\n")
       some(:quit) => return connection.send("Goodbye. You'll be back.\n")
       some(typed) =>
         shared_state.change(Shared, (state, tx) => state.obey(edit tx, member.address, typed))
