@@ -7,6 +7,7 @@ import ./computer
 import ./lesson { Lesson, Refusal, Seat, last_turn }
 import ./names { listed }
 import ./narration
+import ./notebook
 import ./post { Post }
 import ./register { Register }
 import ./scoring
@@ -215,8 +216,11 @@ fn Game.announce(self, edit post: Post, audience: [Text]) {
 
 // Points are awarded only at the bell, since a running score would show who had answered.
 fn Game.end_lesson(edit self, edit post: Post, audience: [Text]) {
+  require @lesson.phase is :over
+
+  page = notebook.write(@lesson, @register.names)
   for seat in 0..@lesson.class_size { @register.award(seat, scoring.points(@lesson, seat)) }
-  post.tell_all(audience, "\nTHE BELL RINGS.\n\n{@scoreboard()}")
+  post.tell_all(audience, "\nTHE BELL RINGS.\n\n{page}\n{@scoreboard()}")
   if @register.has_everyone_taught() {
     post.tell_all(audience, "SCHOOL'S OUT. Top of the class: {listed(@register.leaders())}.")
   } else {

@@ -46,7 +46,11 @@ test "a game ends though nobody types, and everyone has had one lesson" (seed: u
   }
 
   text = post.text_for("Sub")
-  for name in game.register.names { expect text.count("\n{name} is in charge of") == 1 }
+  for name in game.register.names {
+    expect text.count("\n{name} is in charge of") == 1
+    expect text.count("NOTEBOOK OF {name.upper_ascii()}\n") == 1
+  }
+
   expect text.count("The substitute calls") == 50
   expect text.contains("SCHOOL'S OUT.")
 }
