@@ -7,7 +7,7 @@ const default_room = "1a"
 // A player's name and their room, which together identify a connection.
 pub data Address { name: Text, room: Text }
 
-pub type Move = fly(Length) | here | call(Text) | turn
+pub type Move = fly(Length) | here | call(Text) | turn | ready
 pub type Command = start | move(Move) | who | help | quit
 
 // Reads a player's first line, which is NAME or NAME ROOM.
@@ -30,6 +30,7 @@ pub fn parse(line: Str) -> Command? {
     ["here"] | ["here!"] => :move(:here)
     ["call", name] => :move(:call(try names.parse(name)))
     ["turn"] | ["turn", "around"] => :move(:turn)
+    ["ready"] => :move(:ready)
     ["who"] => :who
     ["help"] => :help
     ["quit"] => :quit

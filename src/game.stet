@@ -24,6 +24,7 @@ pub type Game {
   register: Register,
   lesson: Lesson,
   players: List<Text>,  // the people who are playing this lesson. The computer has the other seats.
+  ready: Set<Text> = Set(),  // who has finished with the notebook
   rng: Rng,
 }
 
@@ -75,9 +76,23 @@ pub fn Game.play(edit self, edit post: Post, audience: [Text], name: Str, move: 
         @call(edit post, audience, pupil)
       }
       :turn => @turn_around(edit post, audience)
+      :ready => @finish_reading(edit post, name)
     }
   } catch refusal {
     post.tell(name, narration.explain(refusal))
+  }
+}
+
+// The break ends early once every player is ready.
+fn Game.finish_reading(edit self, edit post: Post, name: Str) fails Refusal {
+  if @lesson.phase is not :over { fail Refusal.not_now }
+
+  @ready.add(name)
+  readers = @players.filter(player => not @ready.has(player))
+  if readers.is_empty() {
+    post.alarm = 0
+  } else {
+    post.tell(name, "Still reading: {listed(readers)}.")
   }
 }
 
@@ -91,6 +106,7 @@ pub fn Game.ring(edit self, edit post: Post, audience: [Text]) {
       :calling => @act_for_substitute(edit post, audience)
       :answering(called) => @close_roll(edit post, audience, called)
       :over => {
+        @ready = Set()
         @register.hand_over()
         for name in audience { @register.admit(name) }
         @players = audience.filter(name => @register.seat_of(name) is not none)
@@ -228,6 +244,7 @@ fn Game.end_lesson(edit self, edit post: Post, audience: [Text]) {
       audience,
       "After the break, {@register.names[@register.in_charge + 1]} is in charge.",
     )
+    post.tell_all(@players, "> When you've read enough, type: ready")
     post.alarm = break_beats
   }
 }

@@ -85,3 +85,20 @@ test "a pupil who answers and then leaves is still one voice" {
   game.ring(edit post, five)
   expect game.lesson.rolls[0].voices == [1]
 }
+
+test "each break is cut short only when every player is ready" {
+  people = five[..2]
+  var post = Post {}
+  var game = Game.start(edit post, people, random.new(1))
+  for _ in 0..2 {
+    game.play(edit post, people, "Ann", :ready)  // This is too early to count.
+    while game.lesson.phase is not :over { game.ring(edit post, people) }
+    game.play(edit post, people, "Sub", :ready)
+    game.play(edit post, people, "Sub", :ready)
+    expect post.alarm == 40
+    expect post.text_for("Sub").ends_with("Still reading: Ann.\n")
+    game.play(edit post, people, "Ann", :ready)
+    expect post.alarm == 0
+    game.ring(edit post, people)
+  }
+}
