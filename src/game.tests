@@ -1,3 +1,5 @@
+import ./lesson { Length }
+
 const five: List<Text> = ["Sub", "Ann", "Bo", "Cy", "Di"]
 
 type Count = Int where 1 <= it <= 5
@@ -101,4 +103,65 @@ test "each break is cut short only when every player is ready" {
     expect post.alarm == 0
     game.ring(edit post, people)
   }
+}
+
+type Pupil = Int where 1 <= it <= 4
+
+// What happens in one turn. Those who are seated answer in the order of their seats, starting from
+// `first_voice`, until there are `voice_count` voices.
+data Plan {
+  flights: [Length?; 4],
+  looks: Bool,
+  called: Pupil,
+  voice_count: u8,
+  first_voice: Pupil,
+  other_first_voice: Pupil,
+}
+
+// Plays a lesson, and returns what the substitute and a listener are sent up to the bell, with the
+// alarm that follows each step.
+fn overheard(plans: [Plan], use_other_voices: Bool) -> List<(Text, Text, Size?)> {
+  audience = five + ["Late"]
+  var log = List<(Text, Text, Size?)>(), post = Post {}
+  var game = Game.start(edit post, five, random.new(1))
+  for plan in plans {
+    for at, flight in plan.flights {
+      if flight is some(length) { game.play(edit post, audience, five[at + 1], :fly(length)) }
+    }
+
+    game.ring(edit post, audience)
+    if plan.looks { game.play(edit post, audience, "Sub", :turn) }
+    game.play(edit post, audience, "Sub", :call(five[plan.called]))
+    first = if use_other_voices { plan.other_first_voice } else { plan.first_voice }
+    for offset in 0..4 {
+      if game.lesson.voices.size == plan.voice_count % 3 { break }
+      game.play(edit post, audience, five[1 + (first + offset) % 4], :here)
+    }
+
+    log.push((post.text_for("Sub"), post.text_for("Late"), post.alarm))
+    post = Post {}
+    game.ring(edit post, audience)
+  }
+
+  expect game.lesson.phase is :over
+  until_bell = post.text_for("Sub").cut_text("THE BELL RINGS").0
+  log.push((until_bell, post.text_for("Late").cut_text("THE BELL RINGS").0, post.alarm))
+  log
+}
+
+test "the substitute is sent the same words at the same times, whoever answers" (
+  plans: [Plan; 10],
+) {
+  expect overheard(plans, false) == overheard(plans, true)
+}
+
+test "a pupil's moves are told to nobody else, and don't move the clock" (length: Length) {
+  var post = Post {}
+  var game = Game.start(edit post, five, random.new(1))
+  move = each(Move.fly(length), Move.here, Move.turn, Move.call("Bo"), Move.ready)
+  for _ in 0..each(0..3) { game.ring(edit post, five) }
+  post = Post {}
+  game.play(edit post, five, "Ann", move)
+  expect post.letters.map(letter => letter.to) == ["Ann"]
+  expect post.alarm is none
 }
