@@ -1,0 +1,63 @@
+// Plays whole games against the built server, at a thousand times the usual pace: the largest class
+// with the longest names, and beside it two hundred rooms with one person in each.
+import exec
+import net
+import settings
+import tasks
+import unix
+
+const class_size = 30
+const small_rooms = 200
+
+fn main() {
+  program = Env.get("PROGRAM") else panic("PROGRAM isn't set")
+  port = settings.port("PORT") else panic("PORT isn't set")
+  command = exec.any_program(program, ["--listen", "127.0.0.1:{port}", "--beat", "1ms"])
+  :started(server) = exec.start(command, exec.Start { output: :pipe, error: :inherit })
+    else panic("the server didn't start")
+  if Exec.stream(server, :output)?.next() is none { panic("the server didn't start") }
+
+  var clients = List<net.Conn>()
+  for i in 0..class_size {
+    clients.push(join(port, "{"𠀀".repeat(18)}{i.zero_pad(2)} hall"))
+  }
+
+  for i in 0..small_rooms { clients.push(join(port, "ann room{i}")) }
+  for client in clients[class_size - 1..] { client.add("start\n".bytes) }
+
+  notebooks = tasks.map_index(clients.size, i => play(clients[i]).count("THE ATTENDANCE NOTEBOOK"))
+  if notebooks != List.filled(class_size, class_size) + List.filled(small_rooms, 5) {
+    panic("a player missed a lesson")
+  }
+
+  // On Windows, :term is a kill.
+  stopped = exec.stop(server, :term, 10s)
+  if stopped is not :exited(0) and Process.system() is not :windows {
+    panic("the server didn't stop cleanly")
+  }
+}
+
+fn join(port: net.Port, name_and_room: Str) -> net.Conn {
+  client = net.connect("127.0.0.1", port)
+  client.add("{name_and_room}\n".bytes)
+  var received = List<u8>()
+  while not received.contains("type: start") {
+    received.extend(client.next() else panic("a player was turned away"))
+  }
+
+  client
+}
+
+// Flies and answers at every chance, which makes for the longest notebooks. Returns all that
+// arrived.
+fn play(client: net.Conn) -> Text {
+  var received = List<u8>()
+  while not received.ends_with("To play again, type: start\n") {
+    chunk = client.next() else panic("a player was disconnected")
+    if chunk.contains("fly TURNS") and Random.below(4) > 0 { client.add("fly 1\n".bytes) }
+    if chunk.contains("type: here") { client.add("here\n".bytes) }
+    received.extend(chunk)
+  }
+
+  received.utf8_lossy()
+}
