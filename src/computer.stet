@@ -5,10 +5,10 @@ import ./lesson { Length, Seat, Sound }
 // Each has habits that people can learn. `daring` is the chance of leaving on a turn, and
 // `eagerness` is how readily they answer for someone else, where an average pupil has 2.
 pub table Character | title: Str | daring: F64 | longest_flight: Length | eagerness: F64 {
-  wattle            | "Wattle"   | 0.15        | 2                      | 9.0
-  mulga             | "Mulga"    | 0.55        | 6                      | 0.7
-  myrtle            | "Myrtle"   | 0.35        | 4                      | 2.0
-  ash               | "Ash"      | 0.50        | 3                      | 1.2
+  wattle            | "Wattle"   | 0.12        | 2                      | 9.0
+  mulga             | "Mulga"    | 0.40        | 6                      | 0.7
+  myrtle            | "Myrtle"   | 0.25        | 4                      | 2.0
+  ash               | "Ash"      | 0.35        | 3                      | 1.2
 }
 
 pub fn character_named(name: Str) -> Character? {
@@ -27,7 +27,7 @@ pub fn choose_flight(
   claim if result is some(length) { length <= turns_left }
 
   // Everyone is bolder once the substitute can't turn around.
-  daring = character.daring + if looks_left == 0 { 0.2 } else { 0.0 }
+  daring = character.daring * if looks_left == 0 { 1.5 } else { 1.0 }
   if not rng.chance(daring) { return none }
   rng.between(1, min(character.longest_flight, turns_left))
 }
@@ -53,7 +53,7 @@ pub fn will_turn_around(
     if sound is :look(_) { whooshes = 0 }
   }
 
-  suspicion = if looks_left == 1 and turns_left > 4 { 0.015 } else { 0.05 }
+  suspicion = if looks_left == 1 and turns_left > 4 { 0.02 } else { 0.08 }
   rng.chance(suspicion * F64(whooshes))
 }
 

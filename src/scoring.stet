@@ -1,10 +1,10 @@
 // What a finished lesson is worth to each player.
 import ./lesson { Flight, Length, Lesson, Roll, Seat }
 
-pub const cover_points = 3
-pub const whole_class_points = 10
-pub const chorus_penalty = 2
-pub const catch_points = 3
+pub const cover_points = 2
+pub const whole_class_points = 5
+pub const chorus_penalty = 1
+pub const catch_points = 2
 
 pub fn worth(length: Length) -> Int { length * length }
 

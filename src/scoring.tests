@@ -8,7 +8,7 @@ test "a flight earns its length squared, unless it's caught" {
   lesson.fly(2, 5)
   play_roll(edit lesson, 2, [])
   play_roll(edit lesson, 2, [])
-  expect all_points(lesson) == [3, 16, 0, 0, 0]
+  expect all_points(lesson) == [2, 16, 0, 0, 0]
 }
 
 test "a lone voice is paid only for saving an absentee" {
@@ -17,21 +17,21 @@ test "a lone voice is paid only for saving an absentee" {
   play_roll(edit lesson, 1, [2])
   play_roll(edit lesson, 1, [3])
   play_roll(edit lesson, 4, [4])
-  expect all_points(lesson) == [0, 1, 3, 0, 0]
+  expect all_points(lesson) == [0, 1, 2, 0, 0]
 }
 
 test "a chorus costs everyone in it who wasn't called" {
   var lesson = Lesson.new(5, 0)
   play_roll(edit lesson, 1, [1, 2, 3])
-  expect all_points(lesson) == [0, 0, -2, -2, 0]
+  expect all_points(lesson) == [0, 0, -1, -1, 0]
 }
 
-test "the last pupil in the room earns ten for being the whole class" {
+test "the last pupil in the room earns five for being the whole class" {
   var lesson = Lesson.new(5, 0)
   lesson.fly(1, 2)
   lesson.fly(2, 2)
   lesson.fly(3, 1)
   play_roll(edit lesson, 1, [4])
   play_roll(edit lesson, 2, [4])
-  expect all_points(lesson) == [0, 4, 4, 1, 13]
+  expect all_points(lesson) == [0, 4, 4, 1, 7]
 }
