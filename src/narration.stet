@@ -43,7 +43,7 @@ pub fn window_prompt(lesson: Lesson, pupil: Seat) -> Text {
       "in disgrace"
     }
 
-    return "You're in the air for {turns(flight.return_turn() - lesson.turn)} more, {stake}."
+    return "You're in the air, {stake}. {turns(flight.return_turn() - lesson.turn)} to go."
   }
 
   prompt = "> Sit tight, or type: fly TURNS (up to {lesson.turns_left()})"
@@ -66,7 +66,9 @@ pub fn aside(lesson: Lesson, names: [Text], pupil: Seat) -> Text? {
     :reply(called, verdict) => {
       roll = lesson.rolls.last() else panic("a reply comes from a roll")
       if lesson.flight_on(pupil, roll.turn) is none {
-        return if roll.voices.is_empty() { none } else { "That was {named(names, roll.voices)}." }
+        voices: List<Text> =
+          roll.voices.map(voice => if voice == pupil { "you" } else { names[voice] })
+        return if voices.is_empty() { none } else { "That was {listed(voices)}." }
       }
 
       if called != pupil { return none }

@@ -15,8 +15,9 @@ test "seated pupils see who is out, and hear who answered" {
   lesson.answer(3)
   lesson.close_roll()
   expect aside(lesson, class, 2) == "That was Cy."
+  expect aside(lesson, class, 3) == "That was you."
   expect aside(lesson, class, 1) == "You owe somebody a favor."
-  expect window_prompt(lesson, 1) == "You're in the air for 2 turns more, with 9 points at stake."
+  expect window_prompt(lesson, 1) == "You're in the air, with 9 points at stake. 2 turns to go."
 }
 
 test "a pupil is told once that their flight is lost" {
