@@ -85,6 +85,9 @@ pub type Lesson {
   // Being caught can't be undone.
   claim every method { keeps_catches(old @flights, @flights) }
 
+  // Time moves only when a roll is closed.
+  claim every method except [close_roll] { @turn == old @turn }
+
   // Once a flight has begun, nothing shortens, lengthens or cancels it.
   claim every method { keeps_schedule(old @flights, @flights) }
 
@@ -122,6 +125,10 @@ pub fn Lesson.pupils(self) -> List<Seat> {
 }
 
 pub fn Lesson.is_out(self, seat: Seat) -> Bool {
+  claim result == any flight in @flights {
+    flight.pupil == seat and 0 <= @turn - flight.first_turn < flight.length
+  }
+
   @flights.any(flight => flight.pupil == seat and flight.covers(@turn))
 }
 
@@ -243,6 +250,13 @@ pub fn Lesson.close_roll(edit self) {
       @flights[at] == flight
     }
   }
+
+  // The substitute is told "one voice" exactly when there was one, and "exposed" only of an
+  // absentee.
+  claim @heard.last() is some(:reply(named, heard))
+    and old @phase == :answering(named)
+    and (heard is :one_voice) == (old @voices.size == 1)
+    and (heard is :exposed(_)) == (old @voices.size != 1 and (old self).is_out(named))
 
   claim if old @turn == last_turn { @phase is :over } else { @turn == old @turn + 1 }
 
