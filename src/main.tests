@@ -146,3 +146,11 @@ test "a game ends when its room empties" with scenarios {
     expect receive("bo") == ""
   })
 }
+
+test "a player who stops reading doesn't hold up the class" with scenarios {
+  with_server(() => {
+    start_class()
+    _ = write_bytes_until("bo", "help\n".repeat(1000), 0s, _ => true)
+    expect receive_until("ann", "Turn 3").count("The substitute calls") == 2
+  })
+}

@@ -17,6 +17,7 @@ const welcome = """
 pub const options: listener.Options = listener.Options {
   shutdown_timeout: 4s,
   read_timeout: 60s,
+  memory_per_connection: 320 << 10,  // mostly for a full outbox
   limits: tasks.Limits { cpu: :per_slice(10s), memory: 16 << 20 },
 }
 
