@@ -13,4 +13,19 @@
 4. The substitute turns around at most twice in a lesson, and catches everyone who is out.
 5. A flight that's caught earns me nothing, one that isn't earns its full points, and a longer one earns far more.
 6. Everyone gets exactly one lesson in charge, and computer pupils fill a small class.
-7. Nobody can confer during a roll, or hold up the class by going quiet or leaving.
+7. Nobody learns who else has answered until the time is up, and nobody can hold up the class by going quiet or leaving.
+
+## Other rules
+- A flight has to end by the bell, and its first turn is the one in which it's chosen. A pupil who lands may leave again at once.
+- Pupils see whose seats are empty once the window closes, but never for how long. Seated pupils hear who answered when the time is up. Those in the air wait for the notebook.
+- The substitute can turn around only before calling a name, and once in a turn. They may call any pupil, any number of times. If they call nobody in time, a name is picked for them.
+- A flight is caught only once, but covering for a pupil who has been caught still earns points.
+- Scores appear only at the bell, and can be negative. A tie has several winners.
+- The break lasts 40 seconds, unless every player is ready sooner.
+- People take charge in the order that they joined, and then the computer pupils do. Each of those has its own habits.
+- The computer plays for someone who leaves, including their lesson in charge. A room's game ends when the last person leaves.
+- Someone who arrives during a game hears only what the substitute hears until the next lesson. Then they get the seat that has their name, or a new seat and the last lesson in charge. If the last lesson has begun, or the register has 30 names, they wait for the next game.
+- There's no chat, and there are no passwords. Anyone can enter a room, or take a name that's free.
+- A name is up to 20 letters or digits, and its case doesn't matter. Wattle, Mulga, Myrtle and Ash are the computer's.
+- A connection is closed if it's silent for a minute before giving a name, or falls 256 KB behind. A line over 256 bytes is refused.
+- Nothing is saved, so stopping the server ends its games.
