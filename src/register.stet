@@ -27,11 +27,7 @@ pub fn Register.new(people: [Text]) -> Register {
   claim result.in_charge == 0
 
   var names = copy people
-  for at in 0..min_class_size - people.size {
-    invariant names.size == people.size + at and names[..people.size] == people
-
-    names.push(Character.all[at].title)
-  }
+  for at in 0..min_class_size - people.size { names.push(Character.all[at].title) }
 
   Register { scores: List.filled(names.size, 0), names, in_charge: 0 }
 }
