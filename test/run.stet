@@ -8,6 +8,7 @@ import unix
 
 const class_size = 30
 const small_rooms = 200
+const last_line = "To play again, type: start"
 
 fn main() {
   program = Env.get("PROGRAM") else panic("PROGRAM isn't set")
@@ -52,12 +53,15 @@ fn join(port: net.Port, name_and_room: Str) -> net.Conn {
 // arrived.
 fn play(client: net.Conn) -> Text {
   var received = List<u8>()
-  while not received.ends_with("To play again, type: start\n") {
+  loop {
     chunk = client.next() else panic("a player was disconnected")
     if chunk.contains("fly TURNS") and Random.below(4) > 0 { client.add("fly 1\n".bytes) }
     if chunk.contains("type: here") { client.add("here\n".bytes) }
     received.extend(chunk)
-  }
 
-  received.utf8_lossy()
+    // The game's last line may be split between chunks, or followed by the reply to a late move.
+    if received.last_items(chunk.size + last_line.size).contains(last_line) {
+      return received.utf8_lossy()
+    }
+  }
 }
