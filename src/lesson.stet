@@ -58,6 +58,9 @@ pub type Lesson {
     flight.first_turn <= @turn and flight.first_turn + flight.length <= last_turn + 1
   }
 
+  // Only pupils fly, so a list of the pupils who are out leaves out no flight.
+  claim every flight in @flights { @is_pupil(flight.pupil) }
+
   // Nobody is on two flights at once.
   claim every later in 0..@flights.size {
     every earlier in 0..later {
@@ -105,6 +108,15 @@ spec fn keeps_catches(before: [Flight], after: [Flight]) -> Bool {
   }
 }
 
+// True if `after` is `before` with one more sound.
+pub spec fn adds_a_sound(before: [Sound], after: [Sound]) -> Bool {
+  after.size == before.size + 1 and after[..before.size] == before
+}
+
+spec fn is_airborne(flight: Flight, turn: Int) -> Bool {
+  0 <= turn - flight.first_turn < flight.length
+}
+
 // The first turn on which the pupil is back in their seat.
 pub fn Flight.return_turn(self) -> Int { @first_turn + @length }
 
@@ -121,6 +133,10 @@ pub fn Lesson.new(class_size: Size, substitute: Seat) -> Lesson {
 pub fn Lesson.is_pupil(self, seat: Seat) -> Bool { seat < @class_size and seat != @substitute }
 
 pub fn Lesson.pupils(self) -> List<Seat> {
+  claim every seat: Seat {
+    result.has(seat) == (seat < @class_size and seat != @substitute)
+  }
+
   List.filled_by(@class_size, seat => Seat(seat)).filter(seat => @is_pupil(seat))
 }
 
@@ -169,6 +185,13 @@ pub fn Lesson.fly(edit self, pupil: Seat, length: Length) fails Refusal {
 pub fn Lesson.close_window(edit self) {
   require @phase is :window
 
+  // There's a whoosh for each flight that's in the air now or was last turn, but not both.
+  claim adds_a_sound(old @heard, @heard)
+  claim @heard.last() is some(:whooshes(count))
+    and count
+      == @flights.count(flight => is_airborne(flight, @turn) != is_airborne(flight, @turn - 1))
+  claim self == Lesson { ..old self, heard: @heard, phase: :calling }
+
   departures = @flights.count(flight => flight.first_turn == @turn)
   returns = @flights.count(flight => flight.return_turn() == @turn)
   @heard.push(:whooshes(departures + returns))
@@ -190,6 +213,15 @@ pub fn Lesson.turn_around(edit self) fails Refusal {
     }
   }
 
+  // The names that are announced are those of everyone who is out, and nobody else. They're in the
+  // register's order, which doesn't tell who left first.
+  claim if succeeds {
+    adds_a_sound(old @heard, @heard)
+      and @heard.last() is some(:look(named))
+      and every seat: Seat { named.has(seat) == (old self).is_out(seat) }
+      and every at in 1..named.size { named[at - 1] < named[at] }
+  }
+
   if @looks_left() == 0 { fail Refusal.no_looks_left }
   if @phase is not :calling { fail Refusal.not_now }
   if @looks.has(@turn) { fail Refusal.already_looked }
@@ -202,6 +234,7 @@ pub fn Lesson.turn_around(edit self) fails Refusal {
 pub fn Lesson.call(edit self, pupil: Seat) fails Refusal {
   claim succeeds == (old @phase is :calling and @is_pupil(pupil))
   claim if succeeds { @phase == :answering(pupil) } else { self == old self }
+  claim if succeeds { @heard == old @heard + [:call(pupil)] }
   claim @flights == old @flights
 
   if @phase is not :calling { fail Refusal.not_now }
@@ -257,6 +290,18 @@ pub fn Lesson.close_roll(edit self) {
     and old @phase == :answering(named)
     and (heard is :one_voice) == (old @voices.size == 1)
     and (heard is :exposed(_)) == (old @voices.size != 1 and (old self).is_out(named))
+
+  claim adds_a_sound(old @heard, @heard)
+
+  // The points and the notebook are worked out from this record.
+  claim every called: Seat {
+    if old @phase == :answering(called) {
+      @rolls
+        == old @rolls + [
+          Roll { turn: old @turn, called, was_out: (old self).is_out(called), voices: old @voices },
+        ]
+    }
+  }
 
   claim if old @turn == last_turn { @phase is :over } else { @turn == old @turn + 1 }
 
