@@ -27,6 +27,11 @@ pub type Game {
   ready: Set<Text> = Set(),  // who has finished with the notebook
   rng: Rng,
 }
+  // The lesson is for the whole register, and is taught by the one whose turn it is.
+  claim @lesson.substitute == @register.in_charge and @lesson.class_size == @register.names.size
+
+  // A total changes only when a phase ends.
+  claim every method except [ring, close_roll, end_lesson] { @register == old @register }
 
 pub fn Game.start(edit post: Post, audience: [Text], take rng: Rng) -> Game {
   register = Register.new(audience)
@@ -100,6 +105,13 @@ fn Game.finish_reading(edit self, edit post: Post, name: Str) fails Refusal {
 pub fn Game.ring(edit self, edit post: Post, audience: [Text]) {
   require not @is_over()
 
+  // The bell adds each seat's points for the lesson to its total, and nothing else changes a total.
+  claim if old @lesson.phase is not :over and @lesson.phase is :over {
+    is_paid(old @register.scores, @register.scores, @lesson)
+  } else {
+    every seat, score in @register.scores { score == ((old @register.scores).get(seat) else 0) }
+  }
+
   {
     match @lesson.phase {
       :window => @close_window(edit post, audience)
@@ -116,6 +128,12 @@ pub fn Game.ring(edit self, edit post: Post, audience: [Text]) {
     }
   } catch _ {
     panic("the computer only makes legal moves")
+  }
+}
+
+spec fn is_paid(before: [Int], after: [Int], lesson: Lesson) -> Bool {
+  after.size == before.size and every seat in 0..lesson.class_size {
+    seat < after.size and after[seat] == before[seat] + scoring.points(lesson, seat)
   }
 }
 
@@ -233,6 +251,10 @@ fn Game.announce(self, edit post: Post, audience: [Text]) {
 // Points are awarded only at the bell, since a running score would show who had answered.
 fn Game.end_lesson(edit self, edit post: Post, audience: [Text]) {
   require @lesson.phase is :over
+
+  claim is_paid(old @register.scores, @register.scores, @lesson)
+  claim @lesson == old @lesson and @players == old @players
+  claim @register.names == old @register.names and @register.in_charge == old @register.in_charge
 
   page = notebook.write(@lesson, @register.names)
   for seat in 0..@lesson.class_size { @register.award(seat, scoring.points(@lesson, seat)) }

@@ -165,3 +165,105 @@ test "a pupil's moves are told to nobody else, and don't move the clock" (length
   expect post.letters.map(letter => letter.to) == ["Ann"]
   expect post.alarm is none
 }
+
+const visitors: List<Text> = ["Sub", "Ann", "Bo", "Cy", "Di", "Ed", "Flo"]
+
+// A game in which people come, go and type at random. `post` has what the latest step sent.
+type Rabble { game: Game, audience: List<Text>, post: Post, dice: Rng }
+
+type Step = arrive(Text) | leave(Text) | move(Text, Move) | ring
+
+fn Rabble.new(seed: u64, count: Count) -> Rabble {
+  var post = Post {}
+  game = Game.start(edit post, five[..count], random.stream(seed, 0))
+  Rabble { game, audience: copy five[..count], post, dice: random.stream(seed, 1) }
+}
+
+fn Rabble.choose_step(edit self) -> Step {
+  name = visitors[@dice.below(visitors.size)]
+  if @dice.chance(0.02) {
+    if not @audience.has(name) { return :arrive(name) }
+    if @audience.size > 1 { return :leave(name) }
+  }
+
+  if not @audience.has(name) or @dice.chance(0.1) { return :ring }
+  :move(name, match @dice.below(10) {
+    0 => :fly(@dice.between(1, 10))
+    1 => :fly(@dice.between(1, 3))
+    2..=4 => :here
+    5..=7 => :call(@game.register.names[@dice.below(@game.register.names.size)])
+    8 => :turn
+    else => :ready
+  })
+}
+
+fn Rabble.take_step(edit self, step: Step) {
+  @post = Post {}
+  match step {
+    :arrive(name) => @audience.push(name)
+    :leave(name) => {
+      @audience.retain(member => member != name)
+      @game.leave(name)
+    }
+    :move(name, move) => @game.play(edit @post, @audience, name, move)
+    :ring => @game.ring(edit @post, @audience)
+  }
+}
+
+// README.md's table of points, worked out without src/scoring.stet: for flying, for answering and
+// for catching.
+fn plain_points(lesson: Lesson, seat: Seat) -> [Int; 3] {
+  var flying = 0, answering = 0, catching = 0
+  for flight in lesson.flights {
+    if flight.pupil == seat and flight.caught is none { flying += flight.length * flight.length }
+    if lesson.substitute == seat and flight.caught is not none { catching += 2 }
+  }
+
+  for roll in lesson.rolls {
+    if not roll.voices.has(seat) or roll.called == seat { continue }
+    out = lesson.flights.filter(flight => 0 <= roll.turn - flight.first_turn < flight.length)
+    if roll.voices.size > 1 {
+      answering -= 1
+    } else if out.any(flight => flight.pupil == roll.called) {
+      answering += if out.size == lesson.class_size - 2 { 5 } else { 2 }
+    }
+  }
+
+  [flying, answering, catching]
+}
+
+// Reads the scoreboard at a bell, as a name and four numbers for each row.
+fn scoreboard_in(text: Str) -> List<(Text, List<Int>)> {
+  rest = text.cut_text("total so far\n").1 else panic("there's no scoreboard")
+  rest.cut_text("\n\n").0.lines().map(row => {
+    cells = row.words().list()
+    (Text(cells[0]), cells[1..].map(cell => cell.to_int() else panic("a score is a number")))
+  })
+}
+
+test "each scoreboard adds up all that has been earned, and the highest total wins" (
+  seed: u64,
+  count: Count,
+) {
+  var rabble = Rabble.new(seed, count), totals = Map<Text, Int>()
+  while not rabble.game.is_over() {
+    was_over = rabble.game.lesson.phase is :over
+    rabble.take_step(rabble.choose_step())
+    if was_over or rabble.game.lesson.phase is not :over { continue }
+
+    var rows = List<(Text, List<Int>)>()
+    for seat, name in rabble.game.register.names {
+      points = plain_points(rabble.game.lesson, seat)
+      totals.get_or_insert(name, 0) += points.sum()
+      rows.push((name, [points[0], points[1], points[2], totals[name]]))
+    }
+
+    rows.sort_by(row => -row.1[3])
+    for name in rabble.audience { expect scoreboard_in(rabble.post.text_for(name)) == rows }
+  }
+
+  winners = totals.keys().filter(name => totals[name] == totals.values().max())
+  for name in rabble.audience {
+    expect rabble.post.text_for(name).ends_with("Top of the class: {listed(winners)}.\n")
+  }
+}

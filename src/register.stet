@@ -24,7 +24,7 @@ pub fn Register.new(people: [Text]) -> Register {
   require not people.is_empty()
 
   claim result.names.size == max(people.size, 5) and result.names[..people.size] == people
-  claim result.in_charge == 0
+  claim result.in_charge == 0 and every score in result.scores { score == 0 }
 
   var names = copy people
   for at in 0..min_class_size - people.size { names.push(Character.all[at].title) }
@@ -37,6 +37,11 @@ pub fn Register.seat_of(self, name: Str) -> Seat? { @names.find_where(each => ea
 // Gives a latecomer the last seat, if they have none and there's room.
 pub fn Register.admit(edit self, name: Str) {
   claim @in_charge == old @in_charge
+  claim if not (old @names).has(name) and old @names.size < 30 {
+    @names == old @names + [name] and @scores == old @scores + [0]
+  } else {
+    self == old self
+  }
 
   if @seat_of(name) is none and @names.size < max_class_size {
     @names.push(name)
@@ -45,7 +50,8 @@ pub fn Register.admit(edit self, name: Str) {
 }
 
 pub fn Register.award(edit self, seat: Seat, points: Int) {
-  claim @in_charge == old @in_charge
+  claim @in_charge == old @in_charge and @names == old @names
+  claim @scores == (old @scores).with_item_at(seat, (old @scores)[seat] + points)
 
   @scores[seat] += points
 }
@@ -59,12 +65,19 @@ pub fn Register.has_everyone_taught(self) -> Bool {
 pub fn Register.hand_over(edit self) {
   require not @has_everyone_taught()
 
-  claim @in_charge == old @in_charge + 1
+  claim @in_charge == old @in_charge + 1 and @names == old @names and @scores == old @scores
 
   @in_charge += 1
 }
 
 pub fn Register.leaders(self) -> List<Text> {
+  // The leaders are those whom nobody has outscored.
+  claim every name: Text {
+    result.has(name) == any seat in 0..@names.size {
+      @names[seat] == name and every score in @scores { score <= @scores[seat] }
+    }
+  }
+
   var leaders = List<Text>()
   for seat, name in @names {
     if @scores[seat] == @scores.max() { leaders.push(name) }

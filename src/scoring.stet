@@ -44,6 +44,9 @@ pub fn is_whole_class(lesson: Lesson, roll: Roll) -> Bool {
 }
 
 pub fn answering_points(lesson: Lesson, seat: Seat) -> Int {
+  // Someone who keeps quiet neither gains nor loses.
+  claim if lesson.rolls.all(roll => not roll.voices.has(seat)) { result == 0 }
+
   lesson.rolls.sum(roll => {
     if rescuer(roll) == seat {
       if is_whole_class(lesson, roll) { whole_class_points } else { cover_points }
@@ -56,6 +59,10 @@ pub fn answering_points(lesson: Lesson, seat: Seat) -> Int {
 }
 
 pub fn catching_points(lesson: Lesson, seat: Seat) -> Int {
+  claim result == lesson.flights.sum(flight => {
+    if seat == lesson.substitute and flight.caught is not none { 2 } else { 0 }
+  })
+
   if seat != lesson.substitute { return 0 }
   catch_points * lesson.flights.count(flight => flight.caught is not none)
 }
