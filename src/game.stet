@@ -4,12 +4,12 @@ import random { Rng }
 import unicode
 import ./command { Move }
 import ./computer
-import ./lesson { Lesson, Refusal, Seat, last_turn }
+import ./lesson { Lesson, Refusal, Seat, keeps_catches, keeps_schedule, last_turn }
 import ./names { listed }
 import ./narration
 import ./notebook
 import ./post { Post }
-import ./register { Register }
+import ./register { Register, can_share_a_class }
 import ./scoring
 
 // The window and the answers always take their full time. If they ended once everyone had typed,
@@ -30,10 +30,38 @@ pub type Game {
   // The lesson is for the whole register, and is taught by the one whose turn it is.
   claim @lesson.substitute == @register.in_charge and @lesson.class_size == @register.names.size
 
-  // A total changes only when a phase ends.
+  // Nothing that a person does changes a total, or who is in charge.
   claim every method except [ring, close_roll, end_lesson] { @register == old @register }
 
+  // Until the next person takes charge, the lesson is never wound back or replaced.
+  claim every method {
+    if @register.in_charge == old @register.in_charge {
+      progress(old @lesson) <= progress(@lesson)
+        and keeps_schedule(old @lesson.flights, @lesson.flights)
+        and keeps_catches(old @lesson.flights, @lesson.flights)
+        and old @lesson.looks.size <= @lesson.looks.size
+    }
+  }
+
+// How many phases have ended, counting a look as one. It's at most 32, at the bell.
+spec fn progress(lesson: Lesson) -> Int {
+  in_this_turn = match lesson.phase {
+    :window | :over => 0
+    :calling => 1
+    :answering(_) => 2
+  }
+
+  3 * lesson.rolls.size + in_this_turn + lesson.looks.size
+}
+
 pub fn Game.start(edit post: Post, audience: [Text], take rng: Rng) -> Game {
+  proved require can_share_a_class(audience)
+
+  claim result.register.names[..audience.size] == audience
+  claim every score in result.register.scores { score == 0 }
+  claim result.register.in_charge == 0 and progress(result.lesson) == 0
+  claim post.alarm is not none
+
   register = Register.new(audience)
   var game = Game { lesson: next_lesson(register), register, players: copy audience, rng }
   game.begin_lesson(edit post, audience)
@@ -46,7 +74,11 @@ fn next_lesson(register: Register) -> Lesson {
   Lesson.new(register.names.size, register.in_charge)
 }
 
-pub fn Game.is_over(self) -> Bool { @lesson.phase is :over and @register.has_everyone_taught() }
+pub fn Game.is_over(self) -> Bool {
+  claim result == (@lesson.rolls.size == 10 and @lesson.substitute == @register.names.size - 1)
+
+  @lesson.phase is :over and @register.has_everyone_taught()
+}
 
 // The computer takes over. Someone who returns under that name only listens until the next lesson,
 // so that the substitute can't use a second connection to look out of a vacant seat.
@@ -59,6 +91,11 @@ fn Game.seat_played_by(self, name: Str) -> Seat? {
 fn Game.is_computer(self, seat: Seat) -> Bool { not @players.has(@register.names[seat]) }
 
 pub fn Game.play(edit self, edit post: Post, audience: [Text], name: Str, move: Move) {
+  // A move can't put off the alarm. It sets a new one only by ending a phase or a break.
+  claim post.alarm == old post.alarm
+    or (old @lesson.phase is :calling and @lesson.phase is :answering(_) and post.alarm == 4)
+    or (old @lesson.phase is :over and post.alarm == 0)
+
   seat = @seat_played_by(name) else return post.tell(name, "You're only listening for now.")
   if move is :call(_) | :turn and seat != @lesson.substitute {
     return post.tell(name, "Only the substitute can do that.")
@@ -104,6 +141,17 @@ fn Game.finish_reading(edit self, edit post: Post, name: Str) fails Refusal {
 // Ends the current phase, whose time is up.
 pub fn Game.ring(edit self, edit post: Post, audience: [Text]) {
   require not @is_over()
+
+  // The next seat takes charge after a break, and at no other time. Any other alarm moves the
+  // lesson on, and there's always another until the game is over.
+  claim if old @lesson.phase is :over {
+    @register.in_charge == old @register.in_charge + 1 and progress(@lesson) == 0
+  } else {
+    @register.in_charge == old @register.in_charge and progress(@lesson) > progress(old @lesson)
+  }
+
+  claim (old @register.names).is_prefix_of(@register.names)
+  claim @is_over() or post.alarm is not none
 
   // The bell adds each seat's points for the lesson to its total, and nothing else changes a total.
   claim if old @lesson.phase is not :over and @lesson.phase is :over {

@@ -1,6 +1,7 @@
 import ./lesson { Length }
 
 const five: List<Text> = ["Sub", "Ann", "Bo", "Cy", "Di"]
+const computers: List<Text> = ["Wattle", "Mulga", "Myrtle", "Ash"]
 
 type Count = Int where 1 <= it <= 5
 
@@ -266,4 +267,52 @@ test "each scoreboard adds up all that has been earned, and the highest total wi
   for name in rabble.audience {
     expect rabble.post.text_for(name).ends_with("Top of the class: {listed(winners)}.\n")
   }
+}
+
+test "everyone with a seat has one lesson in charge, whoever types, leaves, returns or is late" (
+  seed: u64,
+  count: Count,
+) {
+  var rabble = Rabble.new(seed, count)
+  var owed = five[..count] + computers[..5 - count]
+  var text = rabble.post.text_for("Sub")
+  while not rabble.game.is_over() {
+    step = rabble.choose_step()
+    is_next_lesson = step is :ring and rabble.game.lesson.phase is :over
+    rabble.take_step(step)
+    text.add(rabble.post.text_for(rabble.audience[0]))
+
+    // Everyone who is there when a lesson begins plays in it, and is owed one of their own.
+    if is_next_lesson {
+      for name in rabble.audience { owed.push_unique(name) }
+      expect rabble.game.players == rabble.audience
+    }
+  }
+
+  lessons = text.split_text("===== LESSON ").list()[1..]
+  expect lessons.size == owed.size
+  for at, name in owed {
+    expect lessons[at].starts_with("{at + 1} OF ")
+    expect lessons[at].contains("\n{name} is in charge of ")
+    expect lessons[at].count("The substitute calls") == 10
+    expect lessons[at].count("NOTEBOOK OF {name.upper_ascii()}\n") == 1
+  }
+}
+
+test "someone who arrives in the last lesson, or finds the register full, only listens" {
+  people = List.filled_by(each(5, 30), at => "P{at}")
+  var post = Post {}
+  var game = Game.start(edit post, people, random.new(1))
+  arrives_in = if people.size == 30 { 0 } else { 4 }
+  while game.register.in_charge < arrives_in { game.ring(edit post, people) }
+
+  audience = people + ["Late"]
+  while not game.is_over() and game.register.in_charge < arrives_in + 2 {
+    game.ring(edit post, audience)
+    post = Post {}
+    game.play(edit post, audience, "Late", :here)
+    expect post.text_for("Late") == "You're only listening for now.\n"
+  }
+
+  expect game.register.names == people
 }

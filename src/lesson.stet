@@ -88,13 +88,16 @@ pub type Lesson {
   // Being caught can't be undone.
   claim every method { keeps_catches(old @flights, @flights) }
 
+  // The bell rings after ten rolls, and never sooner.
+  claim @rolls.size == if @phase is :over { 10 } else { @turn - 1 }
+
   // Time moves only when a roll is closed.
   claim every method except [close_roll] { @turn == old @turn }
 
   // Once a flight has begun, nothing shortens, lengthens or cancels it.
   claim every method { keeps_schedule(old @flights, @flights) }
 
-spec fn keeps_schedule(before: [Flight], after: [Flight]) -> Bool {
+pub spec fn keeps_schedule(before: [Flight], after: [Flight]) -> Bool {
   before.size <= after.size and every at in 0..before.size {
     after[at].pupil == before[at].pupil
       and after[at].first_turn == before[at].first_turn
@@ -102,7 +105,7 @@ spec fn keeps_schedule(before: [Flight], after: [Flight]) -> Bool {
   }
 }
 
-spec fn keeps_catches(before: [Flight], after: [Flight]) -> Bool {
+pub spec fn keeps_catches(before: [Flight], after: [Flight]) -> Bool {
   before.size <= after.size and every at in 0..before.size {
     before[at].caught is none or after[at].caught == before[at].caught
   }

@@ -13,6 +13,9 @@ pub type Register {
 }
   claim 5 <= @names.size and @scores.size == @names.size and @in_charge < @names.size
 
+  // Nobody has two seats, which would give them two lessons in charge.
+  claim are_different(@names)
+
   // Nobody loses their seat, and the lesson in charge never skips a seat or goes back.
   claim every method {
     old @names.size <= @names.size
@@ -20,8 +23,22 @@ pub type Register {
       and old @in_charge <= @in_charge <= old @in_charge + 1
   }
 
+pub spec fn are_different(names: [Text]) -> Bool {
+  every later in 0..names.size {
+    every earlier in 0..later { names[earlier] != names[later] }
+  }
+}
+
+// True if no two people have the same name, and none has a computer pupil's.
+pub spec fn can_share_a_class(people: [Text]) -> Bool {
+  are_different(people) and every name in people {
+    every character: Character { name != character.title }
+  }
+}
+
 pub fn Register.new(people: [Text]) -> Register {
   require not people.is_empty()
+  proved require can_share_a_class(people)
 
   claim result.names.size == max(people.size, 5) and result.names[..people.size] == people
   claim result.in_charge == 0 and every score in result.scores { score == 0 }

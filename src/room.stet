@@ -5,7 +5,7 @@ import ./computer
 import ./game { Game }
 import ./names
 import ./post { Post }
-import ./register { max_class_size }
+import ./register { can_share_a_class, max_class_size }
 import ./scoring { catch_points, chorus_penalty, cover_points, whole_class_points }
 
 const start_prompt = "> When everyone is here, type: start"
@@ -28,6 +28,8 @@ const rules: Text = """
   """
 
 pub type Room { pub readonly members: List<Text> = [], game: Game? = none }
+  claim can_share_a_class(@members)
+
 pub type JoinRefusal = name_taken | room_full
 
 pub fn Room.new() -> Room { Room {} }
