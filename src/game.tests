@@ -1,4 +1,4 @@
-import ./lesson { Length }
+import ./lesson { Length, Phase, Sound, Turn }
 
 const five: List<Text> = ["Sub", "Ann", "Bo", "Cy", "Di"]
 const computers: List<Text> = ["Wattle", "Mulga", "Myrtle", "Ash"]
@@ -154,6 +154,61 @@ test "the substitute is sent the same words at the same times, whoever answers" 
   plans: [Plan; 10],
 ) {
   expect overheard(plans, false) == overheard(plans, true)
+}
+
+// One turn of a lesson in which nobody is found out, since Di stays behind and answers to every
+// name. If `called` is none, the substitute dithers.
+data QuietTurn { flights: [Length?; 3], called: Pupil? }
+
+// Returns what the substitute and a listener are sent at each step before the bell, and the alarm.
+// `flyers` says who takes each of a turn's three flights.
+fn overheard_flights(turns: [QuietTurn], flyers: [Text]) -> List<(Text, Text, Size?)> {
+  audience = five + ["Late"]
+  var log = List<(Text, Text, Size?)>(), post = Post {}
+  var game = Game.start(edit post, five, random.new(1))
+  for turn in turns {
+    var steps = List<Step>()
+    for at, flight in turn.flights {
+      if flight is some(length) { steps.push(:move(flyers[at], :fly(length))) }
+    }
+
+    call: Step = if turn.called is some(pupil) { :move("Sub", :call(five[pupil])) } else { :ring }
+    for step in steps + [:ring, call, :move("Di", :here), :ring] {
+      post = Post {}
+      if step is :move(name, move) {
+        game.play(edit post, audience, name, move)
+      } else {
+        game.ring(edit post, audience)
+      }
+
+      until_bell = post.text_for("Sub").cut_text("THE BELL RINGS").0
+      log.push((until_bell, post.text_for("Late").cut_text("THE BELL RINGS").0, post.alarm))
+    }
+  }
+
+  expect game.lesson.phase is :over
+  log
+}
+
+test "the substitute is sent the same words at the same times, whoever flies" (
+  turns: [QuietTurn; 10],
+  seed: u64,
+) {
+  var flyers = copy five[1..4], rng = random.new(seed)
+  rng.shuffle(edit flyers)
+  expect overheard_flights(turns, flyers) == overheard_flights(turns, five[1..4])
+}
+
+test "a pupil who answers can't tell whether anyone else has" {
+  var post = Post {}
+  var game = Game.start(edit post, five, random.new(1))
+  game.play(edit post, five, "Ann", :fly(1))
+  game.ring(edit post, five)
+  game.play(edit post, five, "Sub", :call(each("Ann", "Bo", "Cy")))
+  for name in five[3..each(3..=5)] { game.play(edit post, five, name, :here) }
+  post = Post {}
+  game.play(edit post, five, "Bo", :here)
+  expect post.text_for("Bo") == "You say \"here\", and hope.\n"
 }
 
 test "a pupil's moves are told to nobody else, and don't move the clock" (length: Length) {
@@ -315,4 +370,108 @@ test "someone who arrives in the last lesson, or finds the register full, only l
   }
 
   expect game.register.names == people
+}
+
+// All that someone who faces the blackboard may know. It has no flights and no voices.
+data Blackboard {
+  names: List<Text>,
+  players: List<Text>,
+  substitute: Seat,
+  turn: Int,
+  phase: Phase,
+  looks: List<Turn>,
+  heard: List<Sound>,
+}
+
+fn Game.blackboard(self) -> Blackboard {
+  Blackboard {
+    names: @register.names,
+    players: @players,
+    substitute: @lesson.substitute,
+    turn: @lesson.turn,
+    phase: @lesson.phase,
+    looks: @lesson.looks,
+    heard: @lesson.heard,
+  }
+}
+
+fn Blackboard.is_teaching(self, name: Str) -> Bool {
+  @players.has(name) and @names[@substitute] == name
+}
+
+// What the substitute is told about a move of theirs that makes no sound.
+fn Blackboard.refusal(self, move: Move) -> Str {
+  match move {
+    :fly(_) | :here => "The substitute isn't a pupil."
+    :turn if @looks.size == 2 => "You've already turned around twice."
+    :turn if @phase is :calling => "You've only just looked."
+    :call(_) if @phase is :calling => "The substitute isn't a pupil."
+    :turn | :call(_) | :ready => "This isn't the moment for that."
+  }
+}
+
+// Every word that a step should send to the substitute, or to someone who is only listening.
+fn script(before: Blackboard, after: Blackboard, step: Step, name: Str) -> Text {
+  is_teaching = before.is_teaching(name)
+  if after.heard == before.heard {
+    :move(mover, move) = step else return ""
+    if mover != name { return "" }
+    return if is_teaching { "{before.refusal(move)}\n" } else { "You're only listening for now.\n" }
+  }
+
+  var text = ""
+  if is_teaching and step is :ring and before.phase is :calling {
+    text.add("You dither, and read out the first name you see.\n")
+  }
+
+  for sound in after.heard[before.heard.size..] {
+    text.add("{narration.describe(sound, after.names)}\n")
+  }
+
+  looks_left = 2 - after.looks.size
+  if is_teaching and after.phase is :calling {
+    pupils = after.names.filter(other => other != name)
+    may_look = looks_left > 0 and not after.looks.has(after.turn)
+    text.add("{narration.substitute_prompt(pupils, may_look, looks_left)}\n")
+  }
+
+  if after.phase is :window {
+    looks = looks_left.with_noun("look", "looks")
+    text.add("\n--- Turn {after.turn} of 10. The substitute has {looks} left. ---\n")
+    if is_teaching { text.add("You write on the blackboard, and listen.\n") }
+  }
+
+  text
+}
+
+// The alarm that a step should set.
+fn timetable(before: Blackboard, after: Blackboard, step: Step) -> Size? {
+  if after.phase == before.phase and step is not :ring { return none }
+  match after.phase {
+    :window => 7
+    :calling => if after.players.has(after.names[after.substitute]) { 12 } else { 3 }
+    :answering(_) => 4
+    :over => panic("the bell has rung")
+  }
+}
+
+test "whoever plays, the substitute's words and times follow from the blackboard alone" (
+  seed: u64,
+  count: Count,
+) {
+  var rabble = Rabble.new(seed, count)
+  while not rabble.game.is_over() {
+    before = rabble.game.blackboard()
+    step = rabble.choose_step()
+    rabble.take_step(step)
+    after = rabble.game.blackboard()
+    if before.phase is :over or after.phase is :over { continue }
+
+    expect rabble.post.alarm == timetable(before, after, step)
+    for name in rabble.audience {
+      if after.is_teaching(name) or not after.players.has(name) {
+        expect rabble.post.text_for(name) == script(before, after, step, name)
+      }
+    }
+  }
 }

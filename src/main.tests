@@ -98,6 +98,33 @@ test "pupils who answer at the same moment expose the absentee" with scenarios {
   })
 }
 
+test "the substitute's connection carries the same words, whoever flies and answers"
+    with scenarios {
+  with_server(() => {
+    start_class()
+    (flyer, voice) = each(("ann", "bo"), ("ann", "cy"), ("bo", "ann"), ("cy", "di"))
+    _ = send(flyer, "fly 1\n")
+    var text = send("sub", "who\n") + receive_until("sub", "call NAME")
+    text.add(send("sub", "call ann\n"))
+    _ = send(voice, "here\n")
+    text.add(send("sub", "who\n") + receive_until("sub", "call NAME"))
+    expect text == """
+      In the room: Sub, Ann, Bo, Cy and Di.
+      Whoosh. (1)
+      > Type: call NAME (Ann, Bo, Cy, Di). Or first: turn (2 left)
+      The substitute calls: "Ann?"
+      In the room: Sub, Ann, Bo, Cy and Di.
+      "Here!" One voice. Ann is marked present.
+
+      --- Turn 2 of 10. The substitute has 2 looks left. ---
+      You write on the blackboard, and listen.
+      Whoosh. (1)
+      > Type: call NAME (Ann, Bo, Cy, Di). Or first: turn (2 left)
+
+      """
+  })
+}
+
 test "each phase lasts its time, and a call replaces the substitute's deadline" with scenarios {
   with_server(() => {
     start_class()
