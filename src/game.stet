@@ -2,14 +2,15 @@
 // who is told what. `audience` is everyone who is connected to the room.
 import random { Rng }
 import unicode
+import ./blackboard { blackboard_of }
 import ./command { Move }
 import ./computer
-import ./lesson { Lesson, Refusal, Seat, keeps_catches, keeps_schedule, last_turn }
+import ./lesson { Lesson, Refusal, Seat, keeps_catches, keeps_schedule }
 import ./names { listed }
 import ./narration
 import ./notebook
-import ./post { Post }
-import ./register { Register, can_share_a_class }
+import ./post { Post, as_line }
+import ./register { Register, are_different, can_share_a_class }
 import ./scoring
 
 // The window and the answers always take their full time. If they ended once everyone had typed,
@@ -29,6 +30,8 @@ pub type Game {
 }
   // The lesson is for the whole register, and is taught by the one whose turn it is.
   claim @lesson.substitute == @register.in_charge and @lesson.class_size == @register.names.size
+
+  claim are_different(@players)
 
   // Nothing that a person does changes a total, or who is in charge.
   claim every method except [ring, close_roll, end_lesson] { @register == old @register }
@@ -53,6 +56,13 @@ spec fn progress(lesson: Lesson) -> Int {
 
   3 * lesson.rolls.size + in_this_turn + lesson.looks.size
 }
+
+// True of the substitute, and of anyone who is only listening.
+spec fn Game.faces_blackboard(self, name: Str) -> Bool {
+  not @players.has(name) or @register.names.get(@lesson.substitute) == name
+}
+
+spec fn Game.board(self) -> blackboard.Blackboard { blackboard_of(@lesson, @register.names) }
 
 pub fn Game.start(edit post: Post, audience: [Text], take rng: Rng) -> Game {
   proved require can_share_a_class(audience)
@@ -91,12 +101,35 @@ fn Game.seat_played_by(self, name: Str) -> Seat? {
 fn Game.is_computer(self, seat: Seat) -> Bool { not @players.has(@register.names[seat]) }
 
 pub fn Game.play(edit self, edit post: Post, audience: [Text], name: Str, move: Move) {
+  proved require are_different(audience)
+
+  // Until the bell, the substitute is sent just what's in the script, which has nothing for a
+  // pupil's move.
+  claim every reader in audience {
+    if @lesson.phase is not :over and @faces_blackboard(reader) {
+      post.sent_to(reader)
+        == (old post).sent_to(reader)
+          + if @lesson.heard != old @lesson.heard {
+            blackboard.announcement(@board(), @players.has(reader))
+          } else if reader == name {
+            blackboard.refusal(@board(), @players.has(reader), move)
+          } else {
+            []
+          }
+    }
+  }
+
+  // Only the substitute's moves make a sound or end a phase.
+  claim if not @players.has(name) or name != @register.names[@lesson.substitute] {
+    @lesson.heard == old @lesson.heard and @lesson.phase == old @lesson.phase
+  }
+
   // A move can't put off the alarm. It sets a new one only by ending a phase or a break.
   claim post.alarm == old post.alarm
     or (old @lesson.phase is :calling and @lesson.phase is :answering(_) and post.alarm == 4)
     or (old @lesson.phase is :over and post.alarm == 0)
 
-  seat = @seat_played_by(name) else return post.tell(name, "You're only listening for now.")
+  seat = @seat_played_by(name) else return post.tell(name, narration.only_listening)
   if move is :call(_) | :turn and seat != @lesson.substitute {
     return post.tell(name, "Only the substitute can do that.")
   }
@@ -113,8 +146,7 @@ pub fn Game.play(edit self, edit post: Post, audience: [Text], name: Str, move: 
         post.tell(name, "You say \"here\", and hope.")
       }
       :call(called) => {
-        pupil =
-          @register.seat_of(called) else return post.tell(name, "{called} isn't in the register.")
+        pupil = @register.seat_of(called) else return post.tell(name, narration.unknown(called))
         @call(edit post, audience, pupil)
       }
       :turn => @turn_around(edit post, audience)
@@ -141,9 +173,27 @@ fn Game.finish_reading(edit self, edit post: Post, name: Str) fails Refusal {
 // Ends the current phase, whose time is up.
 pub fn Game.ring(edit self, edit post: Post, audience: [Text]) {
   require not @is_over()
+  proved require are_different(audience)
+
+  // Until the bell, the substitute is sent just what's in the script.
+  claim every reader in audience {
+    if old @lesson.phase is not :over and @lesson.phase is not :over and @faces_blackboard(reader) {
+      post.sent_to(reader)
+        == (old post).sent_to(reader)
+          + blackboard.after_alarm(old @lesson.phase, @board(), @players.has(reader))
+    }
+  }
+
+  // There's always another alarm until the game is over, and its time depends on nothing secret.
+  claim match @lesson.phase {
+    :window => post.alarm == 7
+    :calling => post.alarm == if @players.has(@register.names[@lesson.substitute]) { 12 } else { 3 }
+    :answering(_) => post.alarm == 4
+    :over => @is_over() or post.alarm == 40
+  }
 
   // The next seat takes charge after a break, and at no other time. Any other alarm moves the
-  // lesson on, and there's always another until the game is over.
+  // lesson on.
   claim if old @lesson.phase is :over {
     @register.in_charge == old @register.in_charge + 1 and progress(@lesson) == 0
   } else {
@@ -151,7 +201,6 @@ pub fn Game.ring(edit self, edit post: Post, audience: [Text]) {
   }
 
   claim (old @register.names).is_prefix_of(@register.names)
-  claim @is_over() or post.alarm is not none
 
   // The bell adds each seat's points for the lesson to its total, and nothing else changes a total.
   claim if old @lesson.phase is not :over and @lesson.phase is :over {
@@ -194,17 +243,30 @@ fn Game.begin_lesson(self, edit post: Post, audience: [Text]) {
 }
 
 fn Game.begin_turn(self, edit post: Post, audience: [Text]) {
-  looks = @lesson.looks_left().with_noun("look", "looks")
-  post.tell_all(
-    audience,
-    "\n--- Turn {@lesson.turn} of {last_turn}. The substitute has {looks} left. ---",
-  )
-  for name in @players {
+  claim post.alarm == 7
+  claim every reader in audience {
+    if are_different(audience) and @faces_blackboard(reader) {
+      post.sent_to(reader)
+        == (old post).sent_to(reader) + blackboard.turn_opening(@board(), @players.has(reader))
+    }
+  }
+
+  post.tell_all(audience, narration.turn_heading(@lesson.turn, @lesson.looks_left()))
+  spec headed = post
+  for at, name in @players {
+    invariant every reader in audience {
+      if @faces_blackboard(reader) {
+        post.sent_to(reader)
+          == headed.sent_to(reader)
+            + if @players[..at].has(reader) { as_line(narration.listening) } else { [] }
+      }
+    }
+
     seat = @seat_played_by(name) else panic("a player has a seat")
     if @lesson.is_pupil(seat) {
       post.tell(name, narration.window_prompt(@lesson, seat))
     } else {
-      post.tell(name, "You write on the blackboard, and listen.")
+      post.tell(name, narration.listening)
     }
   }
 
@@ -227,10 +289,7 @@ fn Game.close_window(edit self, edit post: Post, audience: [Text]) fails Refusal
 // This plays for the computer, and calls a name for a person who hasn't.
 fn Game.act_for_substitute(edit self, edit post: Post, audience: [Text]) fails Refusal {
   if not @is_computer(@lesson.substitute) {
-    post.tell(
-      @register.names[@lesson.substitute],
-      "You dither, and read out the first name you see.",
-    )
+    post.tell(@register.names[@lesson.substitute], narration.dithering)
   } else if @lesson.may_look()
       and computer.will_turn_around(
         edit @rng,
@@ -258,6 +317,11 @@ fn Game.call(edit self, edit post: Post, audience: [Text], pupil: Seat) fails Re
 }
 
 fn Game.close_roll(edit self, edit post: Post, audience: [Text], called: Seat) fails Refusal {
+  claim if succeeds {
+    (@lesson.phase is :window and post.alarm == 7)
+      or (@lesson.phase is :over and (@is_over() or post.alarm == 40))
+  }
+
   others_seated = @lesson.pupils().size - @lesson.absentees().size - 1
   for pupil in @seated_computers() {
     if @lesson.voices.has(pupil) { continue }  // A person answered, and then left.
@@ -283,6 +347,14 @@ fn Game.seated_computers(self) -> List<Seat> {
 
 // Tells everyone the latest sound. Only those who are playing a pupil learn any more about it.
 fn Game.announce(self, edit post: Post, audience: [Text]) {
+  claim post.alarm == old post.alarm
+  claim every reader in audience {
+    if are_different(audience) and @faces_blackboard(reader) {
+      post.sent_to(reader)
+        == (old post).sent_to(reader) + blackboard.announcement(@board(), @players.has(reader))
+    }
+  }
+
   sound = @lesson.heard.last() else panic("there's a sound to announce")
   post.tell_all(audience, narration.describe(sound, @register.names))
   for name in @players {
@@ -290,8 +362,15 @@ fn Game.announce(self, edit post: Post, audience: [Text]) {
     if @lesson.is_pupil(seat) {
       if narration.aside(@lesson, @register.names, seat) is some(aside) { post.tell(name, aside) }
     } else if @lesson.phase is :calling {
-      pupils = @lesson.pupils().map(pupil => @register.names[pupil])
-      post.tell(name, narration.substitute_prompt(pupils, @lesson.may_look(), @lesson.looks_left()))
+      post.tell(
+        name,
+        narration.substitute_prompt(
+          @register.names,
+          @lesson.substitute,
+          @lesson.may_look(),
+          @lesson.looks_left(),
+        ),
+      )
     }
   }
 }

@@ -430,9 +430,8 @@ fn script(before: Blackboard, after: Blackboard, step: Step, name: Str) -> Text 
 
   looks_left = 2 - after.looks.size
   if is_teaching and after.phase is :calling {
-    pupils = after.names.filter(other => other != name)
     may_look = looks_left > 0 and not after.looks.has(after.turn)
-    text.add("{narration.substitute_prompt(pupils, may_look, looks_left)}\n")
+    text.add("{narration.substitute_prompt(after.names, after.substitute, may_look, looks_left)}\n")
   }
 
   if after.phase is :window {

@@ -1,5 +1,5 @@
 // The words of a lesson. In each function, `names` is the class register.
-import ./lesson { Lesson, Mistake, Refusal, Seat, Sound, Turn }
+import ./lesson { Lesson, Mistake, Refusal, Seat, Sound, Turn, last_turn }
 import ./names { listed }
 import ./scoring { worth }
 
@@ -29,7 +29,19 @@ table noise(mistake: Mistake) -> Str {
   :chorus  => "\"H-Here-ere!\" More than one voice."
 }
 
-pub fn substitute_prompt(pupils: [Text], may_look: Bool, looks_left: Int) -> Text {
+pub const listening = "You write on the blackboard, and listen."
+pub const dithering = "You dither, and read out the first name you see."
+pub const only_listening = "You're only listening for now."
+
+pub fn unknown(name: Str) -> Text { "{name} isn't in the register." }
+
+pub fn turn_heading(turn: Turn, looks_left: Int) -> Text {
+  looks = looks_left.with_noun("look", "looks")
+  "\n--- Turn {turn} of {last_turn}. The substitute has {looks} left. ---"
+}
+
+pub fn substitute_prompt(names: [Text], substitute: Seat, may_look: Bool, looks_left: Int) -> Text {
+  pupils = names[..substitute] + names[substitute + 1..]
   look = if may_look { " Or first: turn ({looks_left} left)" } else { "" }
   "> Type: call NAME ({pupils.join(", ")}).{look}"
 }

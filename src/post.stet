@@ -1,4 +1,5 @@
 // What a room asks of the outside world. Rooms write here, and the school carries it out.
+import ./register { are_different }
 
 pub data Letter { to: Text, text: Text }
 
@@ -7,10 +8,39 @@ pub data Post {
   alarm: Size? = none,  // Wakes the room after this many beats, in place of any earlier alarm.
 }
 
+// All that a player will read.
+pub spec fn Post.sent_to(self, name: Str) -> [u8] {
+  @letters.flat_map(letter => if letter.to == name { letter.text.bytes } else { [] })
+}
+
+pub spec fn as_line(line: Str) -> [u8] { line.bytes + ['\n'] }
+
 pub fn Post.tell(edit self, name: Str, line: Str) {
+  claim @alarm == old @alarm
+  claim every reader: Text {
+    @sent_to(reader) == (old self).sent_to(reader) + if reader == name { as_line(line) } else { [] }
+  }
+
   @letters.push(Letter { to: name, text: "{line}\n" })
 }
 
 pub fn Post.tell_all(edit self, names: [Text], line: Str) {
-  for name in names { @tell(name, line) }
+  claim @alarm == old @alarm
+  claim every reader in names {
+    if are_different(names) {
+      @sent_to(reader) == (old self).sent_to(reader) + as_line(line)
+    }
+  }
+
+  for at, name in names {
+    invariant @alarm == old @alarm
+    invariant every reader: Text {
+      if are_different(names) {
+        @sent_to(reader)
+          == (old self).sent_to(reader) + if names[..at].has(reader) { as_line(line) } else { [] }
+      }
+    }
+
+    @tell(name, line)
+  }
 }

@@ -1,0 +1,69 @@
+// All that the substitute is sent before the bell. The game claims to keep to this script, which
+// someone who is only listening gets too, without the lines for the one who `is_teaching`.
+// Nothing here runs in the server.
+import ./command { Move }
+import ./lesson { Lesson, Phase, Seat, Sound, Turn }
+import ./narration
+import ./post { as_line }
+
+// What the substitute may know. It has no flights and no voices, so the script can't tell of them.
+pub data Blackboard {
+  names: List<Text>,
+  substitute: Seat,
+  turn: Turn,
+  phase: Phase,
+  looks: List<Turn>,
+  sound: Sound?,  // the latest
+}
+
+pub spec fn blackboard_of(lesson: Lesson, names: List<Text>) -> Blackboard {
+  Blackboard {
+    names,
+    substitute: lesson.substitute,
+    turn: lesson.turn,
+    phase: lesson.phase,
+    looks: lesson.looks,
+    sound: lesson.heard.last(),
+  }
+}
+
+// What follows a new sound.
+pub spec fn announcement(board: Blackboard, is_teaching: Bool) -> [u8] {
+  sound = board.sound else return []
+  news = as_line(narration.describe(sound, board.names))
+  if not is_teaching or board.phase is not :calling { return news }
+
+  may_look = board.looks.size < 2 and not board.looks.has(board.turn)
+  news + as_line(
+    narration.substitute_prompt(board.names, board.substitute, may_look, 2 - board.looks.size)
+  )
+}
+
+pub spec fn turn_opening(board: Blackboard, is_teaching: Bool) -> [u8] {
+  heading = as_line(narration.turn_heading(board.turn, 2 - board.looks.size))
+  if is_teaching { heading + as_line(narration.listening) } else { heading }
+}
+
+// What's sent when the time for a phase is up.
+pub spec fn after_alarm(ended: Phase, board: Blackboard, is_teaching: Bool) -> [u8] {
+  news = announcement(board, is_teaching)
+  match ended {
+    :calling if is_teaching => as_line(narration.dithering) + news
+    :answering(_) => news + turn_opening(board, is_teaching)
+    :window | :calling | :over => news
+  }
+}
+
+// What's sent to the substitute, or to a listener, for a move of theirs that makes no sound.
+pub spec fn refusal(board: Blackboard, is_teaching: Bool, move: Move) -> [u8] {
+  if not is_teaching { return as_line(narration.only_listening) }
+  if move is :call(name) and not board.names.has(name) { return as_line(narration.unknown(name)) }
+
+  as_line(narration.explain(match move {
+    :fly(_) | :here => :not_a_pupil
+    :turn if board.looks.size == 2 => :no_looks_left
+    :turn if board.phase is :calling => :already_looked
+    :call(_) if board.phase is :calling => :not_a_pupil
+    :turn | :call(_) | :ready => :not_now
+  }))
+}
