@@ -474,3 +474,87 @@ test "whoever plays, the substitute's words and times follow from the blackboard
     }
   }
 }
+
+test "the computer answers as a seated pupil would, and never plays for someone who is there" (
+  seed: u64,
+  count: Count,
+) {
+  var rabble = Rabble.new(seed, count)
+  while not rabble.game.is_over() {
+    step = rabble.choose_step()
+    if step is not :ring or rabble.game.lesson.phase is :over {
+      rabble.take_step(step)
+      continue
+    }
+
+    before = rabble.game.lesson
+    rabble.take_step(step)
+    game = rabble.game
+    seated = before.pupils().filter(pupil => not before.is_out(pupil))
+    unmanned = seated.filter(pupil => not game.players.has(game.register.names[pupil]))
+    expect game.lesson.flights[before.flights.size..].all(flight => unmanned.has(flight.pupil))
+    if game.players.has(game.register.names[before.substitute]) {
+      expect game.lesson.looks == before.looks
+    }
+
+    :answering(called) = before.phase else continue
+    voices = game.lesson.rolls[before.turn - 1].voices
+    expect voices[before.voices.size..].all(voice => {
+      unmanned.has(voice) and (voice == called or not seated.has(called))
+    })
+
+    for pupil in unmanned {
+      if pupil == called or seated == [pupil] { expect voices.has(pupil) }
+    }
+  }
+}
+
+test "a computer pupil can't tell whether a person has answered" (seed: u64) {
+  people = five[..3]
+  var post = Post {}
+  var quiet = Game.start(edit post, people, random.new(seed))
+  quiet.play(edit post, people, "Ann", :fly(1))
+  quiet.ring(edit post, people)
+  quiet.play(edit post, people, "Sub", :call("Ann"))
+  var answered = copy quiet
+  answered.play(edit post, people, "Bo", :here)
+  quiet.ring(edit post, people)
+  answered.ring(edit post, people)
+  expect answered.lesson.rolls[0].voices == [Seat(2)] + quiet.lesson.rolls[0].voices
+}
+
+// Returns the lessons of ten games in which nobody types. With two people, the second leaves at
+// once.
+fn unattended_lessons(people: [Text]) -> List<Lesson> {
+  var lessons = List<Lesson>()
+  for seed in 0..10 {
+    var post = Post {}
+    var game = Game.start(edit post, people, random.new(seed))
+    for name in people[1..] { game.leave(name) }
+    while not game.is_over() {
+      post = Post {}
+      game.ring(edit post, people[..1])
+      if game.lesson.phase is :over { lessons.push(game.lesson) }
+    }
+  }
+
+  lessons
+}
+
+test "each computer pupil flies and covers, and so does the seat of someone who has left" {
+  // The people, a seat that the computer plays, and the longest flight that it takes.
+  (people, seat, longest) = each((1, 1, 2), (1, 2, 6), (1, 3, 4), (1, 4, 3), (2, 1, 4))
+  lessons = unattended_lessons(five[..people]).filter(lesson => lesson.substitute != seat)
+  flights = lessons.flat_map(lesson => lesson.flights.filter(flight => flight.pupil == seat))
+  expect flights.size >= lessons.size
+  expect Set.of(flights.map(flight => Int(flight.length)))
+    == Set.of(List.filled_by(longest, at => at + 1))
+  expect lessons.any(lesson => lesson.rolls.any(roll => roll.was_out and roll.voices == [seat]))
+}
+
+test "a computer substitute uses both looks, and calls on everyone" {
+  lessons = unattended_lessons(five[..1]).filter(lesson => lesson.substitute == 1)
+  expect lessons.all(lesson => lesson.looks.size == 2)
+  called = lessons.flat_map(lesson => lesson.rolls.map(roll => roll.called))
+  expect Set.of(called) == Set.of([Seat(0), 2, 3, 4])
+}
