@@ -125,10 +125,12 @@ fn School.ring(edit self, edit tx: Tx, alarm: Alarm) {
   @deliver(edit tx, room_name, post)
 }
 
+// A panic here would end the server, so it allows for a missing outbox, which may be what failed.
 fn School.abandon_game(edit self, edit tx: Tx, room_name: Str) {
   var post = Post {}
   edit room = @rooms.get_to_edit(room_name) else return
   room.abandon_game(edit post)
+  post.letters.retain(letter => @outboxes.has(Address { name: letter.to, room: room_name }))
   @deadlines.remove(room_name)
   @deliver(edit tx, room_name, post)
 }
