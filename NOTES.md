@@ -21,7 +21,7 @@
 - The substitute can turn around only before calling a name, and once in a turn. They may call any pupil, any number of times. If they call nobody in time, a name is picked for them.
 - A flight is caught only once, but covering for a pupil who has been caught still earns points.
 - Scores appear only at the bell, and can be negative. A tie has several winners.
-- The break lasts 40 seconds, unless every player is ready sooner.
+- The break lasts 40 seconds, unless every player who's still there is ready sooner. If only listeners are left, it runs its full time.
 - People take charge in the order that they joined, and then the computer pupils do. Each of those has its own habits.
 - The computer plays for someone who leaves, including their lesson in charge. A room's game ends when the last person leaves.
 - Someone who arrives during a game hears only what the substitute hears until the next lesson. Then they get the seat that has their name, or a new seat and the last lesson in charge. If the last lesson has begun, or the register has 30 names, they wait for the next game.

@@ -92,7 +92,23 @@ pub fn Game.is_over(self) -> Bool {
 
 // The computer takes over. Someone who returns under that name only listens until the next lesson,
 // so that the substitute can't use a second connection to look out of a vacant seat.
-pub fn Game.leave(edit self, name: Str) { @players.retain(player => player != name) }
+pub fn Game.leave(edit self, edit post: Post, name: Str) {
+  claim @lesson == old @lesson and post.letters == old post.letters
+  claim every player: Text {
+    @players.has(player) == ((old @players).has(player) and player != name)
+  }
+
+  // Leaving can't put off the alarm, and brings it forward only in a break.
+  claim post.alarm == old post.alarm or (@lesson.phase is :over and post.alarm == 0)
+
+  @players.retain(player => player != name)
+  if @lesson.phase is :over and @is_everyone_ready() { post.alarm = 0 }
+}
+
+// If there are only listeners, they get the whole break to read in.
+fn Game.is_everyone_ready(self) -> Bool {
+  not @players.is_empty() and @players.all(player => @ready.has(player))
+}
 
 fn Game.seat_played_by(self, name: Str) -> Seat? {
   if @players.has(name) { @register.seat_of(name) } else { none }
@@ -162,10 +178,10 @@ fn Game.finish_reading(edit self, edit post: Post, name: Str) fails Refusal {
   if @lesson.phase is not :over { fail Refusal.not_now }
 
   @ready.add(name)
-  readers = @players.filter(player => not @ready.has(player))
-  if readers.is_empty() {
+  if @is_everyone_ready() {
     post.alarm = 0
   } else {
+    readers = @players.filter(player => not @ready.has(player))
     post.tell(name, "Still reading: {listed(readers)}.")
   }
 }

@@ -62,7 +62,7 @@ test "a pupil who leaves stays in the air, and on returning only listens until t
   var post = Post {}
   var game = Game.start(edit post, five, random.new(1))
   game.play(edit post, five, "Ann", :fly(10))
-  game.leave("Ann")
+  game.leave(edit post, "Ann")
 
   audience = five + ["Late"]
   post = Post {}
@@ -84,7 +84,7 @@ test "a pupil who answers and then leaves is still one voice" {
   game.ring(edit post, five)
   game.play(edit post, five, "Sub", :call("Ann"))
   game.play(edit post, five, "Ann", :here)
-  game.leave("Ann")
+  game.leave(edit post, "Ann")
   game.ring(edit post, five)
   expect game.lesson.rolls[0].voices == [1]
 }
@@ -104,6 +104,16 @@ test "each break is cut short only when every player is ready" {
     expect post.alarm == 0
     game.ring(edit post, people)
   }
+}
+
+test "leaving doesn't cut the break short for someone who is still reading, or only listening" {
+  people = five[..each(1, 3)]
+  var post = Post {}
+  var game = Game.start(edit post, people, random.new(1))
+  while game.lesson.phase is not :over { game.ring(edit post, people + ["Late"]) }
+  if people.size == 3 { game.play(edit post, people, "Ann", :ready) }
+  game.leave(edit post, "Sub")
+  expect post.alarm == 40
 }
 
 type Pupil = Int where 1 <= it <= 4
@@ -259,7 +269,7 @@ fn Rabble.take_step(edit self, step: Step) {
     :arrive(name) => @audience.push(name)
     :leave(name) => {
       @audience.retain(member => member != name)
-      @game.leave(name)
+      @game.leave(edit @post, name)
     }
     :move(name, move) => @game.play(edit @post, @audience, name, move)
     :ring => @game.ring(edit @post, @audience)
@@ -530,7 +540,7 @@ fn unattended_lessons(people: [Text]) -> List<Lesson> {
   for seed in 0..10 {
     var post = Post {}
     var game = Game.start(edit post, people, random.new(seed))
-    for name in people[1..] { game.leave(name) }
+    for name in people[1..] { game.leave(edit post, name) }
     while not game.is_over() {
       post = Post {}
       game.ring(edit post, people[..1])

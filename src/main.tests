@@ -164,6 +164,18 @@ test "the computer takes over from a substitute who leaves" with scenarios {
   })
 }
 
+test "the break ends when the last player who was still reading leaves" with scenarios {
+  with_server(() => {
+    for name in ["ann", "bo"] { _ = send(name, "{name}\n") }
+    _ = send("ann", "start\n")
+    for turn in 2..=10 { _ = receive_until("ann", "--- Turn {turn} ") }
+    _ = receive_until("ann", "type: ready")
+    expect send("ann", "ready\n") == "Still reading: Bo.\n"
+    close("bo")
+    expect receive("ann").starts_with("Bo has gone home.\n\n===== LESSON 2 OF 5")
+  })
+}
+
 test "a game ends when its room empties" with scenarios {
   with_server(() => {
     _ = send("ann", "ann\nstart\n")

@@ -56,7 +56,7 @@ pub fn Room.join(edit self, edit post: Post, name: Str) fails JoinRefusal {
 
 pub fn Room.leave(edit self, edit post: Post, name: Str) {
   @members.retain(member => member != name)
-  if edit @game is some(game) { game.leave(name) }
+  if edit @game is some(game) { game.leave(edit post, name) }
   post.tell_all(@members, "{name} has gone home.")
 }
 
