@@ -40,6 +40,9 @@ pub fn parse(line: Str) -> Command? {
 
 expect parse(" WHO ") == :who
 expect parse("fly 10") == :move(:fly(10))
+expect parse(each("here", "Here!")) == :move(:here)
+expect parse(each("turn", "turn around")) == :move(:turn)
+expect parse("ready") == :move(:ready)
 expect parse("Call ZOË") == :move(:call("Zoë"))
 expect parse(each("", "whom", "who is it", "call", "here is Bo")) is none
 expect parse(each("fly", "fly 0", "fly -1", "fly 11", "fly 99999999999999999999999")) is none

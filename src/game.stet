@@ -135,6 +135,16 @@ pub fn Game.play(edit self, edit post: Post, audience: [Text], name: Str, move: 
     }
   }
 
+  // A person flies and answers only for themselves, and flies for just as long as they asked.
+  claim every flight in @lesson.flights[old @lesson.flights.size..] {
+    @players.has(name) and @register.names[flight.pupil] == name and move == :fly(flight.length)
+  }
+
+  claim every voice in @lesson.voices {
+    (old @lesson.voices).has(voice)
+      or (@players.has(name) and @register.names[voice] == name and move is :here)
+  }
+
   // Only the substitute's moves make a sound or end a phase.
   claim if not @players.has(name) or name != @register.names[@lesson.substitute] {
     @lesson.heard == old @lesson.heard and @lesson.phase == old @lesson.phase

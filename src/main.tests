@@ -54,6 +54,16 @@ test "a slip of the fingers or a long silence doesn't cost a player their place"
   })
 }
 
+test "a connection that gives no name is closed after a minute" with scenarios {
+  with_server(() => {
+    _ = receive("ann")
+    wait(58s)
+    expect receive("ann") == ""
+    reply = write_bytes("ann", "", 3s)
+    expect reply.bytes().utf8_lossy() == "You took too long. Goodbye.\n" and reply.is_closed()
+  })
+}
+
 test "of players who ask for the same name at once, one gets it" with scenarios {
   with_server(() => {
     replies = simulate(only: [], () => tasks.map_index(3, i => send("client-{i}", "ann\n")))
@@ -82,7 +92,8 @@ test "a shutdown says goodbye, and doesn't wait for an idle player" with scenari
 }
 
 test "a computer pupil's name can't be taken" with scenarios {
-  with_server(() => { expect send("a", "wattle\n").contains("That name is taken.") })
+  name = each("wattle", "MULGA", "Myrtle", "ash")
+  with_server(() => { expect send("a", "{name}\n").contains("That name is taken.") })
 }
 
 test "pupils who answer at the same moment expose the absentee" with scenarios {
@@ -161,6 +172,20 @@ test "the computer takes over from a substitute who leaves" with scenarios {
     start_class()
     close("sub")
     expect receive_until("ann", "Turn 3").contains("Sub has gone home.")
+  })
+}
+
+test "a substitute who comes back under a pupil's name can't see the empty seats" with scenarios {
+  with_server(() => {
+    start_class()
+    _ = send("ann", "fly 1\n")
+    close("bo")
+    expect send("spy", "bo\n").ends_with("Listen at the door until there's a seat for you.\n")
+    expect send("spy", "fly 1\n") == "You're only listening for now.\n"
+
+    // The computer may have sent Bo's seat flying too.
+    expect receive_until("spy", "Whoosh") is "Whoosh. (1)\n" | "Whoosh, whoosh. (2)\n"
+    expect receive("cy").contains("Empty seats: Ann")
   })
 }
 
