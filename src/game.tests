@@ -568,3 +568,23 @@ test "a computer substitute uses both looks, and calls on everyone" {
   called = lessons.flat_map(lesson => lesson.rolls.map(roll => roll.called))
   expect Set.of(called) == Set.of([Seat(0), 2, 3, 4])
 }
+
+// Returns what a computer substitute hears and does until it first turns around. The second turn
+// has one whoosh, which is either Ann landing or Bo joining her outside. Di answers to every name.
+fn heard_by_computer(seed: u64, stay_out: Bool) -> List<Sound> {
+  var post = Post {}
+  var game = Game.start(edit post, five, random.new(seed))
+  game.leave(edit post, "Sub")
+  game.play(edit post, five, "Ann", :fly(if stay_out { 10 } else { 1 }))
+  while game.lesson.looks.is_empty() {
+    if stay_out and game.lesson.turn == 2 { game.play(edit post, five, "Bo", :fly(9)) }
+    game.play(edit post, five, "Di", :here)
+    game.ring(edit post, five)
+  }
+
+  game.lesson.heard.filter(sound => sound is not :look(_))
+}
+
+test "a computer substitute goes by what it hears, and not by who is out" (seed: u64) {
+  expect heard_by_computer(seed, true) == heard_by_computer(seed, false)
+}

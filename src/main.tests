@@ -211,6 +211,23 @@ test "a game ends when its room empties" with scenarios {
   })
 }
 
+test "a player who falls too far behind is told so, and leaves the room" with scenarios {
+  with_server(() => {
+    _ = send("ann", "ann\n")
+
+    // Each visit sends Ann over 150 bytes, which she doesn't read.
+    for _ in 0..2500 {
+      _ = send("visitor", "{"𠀀".repeat(20)}\nquit\n")
+      close("visitor")
+    }
+
+    reply = write_bytes_until("ann", "", 1m, so_far => so_far.is_closed())
+    expect reply.is_closed()
+      and reply.bytes().ends_with("You have fallen too far behind. Goodbye.\n")
+    expect send("bo", "bo\n").contains("In the room: Bo.\n")
+  })
+}
+
 test "a player who stops reading doesn't hold up the class" with scenarios {
   with_server(() => {
     start_class()

@@ -3,7 +3,15 @@ import ./helpers { play_roll }
 const class: List<Text> = ["Sub", "Ann", "Bo", "Cy", "Di"]
 
 expect describe(:whooshes(3), class) == "Whoosh, whoosh, whoosh. (3)"
+expect describe(:whooshes(0), class) == "Not a sound from the window."
+expect describe(:look([]), class) == "The substitute TURNS AROUND! Everyone is seated, and beaming."
+
+expect describe(:look([1, 3, 4]), class)
+  == "The substitute TURNS AROUND! Caught outside: Ann, Cy and Di."
+
 expect describe(:reply(2, :exposed(:silence)), class) == "Silence. Bo is EXPOSED!"
+expect describe(:reply(2, :false_alarm(:silence)), class) == "Silence. But Bo is seated after all."
+expect substitute_prompt(class, 2, false, 1) == "> Type: call NAME (Sub, Ann, Cy, Di)."
 
 test "seated pupils see who is out, and hear who answered" {
   var lesson = Lesson.new(5, 0)
@@ -42,4 +50,17 @@ test "what a pupil sees doesn't give away the length of someone else's flight" {
   play_roll(edit lesson, 1, [])
   expect aside(lesson, class, 2) is none
   expect window_prompt(lesson, 2) == "> Sit tight, or type: fly TURNS (up to 9)"
+}
+
+test "a pupil in the air is told nothing about someone else's roll" {
+  var lesson = Lesson.new(5, 0)
+  lesson.fly(1, each(1, 2))
+  lesson.fly(2, 1)
+  lesson.close_window()
+  expect aside(lesson, class, 1) is none
+  lesson.call(each(2, 3))
+  expect aside(lesson, class, 1) is none
+  lesson.answer(4)
+  lesson.close_roll()
+  expect aside(lesson, class, 1) is none
 }

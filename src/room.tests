@@ -36,3 +36,16 @@ test "whatever people do, letters go only to members, and a game always has an a
     if room.members.is_empty() { return }
   }
 }
+
+// If every game went the same way, a substitute would soon know where each computer pupil was.
+test "the computer plays differently in each game" {
+  games = List.filled_by(2, _ => {
+    var room = Room.new(), post = Post {}
+    room.join(edit post, "Ann")
+    room.obey(edit post, "Ann", :start)
+    while room.game is not none { room.ring(edit post) }
+    post.letters
+  })
+
+  expect games[0] != games[1]
+}
