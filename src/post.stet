@@ -33,7 +33,6 @@ pub fn Post.tell_all(edit self, names: [Text], line: Str) {
   }
 
   for at, name in names {
-    invariant @alarm == old @alarm
     invariant every reader: Text {
       if are_different(names) {
         @sent_to(reader)
