@@ -68,3 +68,38 @@ test "a panic in a room's own rules doesn't delay another room's alarm" {
     expect mail(cy).contains("> Type: call NAME")
   })
 }
+
+// Takes the next alarm and rings it, as keep_time does. Connections may act in between.
+fn ring_next(meanwhile: fn()) {
+  deadline = next_deadline() else panic("there's no alarm")
+  _ = tasks.sleep(deadline - Clock.monotonic())
+  alarm = shared_state.change(Shared, (school, _) => school.alarms.pop()) else panic("one is due")
+  meanwhile()
+  shared_state.change(Shared, (school, tx) => school.ring(edit tx, alarm))
+}
+
+fn say_ready(address: Address) {
+  shared_state.change(Shared, (school, tx) => school.obey(edit tx, address, :move(:ready)))
+}
+
+test "the break ends on time, though someone types ready again or leaves just as it does" {
+  for address in [ann, bo] { join(address) }
+  start(ann)
+  while not mail(ann).contains("type: ready") {
+    ring_next(() => {})
+  }
+
+  for address in [ann, bo] { say_ready(address) }
+
+  leaves = each(false, true)
+  ring_next(() => {
+    _ = tasks.sleep(1ms)
+    if leaves {
+      shared_state.change(Shared, (school, tx) => school.leave(edit tx, bo))
+    } else {
+      say_ready(bo)
+    }
+  })
+
+  expect mail(ann).contains("LESSON 2")
+}
