@@ -46,6 +46,13 @@ pub type Game {
     }
   }
 
+  // Once the last player has finished reading, nobody starts again until the next lesson.
+  claim every method {
+    if @register.in_charge == old @register.in_charge and @is_anyone_reading() {
+      (old self).is_anyone_reading()
+    }
+  }
+
 // How many phases have ended, counting a look as one. It's at most 32, at the bell.
 spec fn progress(lesson: Lesson) -> Int {
   in_this_turn = match lesson.phase {
@@ -60,6 +67,15 @@ spec fn progress(lesson: Lesson) -> Int {
 // True of the substitute, and of anyone who is only listening.
 spec fn Game.faces_blackboard(self, name: Str) -> Bool {
   not @players.has(name) or @register.names.get(@lesson.substitute) == name
+}
+
+spec fn Game.is_anyone_reading(self) -> Bool {
+  any player in @players { not @ready.has(player) }
+}
+
+// True if the last reader has just finished, which can happen only once in a break.
+spec fn ends_the_reading(before: Game, after: Game) -> Bool {
+  before.lesson.phase is :over and before.is_anyone_reading() and not after.is_anyone_reading()
 }
 
 spec fn Game.board(self) -> blackboard.Blackboard { blackboard_of(@lesson, @register.names) }
@@ -98,8 +114,8 @@ pub fn Game.leave(edit self, edit post: Post, name: Str) {
     @players.has(player) == ((old @players).has(player) and player != name)
   }
 
-  // Leaving can't put off the alarm, and brings it forward only in a break.
-  claim post.alarm == old post.alarm or (@lesson.phase is :over and post.alarm == 0)
+  // Leaving can't put off the alarm, and brings it forward only if nobody else is still reading.
+  claim post.alarm == old post.alarm or (ends_the_reading(old self, self) and post.alarm == 0)
 
   @players.retain(player => player != name)
   if @lesson.phase is :over and @is_everyone_ready() { post.alarm = 0 }
@@ -150,10 +166,11 @@ pub fn Game.play(edit self, edit post: Post, audience: [Text], name: Str, move: 
     @lesson.heard == old @lesson.heard and @lesson.phase == old @lesson.phase
   }
 
-  // A move can't put off the alarm. It sets a new one only by ending a phase or a break.
+  // A move can't put off the alarm. It sets a new one only by calling a name, or by being the last
+  // to finish reading.
   claim post.alarm == old post.alarm
     or (old @lesson.phase is :calling and @lesson.phase is :answering(_) and post.alarm == 4)
-    or (old @lesson.phase is :over and post.alarm == 0)
+    or (ends_the_reading(old self, self) and post.alarm == 0)
 
   seat = @seat_played_by(name) else return post.tell(name, narration.only_listening)
   if move is :call(_) | :turn and seat != @lesson.substitute {
