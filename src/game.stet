@@ -117,8 +117,9 @@ pub fn Game.leave(edit self, edit post: Post, name: Str) {
   // Leaving can't put off the alarm, and brings it forward only if nobody else is still reading.
   claim post.alarm == old post.alarm or (ends_the_reading(old self, self) and post.alarm == 0)
 
+  was_reading = @lesson.phase is :over and @players.has(name) and not @ready.has(name)
   @players.retain(player => player != name)
-  if @lesson.phase is :over and @is_everyone_ready() { post.alarm = 0 }
+  if was_reading and @is_everyone_ready() { post.alarm = 0 }
 }
 
 // If there are only listeners, they get the whole break to read in.
@@ -200,16 +201,16 @@ pub fn Game.play(edit self, edit post: Post, audience: [Text], name: Str, move: 
   }
 }
 
-// The break ends early once every player is ready.
+// The break ends early once every player is ready. Setting that alarm again would put it off.
 fn Game.finish_reading(edit self, edit post: Post, name: Str) fails Refusal {
   if @lesson.phase is not :over { fail Refusal.not_now }
 
-  @ready.add(name)
-  if @is_everyone_ready() {
-    post.alarm = 0
-  } else {
+  was_reading = @ready.add(name)
+  if not @is_everyone_ready() {
     readers = @players.filter(player => not @ready.has(player))
     post.tell(name, "Still reading: {listed(readers)}.")
+  } else if was_reading {
+    post.alarm = 0
   }
 }
 
