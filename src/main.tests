@@ -235,3 +235,13 @@ test "a player who stops reading doesn't hold up the class" with scenarios {
     expect receive_until("ann", "Turn 3").count("The substitute calls") == 2
   })
 }
+
+test "a player whose name was refused can quit, and doesn't join as Quit" with scenarios {
+  with_server(() => {
+    _ = send("ann", "ann\n")
+    expect send("second", "ann\n").ends_with("That name is taken. Try another.\n")
+    reply = write_bytes("second", "quit\n", 1s)
+    expect reply.bytes().utf8_lossy() == "Goodbye. You'll be back.\n" and reply.is_closed()
+    expect receive("ann") == ""
+  })
+}
