@@ -245,3 +245,30 @@ test "a player whose name was refused can quit, and doesn't join as Quit" with s
     expect receive("ann") == ""
   })
 }
+
+test "no command is taken for a name, and who, help and quit work without one" with scenarios {
+  (line, answer) = each(
+    ("quit", "Goodbye."),
+    (" QUIT\r", "Goodbye."),
+    ("help", "At any time: who, help, quit"),
+    ("who", "You aren't in a room yet."),
+    ("start", "You aren't in a room yet."),
+    ("fly 3", "You aren't in a room yet."),
+    ("here", "You aren't in a room yet."),
+    ("call ann", "You aren't in a room yet."),
+    ("turn", "You aren't in a room yet."),
+    ("turn around", "You aren't in a room yet."),
+    ("ready", "You aren't in a room yet."),
+  )
+  earlier = each("", "ann\n", "?!\n")
+  with_server(() => {
+    _ = send("ann", "ann\n")
+    _ = send("bo", earlier)
+    reply = send("bo", "{line}\n")
+    expect reply.contains(answer) and not reply.contains("Hello")
+    expect receive("ann") == ""
+    if answer != "Goodbye." {
+      expect send("bo", "bo\n").starts_with("Hello, Bo. In the room: Ann and Bo.\n")
+    }
+  })
+}
