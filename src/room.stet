@@ -10,7 +10,7 @@ import ./scoring { catch_points, chorus_penalty, cover_points, whole_class_point
 
 const start_prompt = "> When everyone is here, type: start"
 
-const rules: Text = """
+pub const rules: Text = """
 
   Everyone takes a lesson as the substitute. The rest are boomerangs.
   As a boomerang:

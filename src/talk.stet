@@ -5,14 +5,13 @@ import tasks
 import server/listener
 import ./command { Address }
 import ./names
+import ./room
 import ./school { Shared }
 
 const max_line_size = 256
 
-const welcome = """
-  ROLL CALL FOR BOOMERANGS
-  What's your name? For a room of your own, add its name too, as in: ann attic
-  """
+const name_prompt = "What's your name? For a room of your own, add its name too, as in: ann attic\n"
+const farewell = "Goodbye. You'll be back.\n"
 
 pub const options: listener.Options = listener.Options {
   shutdown_timeout: 4s,
@@ -29,8 +28,8 @@ fn leave(address: Address) {
 }
 
 pub fn handle_connection(edit connection: listener.Connection) {
-  connection.send("{welcome}\n")
-  member = enroll(edit connection)
+  connection.send("ROLL CALL FOR BOOMERANGS\n{name_prompt}")
+  member = enroll(edit connection) else return connection.send(farewell)
   connection.idle_timeout = forever  // A player may only listen. TCP keepalive drops a dead one.
   loop {
     outbox = shared_state.change(Shared, (state, _) => state.take_outbox(member.address))
@@ -40,18 +39,26 @@ pub fn handle_connection(edit connection: listener.Connection) {
     line = next_line(edit connection, member.address) else continue
     match command.parse(line) {
       none => connection.send("Pardon? For the commands, type: help\n")
-      some(:quit) => return connection.send("Goodbye. You'll be back.\n")
+      some(:quit) => return connection.send(farewell)
       some(typed) =>
         shared_state.change(Shared, (state, tx) => state.obey(edit tx, member.address, typed))
     }
   }
 }
 
-// Asks for a name until the player gives one that their room accepts.
-fn enroll(edit connection: listener.Connection) -> Member {
+// Asks for a name until the player gives one that their room accepts. Returns none if they quit.
+fn enroll(edit connection: listener.Connection) -> Member? {
   loop {
     connection.mark_idle()
-    address = command.parse_address(connection.read_line(max_line_size).utf8_lossy()) else {
+    line = connection.read_line(max_line_size).utf8_lossy()
+    if command.parse(line) is some(typed) {
+      if typed is :quit { return none }
+      answer: Str = if typed is :help { room.rules } else { "You aren't in a room yet." }
+      connection.send("{answer}\n{name_prompt}")
+      continue
+    }
+
+    address = command.parse_address(line) else {
       connection.send(
         "A name is one word of up to {names.max_length} letters or digits. Try again.\n"
       )
