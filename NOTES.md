@@ -26,6 +26,7 @@
 - The computer plays for someone who leaves, including their lesson in charge. A room's game ends when the last person leaves.
 - Someone who arrives during a game hears only what the substitute hears until the next lesson. Then they get the seat that has their name, or a new seat and the last lesson in charge. If the last lesson has begun, or the register has 30 names, they wait for the next game.
 - There's no chat, and there are no passwords. Anyone can enter a room, or take a name that's free.
-- A name is up to 20 letters or digits, and its case doesn't matter. Wattle, Mulga, Myrtle and Ash are the computer's. A first line that's a command, such as `help` or `call ann`, is never taken for a name.
+- A name is up to 20 letters or digits, in any script, and its case doesn't matter. An accent or a vowel sign that's a character of its own counts toward the 20. Each name has one spelling, in which ß is ss and İ is I, but a dotless ı after the first letter isn't I. Wattle, Mulga, Myrtle and Ash are the computer's.
+- A first line that's a command, such as `help` or `call ann`, is never taken for a name.
 - A connection is closed if it's silent for a minute before giving a name, or falls 256 KB behind. A line over 256 bytes is refused.
 - Nothing is saved, so stopping the server ends its games.
