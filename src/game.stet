@@ -69,6 +69,10 @@ spec fn Game.faces_blackboard(self, name: Str) -> Bool {
   not @players.has(name) or @register.names.get(@lesson.substitute) == name
 }
 
+spec fn Game.is_played_by(self, seat: Seat, name: Str) -> Bool {
+  @players.has(name) and @register.names.get(seat) == name
+}
+
 spec fn Game.is_anyone_reading(self) -> Bool {
   any player in @players { not @ready.has(player) }
 }
@@ -160,6 +164,31 @@ pub fn Game.play(edit self, edit post: Post, audience: [Text], name: Str, move: 
   claim every voice in @lesson.voices {
     (old @lesson.voices).has(voice)
       or (@players.has(name) and @register.names[voice] == name and move is :here)
+  }
+
+  // A seated pupil's move counts, if it comes in time.
+  claim every seat in 0..@lesson.class_size {
+    if @is_played_by(seat, name) and seat != @lesson.substitute and not (old @lesson).is_out(seat) {
+      match move {
+        :here if old @lesson.phase is :answering(_) => @lesson.voices.has(seat)
+        :fly(length) if old @lesson.phase is :window and @lesson.turn + length <= 11 =>
+          @lesson.is_out(seat)
+        else => true
+      }
+    }
+  }
+
+  // So does the substitute's, and the pupil who is called is the one they named.
+  claim if @is_played_by(@lesson.substitute, name) and old @lesson.phase is :calling {
+    match move {
+      :turn => old @lesson.looks.size == 2 or @lesson.looks.has(@lesson.turn)
+      :call(called) => every seat in 0..@lesson.class_size {
+        if @register.names[seat] == called and seat != @lesson.substitute {
+          @lesson.phase == :answering(seat)
+        }
+      }
+      else => true
+    }
   }
 
   // Only the substitute's moves make a sound or end a phase.
