@@ -5,6 +5,9 @@
 - **What if the substitute works it out?** One who turns around and sees a single pupil seated can guess whose voice comes next. That's left as fair play. Rule 3 means that what they receive would be the same if someone else had answered.
 - **What if the pupil who's called is seated, and there's silence or a chorus?** The spec exposes "the absentee", and there isn't one. Here it's a false alarm, and no flight is lost.
 - **Does "everyone gets a lesson in charge" include the computer pupils?** Here it does, so that someone who plays alone gets to fly too.
+- **Should a game be closed to strangers?** Here anyone can come in. So they can take the seat and score of a player whose connection dropped, or add seats until a game of 5 lessons has 30. Anyone can also send the room a hint, by arriving as "CyWillAnswer". The alternative is a password for a room or a seat, and saying who has arrived only at the bell.
+- **May two names look alike?** Here "Аnn", with a Cyrillic А, can sit beside Ann. A substitute who can't type or paste a name can't call that pupil. The alternative is to let them call by seat number.
+- **Must the computer's dice be secret?** Each game has one generator, with a random 64-bit seed, and it isn't cryptographic. How many numbers it draws depends on who is out, and can depend on who answered, so someone who recovered the seed could learn from the computer's later moves. No practical way to do that is known. The alternative is fresh random numbers for each phase.
 
 ## What must always hold
 1. I come back exactly when I said I would. Nothing brings me back early or keeps me out, not even being caught.

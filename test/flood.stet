@@ -6,7 +6,7 @@ import settings
 import tasks
 
 const class_size = 30
-const patience = 20s  // Each part needs about a second.
+const patience = 20s  // The two lessons need about a second.
 
 fn main() {
   program = Env.get("PROGRAM") else panic("PROGRAM isn't set")
