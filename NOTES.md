@@ -1,14 +1,5 @@
 # Notes
 
-## Open questions
-- **May the substitute read the notebook?** The spec says that the notebook "reveals all", and also that nothing the substitute receives gives away who answered. Here the secret lasts until the bell, and then everyone gets the notebook, including the player who was in charge.
-- **What if the substitute works it out?** One who turns around and sees a single pupil seated can guess whose voice comes next. That's left as fair play. Rule 3 means that what they receive would be the same if someone else had answered.
-- **What if the pupil who's called is seated, and there's silence or a chorus?** The spec exposes "the absentee", and there isn't one. Here it's a false alarm, and no flight is lost.
-- **Does "everyone gets a lesson in charge" include the computer pupils?** Here it does, so that someone who plays alone gets to fly too.
-- **Should a game be closed to strangers?** Here anyone can come in. So they can take the seat and score of a player whose connection dropped, or add seats until a game of 5 lessons has 30. Anyone can also send the room a hint, by arriving as "CyWillAnswer". The alternative is a password for a room or a seat, and saying who has arrived only at the bell.
-- **May two names look alike?** Here "Аnn", with a Cyrillic А, can sit beside Ann. A substitute who can't type or paste a name can't call that pupil. The alternative is to let them call by seat number.
-- **Must the computer's dice be secret?** Each game has one generator, with a random 64-bit seed, and it isn't cryptographic. How many numbers it draws depends on who is out, and can depend on who answered, so someone who recovered the seed could learn from the computer's later moves. No practical way to do that is known. The alternative is fresh random numbers for each phase.
-
 ## What must always hold
 1. I come back exactly when I said I would. Nothing brings me back early or keeps me out, not even being caught.
 2. One voice passes, whoever it belongs to. Silence or several voices exposes the absentee who was called, and nobody else. Only a seated pupil has a voice, and only one.
@@ -21,15 +12,20 @@
 ## Other rules
 - A flight has to end by the bell, and its first turn is the one in which it's chosen. A pupil who lands may leave again at once.
 - Pupils see whose seats are empty once the window closes, but never for how long. Seated pupils hear who answered when the time is up. Those in the air wait for the notebook.
+- The secret lasts until the bell. Then everyone reads the notebook, including the substitute.
+- Working out a voice by elimination is fair play. Rule 3 means that the substitute would receive the same if someone else had answered.
+- Silence or a chorus for a seated pupil is a false alarm, and no flight is lost.
 - The substitute can turn around only before calling a name, and once in a turn. They may call any pupil, any number of times. If they call nobody in time, a name is picked for them.
 - A flight is caught only once, but covering for a pupil who has been caught still earns points.
 - Scores appear only at the bell, and can be negative. A tie has several winners.
 - The break lasts 40 seconds, unless every player who's still there is ready sooner. If only listeners are left, it runs its full time.
-- People take charge in the order that they joined, and then the computer pupils do. Each of those has its own habits.
+- People take charge in the order that they joined, and then each computer pupil takes a lesson too. Each of those has its own habits.
+- The computer's dice needn't be cryptographic. Each game has one generator, with a random seed.
 - The computer plays for someone who leaves, including their lesson in charge. A room's game ends when the last person leaves.
 - Someone who arrives during a game hears only what the substitute hears until the next lesson. Then they get the seat that has their name, or a new seat and the last lesson in charge. If the last lesson has begun, or the register has 30 names, they wait for the next game.
-- There's no chat, and there are no passwords. Anyone can enter a room, or take a name that's free.
+- There's no chat, and there are no passwords. Anyone can enter a room, even during a game, or take a name that's free, along with its seat and score.
 - A name is up to 20 letters or digits, in any script, and its case doesn't matter. An accent or a vowel sign that's a character of its own counts toward the 20. Each name has one spelling, in which ß is ss and İ is I, but a dotless ı after the first letter isn't I. Wattle, Mulga, Myrtle and Ash are the computer's.
+- Names may look alike, as Ann does beside Аnn with a Cyrillic А.
 - A first line that's a command, such as `help` or `call ann`, is never taken for a name.
 - A connection is closed if it's silent for a minute before giving a name, or falls 256 KB behind. A line over 256 bytes is refused.
 - Nothing is saved, so stopping the server ends its games.
