@@ -272,3 +272,48 @@ test "no command is taken for a name, and who, help and quit work without one" w
     }
   })
 }
+
+// The connection `cyrillic` has a name that looks just like Ann's, but begins with U+0410.
+const look_alikes: List<(Text, Text)> = [
+  ("sub", "Sub"),
+  ("zoe", "Zoë"),
+  ("cyrillic", "\u{410}nn"),
+  ("ann", "Ann"),
+  ("two", "2"),
+]
+
+// Starts a game of `look_alikes`, and plays it as far as the second turn's call.
+fn call_the_look_alikes() {
+  for (connection, name) in look_alikes { _ = send(connection, "{name}\n") }
+  _ = send("sub", "start\n")
+  _ = send("cyrillic", "fly 3\n")
+  expect receive_until("sub", "call NAME").ends_with(
+    "\n> Type: call NAME or call #NUMBER (#2 Zoë, #3 \u{410}nn, #4 Ann, #5 2)."
+      + " Or first: turn (2 left)\n"
+  )
+
+  call = "The substitute calls: \"\u{410}nn?\"\n"
+  verdict = "Silence. \u{410}nn is EXPOSED!\n"
+  expect send("sub", "call #3\n") == call
+  expect receive_until("sub", "call NAME").starts_with(verdict)
+  for (connection, _) in look_alikes[1..] {
+    expect receive(connection).cut_text(call).1 is some(rest) and rest.contains(verdict)
+  }
+
+  expect send("sub", "call #1\n") == "The substitute isn't a pupil.\n"
+  expect send("sub", "call #0\n") == "#0 isn't in the register.\n"
+  expect send("sub", "call #6\n") == "#6 isn't in the register.\n"
+  for line in ["call #", "call # 3", "call #100"] {
+    expect send("sub", "{line}\n") == "Pardon? For the commands, type: help\n"
+  }
+
+  expect send("zoe", "call #4\n") == "Only the substitute can do that.\n"
+  expect send("sub", "call 2\n") == "The substitute calls: \"2?\"\n"
+}
+
+test "the substitute can call a pupil whose name they can't type" with scenarios {
+  with_server(() => {
+    call_the_look_alikes()
+    expect send("sub", "help\n").contains("call #3")
+  })
+}
