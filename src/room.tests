@@ -49,3 +49,58 @@ test "the computer plays differently in each game" {
 
   expect games[0] != games[1]
 }
+
+fn Room.read_line(edit self, name: Str, line: Str) -> Post {
+  var post = Post {}
+  @obey(edit post, name, command.parse(line) else panic("{line} isn't a command"))
+  post
+}
+
+// Reads "(#2 Ann, #3 Bo)" in the substitute's prompt, as what to type and whom that should call.
+fn choices_in(prompt: Str) -> List<(Text, Text)> {
+  list = prompt.cut('(').1 else panic("the prompt lists nobody")
+  list.cut(')').0.split_text(", ").map(choice => {
+    (typed, pupil) = choice.cut(' ')
+    (Text(typed), Text(pupil else typed))
+  })
+}
+
+// Names that can't be typed, that look alike, or that could be taken for another pupil's number.
+fn awkward_names(seed: u64) -> List<Text> {
+  var pool: List<Text> = ["Zoë", "Ann", "\u{410}nn", "\u{391}nn", "अनिल", "น้ำ", "𠀀", "٣", "03"]
+  for number in 0..=max_class_size { pool.push("{number}") }
+  var rng = random.new(seed)
+  rng.shuffle(edit pool)
+  pool
+}
+
+test "the prompt has a way to call each pupil in ASCII, which is the same for the whole game" (
+  seed: u64,
+) {
+  people = awkward_names(seed)[..each(2, 6, max_class_size)]
+  var room = Room.new(), post = Post {}, ways = Map<Text, Text>()
+  for name in people[1..] { room.join(edit post, name) }
+  room.obey(edit post, people[1], :start)
+  room.join(edit post, people[0])  // This one has a seat from the second lesson on.
+
+  // Each person's first prompt is tried. The computer's lessons have none.
+  var taught = Set<Text>()
+  while room.game is not none {
+    post = Post {}
+    room.ring(edit post)
+    prompt = post.letters.first_where(letter => letter.text.starts_with("> Type")) else continue
+    if not taught.add(prompt.to) { continue }
+
+    choices = choices_in(prompt.text)
+    class = if taught.size == 1 { people[1..] } else { people }
+    expect class.all(name => name == prompt.to or choices.any(choice => choice.1 == name))
+    for (typed, pupil) in choices {
+      expect typed.is_ascii() and ways.get_or_insert(pupil, typed) == typed
+      var trial = copy room
+      expect trial.read_line(prompt.to, "call {typed}").letters[0].text
+        == "The substitute calls: \"{pupil}?\"\n"
+    }
+  }
+
+  expect taught == Set.of(people)
+}
