@@ -8,6 +8,7 @@
 5. A flight that's caught earns me nothing, one that isn't earns its full points, and a longer one earns far more.
 6. Everyone gets exactly one lesson in charge, and computer pupils fill a small class.
 7. Nobody learns who else has answered until the time is up, and nobody can hold up the class by going quiet or leaving.
+8. As the substitute, I can call any pupil from an English keyboard, and the one who's called is the one whose number I typed.
 
 ## Other rules
 - A flight has to end by the bell, and its first turn is the one in which it's chosen. A pupil who lands may leave again at once.
@@ -16,6 +17,7 @@
 - Working out a voice by elimination is fair play. Rule 3 means that the substitute would receive the same if someone else had answered.
 - Silence or a chorus for a seated pupil is a false alarm, and no flight is lost.
 - The substitute can turn around only before calling a name, and once in a turn. They may call any pupil, any number of times. If they call nobody in time, a name is picked for them.
+- `call #3` does just what calling the third name in the register does, with the same refusals. The `#` is followed directly by one or two of the digits 0 to 9, and any other form gets "Pardon?". A number with no seat is refused without its leading zero, as in "#6 isn't in the register." `call 2` means the pupil whose name is 2.
 - A flight is caught only once, but covering for a pupil who has been caught still earns points.
 - Scores appear only at the bell, and can be negative. A tie has several winners.
 - The break lasts 40 seconds, unless every player who's still there is ready sooner. If only listeners are left, it runs its full time.

@@ -1,7 +1,7 @@
 // All that the substitute is sent before the bell. The game claims to keep to this script, which
 // someone who is only listening gets too, without the lines for the one who `is_teaching`.
 // Nothing here runs in the server.
-import ./command { Move }
+import ./command { Callee, Move }
 import ./lesson { Lesson, Phase, Seat, Sound, Turn }
 import ./narration
 import ./post { as_line }
@@ -54,10 +54,19 @@ pub spec fn after_alarm(ended: Phase, board: Blackboard, is_teaching: Bool) -> [
   }
 }
 
+spec fn is_in_register(callee: Callee, names: [Text]) -> Bool {
+  match callee {
+    :named(name) => names.has(name)
+    :numbered(number) => 1 <= number <= names.size
+  }
+}
+
 // What's sent to the substitute, or to a listener, for a move of theirs that makes no sound.
 pub spec fn refusal(board: Blackboard, is_teaching: Bool, move: Move) -> [u8] {
   if not is_teaching { return as_line(narration.only_listening) }
-  if move is :call(name) and not board.names.has(name) { return as_line(narration.unknown(name)) }
+  if move is :call(callee) and not is_in_register(callee, board.names) {
+    return as_line(narration.unknown(callee))
+  }
 
   as_line(narration.explain(match move {
     :fly(_) | :here => :not_a_pupil

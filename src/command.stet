@@ -7,7 +7,10 @@ const default_room = "1a"
 // A player's name and their room, which together identify a connection.
 pub data Address { name: Text, room: Text }
 
-pub type Move = fly(Length) | here | call(Text) | turn | ready
+// Whom the substitute asks for. A pupil's number is their place in the register, counted from 1.
+pub type Callee = named(Text) | numbered(Size)
+
+pub type Move = fly(Length) | here | call(Callee) | turn | ready
 pub type Command = start | move(Move) | who | help | quit
 
 // Reads a player's first line, which is NAME or NAME ROOM.
@@ -28,7 +31,7 @@ pub fn parse(line: Str) -> Command? {
     ["start"] => :start
     ["fly", turns] => :move(:fly(try Length.of(try turns.parse_digits(10))))
     ["here"] | ["here!"] => :move(:here)
-    ["call", name] => :move(:call(try names.parse(name)))
+    ["call", word] => :move(:call(try parse_callee(word)))
     ["turn"] | ["turn", "around"] => :move(:turn)
     ["ready"] => :move(:ready)
     ["who"] => :who
@@ -38,11 +41,24 @@ pub fn parse(line: Str) -> Command? {
   }
 }
 
+fn parse_callee(word: Str) -> Callee? {
+  digits = word.strip_prefix("#") else return :named(try names.parse(word))
+  if digits.size > 2 { return none }
+  :numbered(try digits.parse_digits(10))
+}
+
 expect parse(" WHO ") == :who
 expect parse("fly 10") == :move(:fly(10))
 expect parse(each("here", "Here!")) == :move(:here)
 expect parse(each("turn", "turn around")) == :move(:turn)
 expect parse("ready") == :move(:ready)
-expect parse("Call ZOË") == :move(:call("Zoë"))
+expect parse("Call ZOË") == :move(:call(:named("Zoë")))
+expect parse("call 2") == :move(:call(:named("2")))
+expect parse(each("call #4", "CALL #04")) == :move(:call(:numbered(4)))
+expect parse("call #99") == :move(:call(:numbered(99)))
+
+expect parse("call {each("#", "# 3", "#100", "#003", "#+3", "#-3", "#a", "#٣", "＃3", "##3")}")
+  is none
+
 expect parse(each("", "whom", "who is it", "call", "here is Bo")) is none
 expect parse(each("fly", "fly 0", "fly -1", "fly 11", "fly 99999999999999999999999")) is none

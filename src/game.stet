@@ -3,7 +3,7 @@
 import random { Rng }
 import unicode
 import ./blackboard { blackboard_of }
-import ./command { Move }
+import ./command { Callee, Move }
 import ./computer
 import ./lesson { Lesson, Refusal, Seat, keeps_catches, keeps_schedule }
 import ./names { listed }
@@ -71,6 +71,14 @@ spec fn Game.faces_blackboard(self, name: Str) -> Bool {
 
 spec fn Game.is_played_by(self, seat: Seat, name: Str) -> Bool {
   @players.has(name) and @register.names.get(seat) == name
+}
+
+// True if `callee` is that seat's name or its number.
+spec fn Game.answers_to(self, seat: Seat, callee: Callee) -> Bool {
+  match callee {
+    :named(name) => @register.names.get(seat) == name
+    :numbered(number) => number == seat + 1
+  }
 }
 
 spec fn Game.is_anyone_reading(self) -> Bool {
@@ -178,12 +186,13 @@ pub fn Game.play(edit self, edit post: Post, audience: [Text], name: Str, move: 
     }
   }
 
-  // So does the substitute's, and the pupil who is called is the one they named.
+  // So does the substitute's, and the pupil who is called is the one whose name or number they
+  // gave.
   claim if @is_played_by(@lesson.substitute, name) and old @lesson.phase is :calling {
     match move {
       :turn => old @lesson.looks.size == 2 or @lesson.looks.has(@lesson.turn)
       :call(called) => every seat in 0..@lesson.class_size {
-        if @register.names[seat] == called and seat != @lesson.substitute {
+        if @answers_to(seat, called) and seat != @lesson.substitute {
           @lesson.phase == :answering(seat)
         }
       }
@@ -219,7 +228,8 @@ pub fn Game.play(edit self, edit post: Post, audience: [Text], name: Str, move: 
         post.tell(name, "You say \"here\", and hope.")
       }
       :call(called) => {
-        pupil = @register.seat_of(called) else return post.tell(name, narration.unknown(called))
+        pupil =
+          @register.seat_of_callee(called) else return post.tell(name, narration.unknown(called))
         @call(edit post, audience, pupil)
       }
       :turn => @turn_around(edit post, audience)

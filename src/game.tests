@@ -14,9 +14,9 @@ test "people play a turn, and only the substitute can call or turn around" {
   var game = Game.start(edit post, five, random.new(1))
   game.play(edit post, five, "Ann", :fly(2))
   game.ring(edit post, five)
-  game.play(edit post, five, "Bo", each(Move.turn, Move.call("Cy")))
-  game.play(edit post, five, "Sub", :call("Zed"))
-  game.play(edit post, five, "Sub", :call("Ann"))
+  game.play(edit post, five, "Bo", each(Move.turn, Move.call(:named("Cy"))))
+  game.play(edit post, five, "Sub", :call(:named("Zed")))
+  game.play(edit post, five, "Sub", :call(:named("Ann")))
   game.play(edit post, five, "Bo", :here)
   game.ring(edit post, five)
   expect post.text_for("Bo").contains("Only the substitute can do that.\n")
@@ -28,7 +28,7 @@ test "people play a turn, and only the substitute can call or turn around" {
     --- Turn 1 of 10. The substitute has 2 looks left. ---
     You write on the blackboard, and listen.
     Whoosh. (1)
-    > Type: call NAME (Ann, Bo, Cy, Di). Or first: turn (2 left)
+    > Type: call NAME or call #NUMBER (#2 Ann, #3 Bo, #4 Cy, #5 Di). Or first: turn (2 left)
     Zed isn't in the register.
     The substitute calls: "Ann?"
     "Here!" One voice. Ann is marked present.
@@ -82,7 +82,7 @@ test "a pupil who answers and then leaves is still one voice" {
   var post = Post {}
   var game = Game.start(edit post, five, random.new(1))
   game.ring(edit post, five)
-  game.play(edit post, five, "Sub", :call("Ann"))
+  game.play(edit post, five, "Sub", :call(:named("Ann")))
   game.play(edit post, five, "Ann", :here)
   game.leave(edit post, "Ann")
   game.ring(edit post, five)
@@ -142,7 +142,7 @@ fn overheard(plans: [Plan], use_other_voices: Bool) -> List<(Text, Text, Size?)>
 
     game.ring(edit post, audience)
     if plan.looks { game.play(edit post, audience, "Sub", :turn) }
-    game.play(edit post, audience, "Sub", :call(five[plan.called]))
+    game.play(edit post, audience, "Sub", :call(:named(five[plan.called])))
     first = if use_other_voices { plan.other_first_voice } else { plan.first_voice }
     for offset in 0..4 {
       if game.lesson.voices.size == plan.voice_count % 3 { break }
@@ -182,7 +182,12 @@ fn overheard_flights(turns: [QuietTurn], flyers: [Text]) -> List<(Text, Text, Si
       if flight is some(length) { steps.push(:move(flyers[at], :fly(length))) }
     }
 
-    call: Step = if turn.called is some(pupil) { :move("Sub", :call(five[pupil])) } else { :ring }
+    call: Step = if turn.called is some(pupil) {
+      :move("Sub", :call(:named(five[pupil])))
+    } else {
+      :ring
+    }
+
     for step in steps + [:ring, call, :move("Di", :here), :ring] {
       post = Post {}
       if step is :move(name, move) {
@@ -214,7 +219,7 @@ test "a pupil who answers can't tell whether anyone else has" {
   var game = Game.start(edit post, five, random.new(1))
   game.play(edit post, five, "Ann", :fly(1))
   game.ring(edit post, five)
-  game.play(edit post, five, "Sub", :call(each("Ann", "Bo", "Cy")))
+  game.play(edit post, five, "Sub", :call(:named(each("Ann", "Bo", "Cy"))))
   for name in five[3..each(3..=5)] { game.play(edit post, five, name, :here) }
   post = Post {}
   game.play(edit post, five, "Bo", :here)
@@ -224,7 +229,7 @@ test "a pupil who answers can't tell whether anyone else has" {
 test "a pupil's moves are told to nobody else, and don't move the clock" (length: Length) {
   var post = Post {}
   var game = Game.start(edit post, five, random.new(1))
-  move = each(Move.fly(length), Move.here, Move.turn, Move.call("Bo"), Move.ready)
+  move = each(Move.fly(length), Move.here, Move.turn, Move.call(:named("Bo")), Move.ready)
   for _ in 0..each(0..3) { game.ring(edit post, five) }
   post = Post {}
   game.play(edit post, five, "Ann", move)
@@ -257,7 +262,8 @@ fn Rabble.choose_step(edit self) -> Step {
     0 => :fly(@dice.between(1, 10))
     1 => :fly(@dice.between(1, 3))
     2..=4 => :here
-    5..=7 => :call(@game.register.names[@dice.below(@game.register.names.size)])
+    5..=6 => :call(:named(@game.register.names[@dice.below(@game.register.names.size)]))
+    7 => :call(:numbered(@dice.between(1, @game.register.names.size)))
     8 => :turn
     else => :ready
   })
@@ -273,6 +279,22 @@ fn Rabble.take_step(edit self, step: Step) {
     }
     :move(name, move) => @game.play(edit @post, @audience, name, move)
     :ring => @game.ring(edit @post, @audience)
+  }
+}
+
+test "calling a number does just what calling that name does, whoever tries it and when" (
+  seed: u64,
+  count: Count,
+) {
+  var rabble = Rabble.new(seed, count)
+  while rabble.game.register.in_charge < 2 {
+    rabble.take_step(rabble.choose_step())
+    caller = rabble.audience[rabble.dice.below(rabble.audience.size)]
+    seat = rabble.dice.below(rabble.game.register.names.size)
+    var by_name = copy rabble, by_number = copy rabble
+    by_name.take_step(:move(caller, :call(:named(rabble.game.register.names[seat]))))
+    by_number.take_step(:move(caller, :call(:numbered(seat + 1))))
+    expect by_number.post == by_name.post and by_number.game.lesson == by_name.game.lesson
   }
 }
 
@@ -525,7 +547,7 @@ test "a computer pupil can't tell whether a person has answered" (seed: u64) {
   var quiet = Game.start(edit post, people, random.new(seed))
   quiet.play(edit post, people, "Ann", :fly(1))
   quiet.ring(edit post, people)
-  quiet.play(edit post, people, "Sub", :call("Ann"))
+  quiet.play(edit post, people, "Sub", :call(:named("Ann")))
   var answered = copy quiet
   answered.play(edit post, people, "Bo", :here)
   quiet.ring(edit post, people)

@@ -122,7 +122,7 @@ test "the substitute's connection carries the same words, whoever flies and answ
     expect text == """
       In the room: Sub, Ann, Bo, Cy and Di.
       Whoosh. (1)
-      > Type: call NAME (Ann, Bo, Cy, Di). Or first: turn (2 left)
+      > Type: call NAME or call #NUMBER (#2 Ann, #3 Bo, #4 Cy, #5 Di). Or first: turn (2 left)
       The substitute calls: "Ann?"
       In the room: Sub, Ann, Bo, Cy and Di.
       "Here!" One voice. Ann is marked present.
@@ -130,7 +130,7 @@ test "the substitute's connection carries the same words, whoever flies and answ
       --- Turn 2 of 10. The substitute has 2 looks left. ---
       You write on the blackboard, and listen.
       Whoosh. (1)
-      > Type: call NAME (Ann, Bo, Cy, Di). Or first: turn (2 left)
+      > Type: call NAME or call #NUMBER (#2 Ann, #3 Bo, #4 Cy, #5 Di). Or first: turn (2 left)
 
       """
   })
@@ -256,6 +256,7 @@ test "no command is taken for a name, and who, help and quit work without one" w
     ("fly 3", "You aren't in a room yet."),
     ("here", "You aren't in a room yet."),
     ("call ann", "You aren't in a room yet."),
+    ("call #3", "You aren't in a room yet."),
     ("turn", "You aren't in a room yet."),
     ("turn around", "You aren't in a room yet."),
     ("ready", "You aren't in a room yet."),

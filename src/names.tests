@@ -22,7 +22,7 @@ fn visible(categories: [unicode.Category]) -> List<Char> {
 }
 
 // A pupil whom the substitute couldn't call could never be exposed.
-fn can_be_called(name: Str) -> Bool { command.parse("call {name}") == :move(:call(name)) }
+fn can_be_called(name: Str) -> Bool { command.parse("call {name}") == :move(:call(:named(name))) }
 
 test "any letter or digit can be in a name, which the substitute can call as it's shown" {
   category = each(

@@ -1,4 +1,5 @@
 // The words of a lesson. In each function, `names` is the class register.
+import ./command { Callee }
 import ./lesson { Lesson, Mistake, Refusal, Seat, Sound, Turn, last_turn }
 import ./names { listed }
 import ./scoring { worth }
@@ -33,7 +34,12 @@ pub const listening = "You write on the blackboard, and listen."
 pub const dithering = "You dither, and read out the first name you see."
 pub const only_listening = "You're only listening for now."
 
-pub fn unknown(name: Str) -> Text { "{name} isn't in the register." }
+pub fn unknown(callee: Callee) -> Text {
+  match callee {
+    :named(name) => "{name} isn't in the register."
+    :numbered(number) => "#{number} isn't in the register."
+  }
+}
 
 pub fn turn_heading(turn: Turn, looks_left: Int) -> Text {
   looks = looks_left.with_noun("look", "looks")
@@ -41,9 +47,10 @@ pub fn turn_heading(turn: Turn, looks_left: Int) -> Text {
 }
 
 pub fn substitute_prompt(names: [Text], substitute: Seat, may_look: Bool, looks_left: Int) -> Text {
-  pupils = names[..substitute] + names[substitute + 1..]
+  entries = List.filled_by(names.size, seat => "#{seat + 1} {names[seat]}")
+  pupils = entries[..substitute] + entries[substitute + 1..]
   look = if may_look { " Or first: turn ({looks_left} left)" } else { "" }
-  "> Type: call NAME ({pupils.join(", ")}).{look}"
+  "> Type: call NAME or call #NUMBER ({pupils.join(", ")}).{look}"
 }
 
 // What a pupil is told as a turn begins.

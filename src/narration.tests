@@ -11,7 +11,9 @@ expect describe(:look([1, 3, 4]), class)
 
 expect describe(:reply(2, :exposed(:silence)), class) == "Silence. Bo is EXPOSED!"
 expect describe(:reply(2, :false_alarm(:silence)), class) == "Silence. But Bo is seated after all."
-expect substitute_prompt(class, 2, false, 1) == "> Type: call NAME (Sub, Ann, Cy, Di)."
+
+expect substitute_prompt(class, 2, false, 1)
+  == "> Type: call NAME or call #NUMBER (#1 Sub, #2 Ann, #4 Cy, #5 Di)."
 
 test "seated pupils see who is out, and hear who answered" {
   var lesson = Lesson.new(5, 0)

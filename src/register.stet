@@ -1,5 +1,6 @@
 // Who is in the class, whose lesson it is, and the scores so far. A player keeps their seat for the
 // whole game, and the players take charge in the order of their seats.
+import ./command { Callee }
 import ./computer { Character }
 import ./lesson { Seat }
 
@@ -50,6 +51,13 @@ pub fn Register.new(people: [Text]) -> Register {
 }
 
 pub fn Register.seat_of(self, name: Str) -> Seat? { @names.find_where(each => each == name) }
+
+pub fn Register.seat_of_callee(self, callee: Callee) -> Seat? {
+  match callee {
+    :named(name) => @seat_of(name)
+    :numbered(number) => if 1 <= number <= @names.size { number - 1 } else { none }
+  }
+}
 
 // Gives a latecomer the last seat, if they have none and there's room.
 pub fn Register.admit(edit self, name: Str) {

@@ -21,6 +21,7 @@ pub const rules: Text = """
               you're the only one left. Butting into a chorus costs {chorus_penalty}.
   As the substitute, you hear a whoosh for each trip out or in:
     call ann  Call a name. Each flight that you catch earns {catch_points}.
+    call #3   Call a pupil by the number that your prompt shows.
     turn      Before you call, turn around and catch everyone who is out.
               You can do that twice in a lesson.
   At any time: who, help, quit

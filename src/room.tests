@@ -24,7 +24,7 @@ test "whatever people do, letters go only to members, and a game always has an a
         room.obey(edit post, "P{person}", command)
       }
       :call(caller, called) => if room.members.has("P{caller}") {
-        room.obey(edit post, "P{caller}", :move(:call("P{called}")))
+        room.obey(edit post, "P{caller}", :move(:call(:named("P{called}"))))
       }
       :wait(alarms) => for _ in 0..alarms {
         if post.alarm.take() is not none { room.ring(edit post) }
