@@ -318,3 +318,72 @@ test "the substitute can call a pupil whose name they can't type" with scenarios
     expect send("sub", "help\n").contains("call #3")
   })
 }
+
+// Joins the usual room on a new connection, and returns what follows the name prompt.
+fn greeting(connection: Str, name: Str) -> Text {
+  _ = receive(connection)
+  send(connection, "{name}\n")
+}
+
+// Expects that none of these connections has been sent anything since it last read.
+fn expect_silence(connections: [Text]) {
+  for connection in connections { expect receive(connection) == "" }
+}
+
+// Plays on until the substitute is asked to call in `turn`. Returns all that `connections` were
+// sent.
+fn play_until_call(turn: Int, connections: [Text]) -> Text {
+  var text = receive_until("sub", "--- Turn {turn} ")
+  text.add(receive_until("sub", "call NAME"))
+  for connection in connections { text.add(receive(connection)) }
+  text
+}
+
+test "a name can't carry a message into a lesson, since its owner waits at the door"
+    with scenarios {
+  with_server(() => {
+    call_the_look_alikes()
+    players = look_alikes.map(player => player.0)
+    _ = play_until_call(3, [])
+    expect send("sub", "call #04\n") == "The substitute calls: \"Ann?\"\n"
+    _ = send("ann", "here\n")
+    for connection in players { _ = receive(connection) }
+    expect greeting("hint", "AnnAnswered").starts_with(
+      "Hello, Annanswered. In the room: Sub, Zoë, \u{410}nn, Ann, 2 and Annanswered.\n"
+    )
+    expect_silence(players)
+    expect send("sub", "who\n") == "In the room: Sub, Zoë, \u{410}nn, Ann and 2.\n"
+
+    everyone = players + ["hint"]
+    _ = play_until_call(4, everyone)
+    expect greeting("flo", "Flo")
+      .starts_with("Hello, Flo. In the room: Sub, Zoë, \u{410}nn, Ann, 2 and Flo.\n")
+    expect not play_until_call(5, everyone).contains("Flo")
+    expect write_bytes("flo", "quit\n", 1s).is_closed()
+    expect not play_until_call(6, everyone).contains("Flo")
+
+    others = everyone.filter(connection => connection != "zoe")
+    expect write_bytes("zoe", "quit\n", 1s).is_closed()
+    for connection in others { expect receive(connection) == "Zoë has gone home.\n" }
+    _ = play_until_call(7, others)
+    expect greeting("zoe again", "Zoë").starts_with("Hello, Zoë.")
+    expect_silence(others)
+    expect send("sub", "who\n") == "In the room: Sub, \u{410}nn, Ann and 2.\n"
+
+    for turn in 8..=10 {
+      expect not play_until_call(turn, others).contains("has arrived")
+    }
+
+    bell = receive_until("sub", "Zoë has arrived.\n")
+    expect bell.contains("total so far") and bell.count("has arrived") == 2
+    expect bell.ends_with("\nAnnanswered has arrived.\nZoë has arrived.\n")
+    present = others + ["zoe again"]
+    for connection in present { expect not (bell + receive(connection)).contains("Flo") }
+
+    _ = greeting("gus", "Gus")
+    for connection in present { expect receive(connection) == "Gus has arrived.\n" }
+    lesson = receive_until("zoe again", "call NAME")
+    expect lesson.starts_with("\n===== LESSON 2 OF 7 =====\nZoë is in charge of ")
+    expect lesson.contains("(#1 Sub, #3 \u{410}nn, #4 Ann, #5 2, #6 Annanswered, #7 Gus).")
+  })
+}
