@@ -104,3 +104,141 @@ test "the prompt has a way to call each pupil in ASCII, which is the same for th
 
   expect taught == Set.of(people)
 }
+
+const visitors: List<Text> = ["Sub", "Ann", "Bo", "Cy", "Di", "Hint", "Tip"]
+
+type Step = arrive(Text) | leave(Text) | obey(Text, Command) | ring | abandon
+
+fn Step.actor(self) -> Text? {
+  match self {
+    :arrive(name) | :leave(name) | :obey(name, _) => name
+    :ring | :abandon => none
+  }
+}
+
+fn Room.choose_step(self, edit dice: random.Rng) -> Step {
+  if @game is not none and dice.chance(0.4) {
+    return if dice.chance(0.003) { :abandon } else { :ring }
+  }
+
+  name = visitors[dice.below(visitors.size)]
+  if not @members.has(name) {
+    return if dice.chance(0.3) { :arrive(name) } else { :obey(@members[0], :who) }
+  }
+
+  if @members.size > 1 and dice.chance(0.15) { return :leave(name) }
+  :obey(name, match dice.below(9) {
+    0 => :start
+    1 => :who
+    2 => :help
+    3 => :move(:fly(dice.between(1, 3)))
+    4 => :move(:here)
+    5 => :move(:call(:named(visitors[dice.below(visitors.size)])))
+    6 => :move(:call(:numbered(dice.below(10))))
+    7 => :move(:turn)
+    else => :move(:ready)
+  })
+}
+
+fn Room.take_step(edit self, step: Step) -> Post {
+  var post = Post {}
+  match step {
+    :arrive(name) => @join(edit post, name)
+    :leave(name) => @leave(edit post, name)
+    :obey(name, command) => @obey(edit post, name, command)
+    :ring => @ring(edit post)
+    :abandon => @abandon_game(edit post)
+  }
+
+  post
+}
+
+fn Post.says(self, words: Str) -> Bool { @letters.any(letter => letter.text.contains(words)) }
+
+// Who is where, worked out from the steps and from what the players read.
+type Model { inside: List<Text>, outside: List<Text> = [], is_lesson: Bool = false }
+
+// Returns the lines about comings, goings and company that the step should send, and to whom.
+fn Model.follow(edit self, step: Step, post: Post) -> List<(Text, Text)> {
+  if post.says("===== LESSON") { @is_lesson = true }
+  match step {
+    :arrive(name) => {
+      told = if @is_lesson { [] } else { copy @inside }
+      if @is_lesson { @outside.push(name) } else { @inside.push(name) }
+      told.map(reader => (reader, "{name} has arrived."))
+        + [(name, "Hello, {name}. {@company(name)}")]
+    }
+    :leave(name) => {
+      was_inside = @inside.has(name)
+      @inside.retain(other => other != name)
+      @outside.retain(other => other != name)
+      if was_inside {
+        (@inside + @outside).map(reader => (reader, "{name} has gone home."))
+      } else {
+        []
+      }
+    }
+    :obey(name, :who) => [(name, @company(name))]
+    :obey(_, _) => []
+    :ring | :abandon => {
+      if step is :ring and not post.says("THE BELL RINGS") { return [] }
+      newcomers = replace(edit @outside, [])
+      @inside += newcomers
+      @is_lesson = false
+      newcomers.flat_map(name => {
+        @inside.filter(reader => reader != name).map(reader => (reader, "{name} has arrived."))
+      })
+    }
+  }
+}
+
+fn Model.company(self, reader: Str) -> Text {
+  "In the room: {names.listed(@inside + @outside.filter(name => name == reader))}."
+}
+
+fn lines_about_company(post: Post) -> List<(Text, Text)> {
+  post.letters.map(letter => (letter.to, Text(letter.text.cut('\n').0))).filter(((_, line)) => {
+    ["has arrived", "has gone home", "In the room"].any(words => line.contains(words))
+  })
+}
+
+fn room_with(name: Str) -> Room {
+  var room = Room.new()
+  _ = room.take_step(:arrive(name))
+  room
+}
+
+test "everyone is told of each coming and going at the right time, and of nobody at the door" (
+  seed: u64,
+) {
+  var room = room_with("Sub"), model = Model { inside: ["Sub"] }, dice = random.new(seed)
+  for _ in 0..1000 {
+    step = room.choose_step(edit dice)
+    is_at_door = step.actor() is some(name) and model.is_lesson and not model.inside.has(name)
+    post = room.take_step(step)
+    expect lines_about_company(post) == model.follow(step, post)
+    if is_at_door { expect post.letters.all(letter => letter.to == step.actor()) }
+  }
+}
+
+// `undisturbed` is the same lesson, except that nobody comes to its door.
+test "until the bell, a lesson's words and times are the same whoever comes to the door" (
+  seed: u64,
+) {
+  var room = room_with("Sub"), dice = random.new(seed)
+  for _ in 0..8 {
+    while not room.take_step(room.choose_step(edit dice)).says("===== LESSON") {}
+
+    var undisturbed = copy room
+    loop {
+      step = room.choose_step(edit dice)
+      post = room.take_step(step)
+      if step is :abandon or post.says("THE BELL RINGS") { break }
+
+      is_at_door = step.actor() is some(name) and not undisturbed.members.has(name)
+      expected = if is_at_door { Post {} } else { undisturbed.take_step(step) }
+      expect post.letters.filter(letter => undisturbed.members.has(letter.to)) == expected.letters
+      expect post.alarm == expected.alarm
+    }
+  }
+}
