@@ -9,6 +9,7 @@
 6. Everyone gets exactly one lesson in charge, and computer pupils fill a small class.
 7. Nobody learns who else has answered until the time is up, and nobody can hold up the class by going quiet or leaving.
 8. As the substitute, I can call any pupil from an English keyboard, and the one who's called is the one whose number I typed.
+9. Until the bell, nothing that I receive, as the substitute or as a pupil, depends on who has come to the door during the lesson.
 
 ## Other rules
 - A flight has to end by the bell, and its first turn is the one in which it's chosen. A pupil who lands may leave again at once.
@@ -24,6 +25,8 @@
 - People take charge in the order that they joined, and then each computer pupil takes a lesson too. Each of those has its own habits.
 - The computer's dice needn't be cryptographic. Each game has one generator, with a random seed.
 - The computer plays for someone who leaves, including their lesson in charge. A room's game ends when the last person leaves.
+- Whoever arrives between a lesson's opening lines and its bell is at the door until that lesson ends, even under their old name. Nobody else is sent anything when they come, type or go. `who` and the greeting leave out everyone at the door, except the reader, who comes last. Their name is still taken, and they count toward a full room.
+- When a lesson ends, after its scoreboard and the lines about the break or the winners, everyone else reads "NAME has arrived." for each one who's still at the door, in the order that they came. The same follows the apology for an abandoned game. Any other arrival is announced at once, and so is the leaving of anyone who isn't at the door.
 - Someone who arrives during a game hears only what the substitute hears until the next lesson. Then they get the seat that has their name, or a new seat and the last lesson in charge. If the last lesson has begun, or the register has 30 names, they wait for the next game.
 - There's no chat, and there are no passwords. Anyone can enter a room, even during a game, or take a name that's free, along with its seat and score.
 - A name is up to 20 letters or digits, in any script, and its case doesn't matter. An accent or a vowel sign that's a character of its own counts toward the 20. Each name has one spelling, in which ß is ss and İ is I, but a dotless ı after the first letter isn't I. Wattle, Mulga, Myrtle and Ash are the computer's.

@@ -112,6 +112,9 @@ fn next_lesson(register: Register) -> Lesson {
   Lesson.new(register.names.size, register.in_charge)
 }
 
+// True from a lesson's opening lines until its bell.
+pub fn Game.is_in_lesson(self) -> Bool { @lesson.phase is not :over }
+
 pub fn Game.is_over(self) -> Bool {
   claim result == (@lesson.rolls.size == 10 and @lesson.substitute == @register.names.size - 1)
 

@@ -28,7 +28,13 @@ pub const rules: Text = """
 
   """
 
-pub type Room { pub readonly members: List<Text> = [], game: Game? = none }
+pub type Room {
+  pub readonly members: List<Text> = [],  // everyone who is connected, in the order that they came
+  // The members who came during this lesson. A name could be a hint, so nobody else is told of them
+  // until it ends.
+  at_door: List<Text> = [],
+  game: Game? = none,
+}
   claim can_share_a_class(@members)
 
 pub type JoinRefusal = name_taken | room_full
@@ -42,9 +48,9 @@ pub fn Room.join(edit self, edit post: Post, name: Str) fails JoinRefusal {
 
   if @members.size >= max_class_size { fail JoinRefusal.room_full }
 
-  post.tell_all(@members, "{name} has arrived.")
   @members.push(name)
-  post.tell(name, "Hello, {name}. {@company()}\n{rules}")
+  if @is_in_lesson() { @at_door.push(name) } else { @announce_arrival(edit post, name) }
+  post.tell(name, "Hello, {name}. {@company(name)}\n{rules}")
   post.tell(
     name,
     if @game is none {
@@ -58,7 +64,11 @@ pub fn Room.join(edit self, edit post: Post, name: Str) fails JoinRefusal {
 pub fn Room.leave(edit self, edit post: Post, name: Str) {
   @members.retain(member => member != name)
   if edit @game is some(game) { game.leave(edit post, name) }
-  post.tell_all(@members, "{name} has gone home.")
+  if @at_door.has(name) {
+    @at_door.retain(member => member != name)
+  } else {
+    post.tell_all(@members, "{name} has gone home.")
+  }
 }
 
 pub fn Room.obey(edit self, edit post: Post, name: Str, command: Command) {
@@ -71,7 +81,7 @@ pub fn Room.obey(edit self, edit post: Post, name: Str, command: Command) {
       edit game = @game else return post.tell(name, start_prompt)
       game.play(edit post, @members, name, move)
     }
-    :who => post.tell(name, @company())
+    :who => post.tell(name, @company(name))
     :help => post.tell(name, rules)
     :quit => {}  // The connection ends, and that calls `leave`.
   }
@@ -81,7 +91,9 @@ pub fn Room.obey(edit self, edit post: Post, name: Str, command: Command) {
 pub fn Room.ring(edit self, edit post: Post) {
   edit game = @game else panic("only a game sets an alarm")
   game.ring(edit post, @members)
-  if game.is_over() {
+  is_over = game.is_over()
+  if not game.is_in_lesson() { @open_door(edit post) }
+  if is_over {
     @game = none
     post.tell_all(@members, "> To play again, type: start")
   }
@@ -93,6 +105,22 @@ pub fn Room.abandon_game(edit self, edit post: Post) {
     @members,
     "Sorry, the server made a mistake, and this game can't go on.\n{start_prompt}",
   )
+  @open_door(edit post)
 }
 
-fn Room.company(self) -> Text { "In the room: {names.listed(@members)}." }
+fn Room.is_in_lesson(self) -> Bool { @game is some(game) and game.is_in_lesson() }
+
+fn Room.open_door(edit self, edit post: Post) {
+  for name in @at_door { @announce_arrival(edit post, name) }
+  @at_door.clear()
+}
+
+fn Room.announce_arrival(self, edit post: Post, name: Str) {
+  post.tell_all(@members.filter(member => member != name), "{name} has arrived.")
+}
+
+// A reader at the door is listed last, having come after everyone who is inside.
+fn Room.company(self, reader: Str) -> Text {
+  seen = @members.filter(member => member == reader or not @at_door.has(member))
+  "In the room: {names.listed(seen)}."
+}
