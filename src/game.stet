@@ -24,7 +24,8 @@ const break_beats = 40
 pub type Game {
   register: Register,
   lesson: Lesson,
-  players: List<Text>,  // the people who are playing this lesson. The computer has the other seats.
+  // The people who are playing this lesson. The computer has the other seats.
+  pub readonly players: List<Text>,
   ready: Set<Text> = Set(),  // who has finished with the notebook
   rng: Rng,
 }
@@ -113,7 +114,11 @@ fn next_lesson(register: Register) -> Lesson {
 }
 
 // True from a lesson's opening lines until its bell.
-pub fn Game.is_in_lesson(self) -> Bool { @lesson.phase is not :over }
+pub fn Game.is_in_lesson(self) -> Bool {
+  claim result == (@lesson.rolls.size < 10)
+
+  @lesson.phase is not :over
+}
 
 pub fn Game.is_over(self) -> Bool {
   claim result == (@lesson.rolls.size == 10 and @lesson.substitute == @register.names.size - 1)

@@ -37,11 +37,51 @@ pub type Room {
 }
   claim can_share_a_class(@members)
 
+  // Only a lesson has anyone at its door, and they don't play in it.
+  claim @at_door.is_empty() or @is_in_lesson()
+  claim if @game is some(game) {
+    every player in game.players { @members.has(player) and not @at_door.has(player) }
+  }
+
+  // Nobody is let in while the lesson lasts.
+  claim every method {
+    if @is_in_lesson() {
+      every name in old @at_door { @at_door.has(name) or not @members.has(name) }
+    }
+  }
+
+spec fn Room.is_in_lesson(self) -> Bool { @game is some(game) and game.is_in_lesson() }
+
+spec fn Room.inside(self) -> [Text] { all_but(@at_door, @members) }
+
+spec fn all_but(left_out: [Text], people: [Text]) -> [Text] {
+  people.filter(name => not left_out.has(name))
+}
+
+// True if the game and the people inside are just as they were.
+spec fn is_undisturbed(before: Room, after: Room) -> Bool {
+  identical(after.game, before.game) and after.inside() == before.inside()
+}
+
+// True if the alarm is as it was, and nobody but `name` has been sent anything.
+spec fn tells_only(name: Str, before: Post, after: Post) -> Bool {
+  after.alarm == before.alarm and every reader: Text {
+    reader == name or after.sent_to(reader) == before.sent_to(reader)
+  }
+}
+
 pub type JoinRefusal = name_taken | room_full
 
 pub fn Room.new() -> Room { Room {} }
 
 pub fn Room.join(edit self, edit post: Post, name: Str) fails JoinRefusal {
+  // Whoever arrives during a lesson is at the door, and nobody else can tell.
+  claim if (old self).is_in_lesson() {
+    is_undisturbed(old self, self)
+      and tells_only(name, old post, post)
+      and (fails or @at_door.has(name))
+  }
+
   if @members.has(name) or computer.character_named(name) is not none {
     fail JoinRefusal.name_taken
   }
@@ -49,7 +89,12 @@ pub fn Room.join(edit self, edit post: Post, name: Str) fails JoinRefusal {
   if @members.size >= max_class_size { fail JoinRefusal.room_full }
 
   @members.push(name)
-  if @is_in_lesson() { @at_door.push(name) } else { @announce_arrival(edit post, name) }
+  if @game is some(game) and game.is_in_lesson() {
+    @at_door.push(name)
+  } else {
+    announce_arrivals(edit post, @members, [name])
+  }
+
   post.tell(name, "Hello, {name}. {@company(name)}\n{rules}")
   post.tell(
     name,
@@ -62,16 +107,23 @@ pub fn Room.join(edit self, edit post: Post, name: Str) fails JoinRefusal {
 }
 
 pub fn Room.leave(edit self, edit post: Post, name: Str) {
+  claim if (old @at_door).has(name) { is_undisturbed(old self, self) and post == old post }
+
   @members.retain(member => member != name)
   if edit @game is some(game) { game.leave(edit post, name) }
   if @at_door.has(name) {
     @at_door.retain(member => member != name)
+    proof leaving_keeps_inside(old @members, old @at_door, name)
   } else {
     post.tell_all(@members, "{name} has gone home.")
   }
 }
 
 pub fn Room.obey(edit self, edit post: Post, name: Str, command: Command) {
+  claim if (old @at_door).has(name) {
+    identical(self, old self) and tells_only(name, old post, post)
+  }
+
   match command {
     :start => {
       if @game is not none { return post.tell(name, "The game has already started.") }
@@ -91,9 +143,11 @@ pub fn Room.obey(edit self, edit post: Post, name: Str, command: Command) {
 pub fn Room.ring(edit self, edit post: Post) {
   edit game = @game else panic("only a game sets an alarm")
   game.ring(edit post, @members)
-  is_over = game.is_over()
-  if not game.is_in_lesson() { @open_door(edit post) }
-  if is_over {
+  if not game.is_in_lesson() {
+    announce_arrivals(edit post, @members, replace(edit @at_door, []))
+  }
+
+  if game.is_over() {
     @game = none
     post.tell_all(@members, "> To play again, type: start")
   }
@@ -105,22 +159,32 @@ pub fn Room.abandon_game(edit self, edit post: Post) {
     @members,
     "Sorry, the server made a mistake, and this game can't go on.\n{start_prompt}",
   )
-  @open_door(edit post)
+  announce_arrivals(edit post, @members, replace(edit @at_door, []))
 }
 
-fn Room.is_in_lesson(self) -> Bool { @game is some(game) and game.is_in_lesson() }
-
-fn Room.open_door(edit self, edit post: Post) {
-  for name in @at_door { @announce_arrival(edit post, name) }
-  @at_door.clear()
+fn announce_arrivals(edit post: Post, members: [Text], newcomers: [Text]) {
+  for name in newcomers {
+    post.tell_all(members.filter(member => member != name), "{name} has arrived.")
+  }
 }
 
-fn Room.announce_arrival(self, edit post: Post, name: Str) {
-  post.tell_all(@members.filter(member => member != name), "{name} has arrived.")
-}
+fn Room.company(self, reader: Str) -> Text { "In the room: {names.listed(@seen_by(reader))}." }
 
 // A reader at the door is listed last, having come after everyone who is inside.
-fn Room.company(self, reader: Str) -> Text {
-  seen = @members.filter(member => member == reader or not @at_door.has(member))
-  "In the room: {names.listed(seen)}."
+fn Room.seen_by(self, reader: Str) -> List<Text> {
+  claim if not @at_door.has(reader) { result == @inside() }
+  claim every name in result { name == reader or not @at_door.has(name) }
+
+  @members.filter(member => member == reader or not @at_door.has(member))
+}
+
+proof fn leaving_keeps_inside(members: [Text], at_door: [Text], name: Str) {
+  require at_door.has(name)
+
+  claim all_but(at_door.filter(other => other != name), members.filter(other => other != name))
+    == all_but(at_door, members)
+
+  if members.size > 0 {
+    leaving_keeps_inside(members[..members.size - 1], at_door, name)
+  }
 }
