@@ -387,3 +387,26 @@ test "a name can't carry a message into a lesson, since its owner waits at the d
     expect lesson.contains("(#1 Sub, #3 \u{410}nn, #4 Ann, #5 2, #6 Annanswered, #7 Gus).")
   })
 }
+
+test "people who crowd the door at once go unheard, and can still fill the room" with scenarios {
+  with_server(() => {
+    start_class()
+    _ = receive_until("sub", "call NAME")
+    replies =
+      simulate(only: [], () => tasks.map_index(26, i => send("p{i}", "p{i}\nwho\nhere\nstart\n")))
+    expect replies.count(reply => reply.contains("That room is full.")) == 1
+    for i, reply in replies {
+      if reply.contains("That room is full.") { continue }
+      expect reply.count("In the room: Sub, Ann, Bo, Cy, Di and P{i}.\n") == 2
+    }
+
+    newcomers = List.filled_by(26, i => i).filter(i => replies[i].contains("Hello"))
+    expect greeting("late", "p{newcomers[0]}") == "That name is taken. Try another.\n"
+    expect send("sub", "who\n") == "In the room: Sub, Ann, Bo, Cy and Di.\n"
+
+    for turn in 2..=10 { expect not play_until_call(turn, []).contains("has arrived") }
+    bell = receive_until("sub", "type: ready") + receive("sub")
+    expect bell.count("has arrived") == 25
+    expect newcomers.all(i => bell.contains("\nP{i} has arrived.\n"))
+  })
+}
