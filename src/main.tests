@@ -388,12 +388,21 @@ test "a name can't carry a message into a lesson, since its owner waits at the d
   })
 }
 
+// Joins and types three commands. Returns all that arrives until the last has been answered.
+fn knock(name: Str) -> Text {
+  write_bytes_until(name, "{name}\nwho\nhere\nstart\n", 5s, so_far => {
+    text = so_far.bytes().utf8_lossy()
+    text.contains("already started") or text.count("You aren't in a room yet.") == 3
+  })
+    .bytes()
+    .utf8_lossy()
+}
+
 test "people who crowd the door at once go unheard, and can still fill the room" with scenarios {
   with_server(() => {
     start_class()
     _ = receive_until("sub", "call NAME")
-    replies =
-      simulate(only: [], () => tasks.map_index(26, i => send("p{i}", "p{i}\nwho\nhere\nstart\n")))
+    replies = simulate(only: [], () => tasks.map_index(26, i => knock("p{i}")))
     expect replies.count(reply => reply.contains("That room is full.")) == 1
     for i, reply in replies {
       if reply.contains("That room is full.") { continue }
