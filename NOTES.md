@@ -6,10 +6,13 @@
 3. Until the bell, nothing I receive as the substitute tells me who answered, or whose whoosh I heard.
 4. The substitute turns around at most twice in a lesson, and catches everyone who is out.
 5. A flight that's caught earns me nothing, one that isn't earns its full points, and a longer one earns far more.
-6. Everyone gets exactly one lesson in charge, and computer pupils fill a small class.
-7. Nobody learns who else has answered until the time is up, and nobody can hold up the class by going quiet or leaving.
+6. In a game that's played out, everyone gets exactly one lesson in charge, and only such a game has a winner. Computer pupils fill a small class.
+7. Nobody learns who else has answered until the time is up, and nobody can hold up the class by going quiet or leaving, beyond the 120 seconds of a pause that they asked for.
 8. As the substitute, I can call any pupil from an English keyboard, and the one who's called is the one whose number I typed.
 9. Until the bell, nothing that I receive, as the substitute or as a pupil, depends on who has come to the door during the lesson.
+10. A pause changes only the clock. It never interrupts a turn, the same moves give the same flights and points, and no seat gets two.
+11. Every lesson has the turns and pace that the room had at `start`.
+12. A vote ends a game only in a break, with a majority of the players.
 
 ## Other rules
 - A flight has to end by the bell, and its first turn is the one in which it's chosen. A pupil who lands may leave again at once.
@@ -21,8 +24,16 @@
 - `call #3` does just what calling the third name in the register does, with the same refusals. The `#` is followed directly by one or two of the digits 0 to 9, and any other form gets "Pardon?". A number with no seat is refused without its leading zero, as in "#6 isn't in the register." `call 2` means the pupil whose name is 2.
 - A flight is caught only once, but covering for a pupil who has been caught still earns points.
 - Scores appear only at the bell, and can be negative. A tie has several winners.
-- The break lasts 40 seconds, unless every player who's still there is ready sooner. If only listeners are left, it runs its full time.
+- The break lasts its time at the room's pace, unless every player who's still there is ready sooner, or a vote ends the game. If only listeners are left, it runs its full time.
+- Each `set` is announced to the whole room, even if it changes nothing, and the greeting's second line gives the settings too. A `set` in any other form gets "Pardon?", even during a game. A room keeps its settings from game to game, until it's empty.
+- `fly` takes 1 to 20 in a lesson of any length, and a flight past the bell is refused.
+- A pause begins when the next turn's heading is due, which after a bell is just after the next lesson's opening lines. If the game ends first, there's none. Nobody is told who asked for it. It's part of its lesson, so newcomers wait at the door.
+- Asking uses up the seat's pause, even if the request is then withdrawn by leaving. A `pause` that's typed during a pause uses up nothing.
+- During a pause, a player's every move gets "The class is paused." and does nothing, except `resume` from one who is still awaited. Outside a pause, `resume` is refused, and doesn't withdraw a request.
+- A vote is counted among the players who are still there, so computer pupils and listeners have none, and leaving can tip it. Votes lapse when the break ends. A vote isn't `ready`, and a player may do both. If one departure both carries the vote and leaves nobody reading, the game stops.
+- A listener's `pause`, `resume` or `stop` gets "You're only listening for now.", even during a pause.
 - People take charge in the order that they joined, and then each computer pupil takes a lesson too. Each of those has its own habits.
+- The computer plays to the lesson's own bell, and tends to keep a look for its second half. A computer pupil's longest flight is a habit, which doesn't grow with the lesson.
 - The computer's dice needn't be cryptographic. Each game has one generator, with a random seed.
 - The computer plays for someone who leaves, including their lesson in charge. A room's game ends when the last person leaves.
 - Whoever arrives between a lesson's opening lines and its bell is at the door until that lesson ends, even under their old name. Nobody else is sent anything when they come, type or go. `who` and the greeting leave out everyone at the door, except the reader, who comes last. Their name is still taken, and they count toward a full room.
