@@ -2,7 +2,7 @@
 // someone who is only listening gets too, without the lines for the one who `is_teaching`.
 // Nothing here runs in the server.
 import ./command { Callee, Move }
-import ./lesson { Lesson, Phase, Seat, Sound, Turn }
+import ./lesson { Lesson, Phase, Seat, Sound, Turn, TurnCount }
 import ./narration
 import ./post { as_line }
 
@@ -11,6 +11,7 @@ pub data Blackboard {
   names: List<Text>,
   substitute: Seat,
   turn: Turn,
+  last_turn: TurnCount,
   phase: Phase,
   looks: List<Turn>,
   sound: Sound?,  // the latest
@@ -21,6 +22,7 @@ pub spec fn blackboard_of(lesson: Lesson, names: List<Text>) -> Blackboard {
     names,
     substitute: lesson.substitute,
     turn: lesson.turn,
+    last_turn: lesson.last_turn,
     phase: lesson.phase,
     looks: lesson.looks,
     sound: lesson.heard.last(),
@@ -40,7 +42,7 @@ pub spec fn announcement(board: Blackboard, is_teaching: Bool) -> [u8] {
 }
 
 pub spec fn turn_opening(board: Blackboard, is_teaching: Bool) -> [u8] {
-  heading = as_line(narration.turn_heading(board.turn, 2 - board.looks.size))
+  heading = as_line(narration.turn_heading(board.turn, board.last_turn, 2 - board.looks.size))
   if is_teaching { heading + as_line(narration.listening) } else { heading }
 }
 

@@ -49,6 +49,7 @@ fn parse_callee(word: Str) -> Callee? {
 
 expect parse(" WHO ") == :who
 expect parse("fly 10") == :move(:fly(10))
+expect parse("fly 20") == :move(:fly(20))
 expect parse(each("here", "Here!")) == :move(:here)
 expect parse(each("turn", "turn around")) == :move(:turn)
 expect parse("ready") == :move(:ready)
@@ -61,4 +62,4 @@ expect parse("call {each("#", "# 3", "#100", "#003", "#+3", "#-3", "#a", "#٣", 
   is none
 
 expect parse(each("", "whom", "who is it", "call", "here is Bo")) is none
-expect parse(each("fly", "fly 0", "fly -1", "fly 11", "fly 99999999999999999999999")) is none
+expect parse(each("fly", "fly 0", "fly -1", "fly 21", "fly 99999999999999999999999")) is none

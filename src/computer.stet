@@ -1,6 +1,6 @@
 // How the computer plays. Each choice is given only what a person in that seat would know.
 import random { Rng }
-import ./lesson { Length, Seat, Sound }
+import ./lesson { Length, Seat, Sound, TurnCount }
 
 // Each has habits that people can learn. `daring` is the chance of leaving on a turn, and
 // `eagerness` is how readily they answer for someone else, where an average pupil has 2.
@@ -43,6 +43,7 @@ pub fn will_turn_around(
   edit rng: Rng,
   heard: [Sound],
   turns_left: Length,
+  last_turn: TurnCount,
   looks_left: Int,
 ) -> Bool {
   if looks_left >= turns_left { return true }
@@ -53,7 +54,7 @@ pub fn will_turn_around(
     if sound is :look(_) { whooshes = 0 }
   }
 
-  suspicion = if looks_left == 1 and turns_left > 4 { 0.02 } else { 0.08 }
+  suspicion = if looks_left == 1 and 2 * turns_left >= last_turn { 0.02 } else { 0.08 }
   rng.chance(suspicion * F64(whooshes))
 }
 

@@ -54,7 +54,7 @@ pub type Game {
     }
   }
 
-// How many phases have ended, counting a look as one. It's at most 32, at the bell.
+// How many phases have ended, counting a look as one. It's at most 62, at the bell.
 spec fn progress(lesson: Lesson) -> Int {
   in_this_turn = match lesson.phase {
     :window | :over => 0
@@ -115,13 +115,14 @@ fn next_lesson(register: Register) -> Lesson {
 
 // True from a lesson's opening lines until its bell.
 pub fn Game.is_in_lesson(self) -> Bool {
-  claim result == (@lesson.rolls.size < 10)
+  claim result == (@lesson.rolls.size < @lesson.last_turn)
 
   @lesson.phase is not :over
 }
 
 pub fn Game.is_over(self) -> Bool {
-  claim result == (@lesson.rolls.size == 10 and @lesson.substitute == @register.names.size - 1)
+  claim result
+    == (@lesson.rolls.size == @lesson.last_turn and @lesson.substitute == @register.names.size - 1)
 
   @lesson.phase is :over and @register.has_everyone_taught()
 }
@@ -187,8 +188,9 @@ pub fn Game.play(edit self, edit post: Post, audience: [Text], name: Str, move: 
     if @is_played_by(seat, name) and seat != @lesson.substitute and not (old @lesson).is_out(seat) {
       match move {
         :here if old @lesson.phase is :answering(_) => @lesson.voices.has(seat)
-        :fly(length) if old @lesson.phase is :window and @lesson.turn + length <= 11 =>
-          @lesson.is_out(seat)
+        :fly(length)
+          if old @lesson.phase is :window and @lesson.turn + length - 1 <= @lesson.last_turn =>
+            @lesson.is_out(seat)
         else => true
       }
     }
@@ -342,7 +344,10 @@ fn Game.begin_turn(self, edit post: Post, audience: [Text]) {
     }
   }
 
-  post.tell_all(audience, narration.turn_heading(@lesson.turn, @lesson.looks_left()))
+  post.tell_all(
+    audience,
+    narration.turn_heading(@lesson.turn, @lesson.last_turn, @lesson.looks_left()),
+  )
   spec headed = post
   for at, name in @players {
     invariant every reader in audience {
@@ -386,6 +391,7 @@ fn Game.act_for_substitute(edit self, edit post: Post, audience: [Text]) fails R
         edit @rng,
         @lesson.heard,
         @lesson.turns_left(),
+        @lesson.last_turn,
         @lesson.looks_left(),
       ) {
     post.alarm = computer_call_beats

@@ -1,12 +1,15 @@
 // The rules of one lesson. There's no clock here: the game says when each phase ends.
 
-pub const last_turn = 10
+pub const min_turns = 6
+pub const usual_turns = 10
+pub const max_turns = 20
 pub const max_looks = 2
 
 // A position in the class register.
 pub type Seat = Size
-pub type Turn = Int where 1 <= it <= last_turn
-pub type Length = Int where 1 <= it <= last_turn
+pub type Turn = Int where 1 <= it <= max_turns
+pub type Length = Int where 1 <= it <= max_turns
+pub type TurnCount = Int where min_turns <= it <= max_turns
 
 pub type Phase =
   | window           // Seated pupils may slip out.
@@ -45,6 +48,7 @@ pub type Refusal =
 pub type Lesson {
   pub readonly class_size: Size,
   pub readonly substitute: Seat,
+  pub readonly last_turn: TurnCount,
   pub readonly turn: Turn = 1,
   pub readonly phase: Phase = :window,
   pub readonly flights: List<Flight> = [],
@@ -53,9 +57,13 @@ pub type Lesson {
   pub readonly looks: List<Turn> = [],  // when the substitute turned around
   pub readonly heard: List<Sound> = [],
 }
+  // The bell is never moved or missed.
+  claim @turn <= @last_turn
+  claim every method { @last_turn == old @last_turn }
+
   // Every flight has begun, and ends before the bell.
   claim every flight in @flights {
-    flight.first_turn <= @turn and flight.first_turn + flight.length <= last_turn + 1
+    flight.first_turn <= @turn and flight.first_turn + flight.length <= @last_turn + 1
   }
 
   // Only pupils fly, so a list of the pupils who are out leaves out no flight.
@@ -88,8 +96,8 @@ pub type Lesson {
   // Being caught can't be undone.
   claim every method { keeps_catches(old @flights, @flights) }
 
-  // The bell rings after ten rolls, and never sooner.
-  claim @rolls.size == if @phase is :over { 10 } else { @turn - 1 }
+  // The bell rings after a roll for each turn, and never sooner.
+  claim @rolls.size == if @phase is :over { @last_turn } else { @turn - 1 }
 
   // Time moves only when a roll is closed.
   claim every method except [close_roll] { @turn == old @turn }
@@ -129,8 +137,12 @@ pub fn Flight.covers(self, turn: Turn) -> Bool {
   @first_turn <= turn < @return_turn()
 }
 
-pub fn Lesson.new(class_size: Size, substitute: Seat) -> Lesson {
-  Lesson { class_size, substitute }
+pub fn Lesson.new(
+  class_size: Size,
+  substitute: Seat,
+  last_turn: TurnCount = usual_turns,
+) -> Lesson {
+  Lesson { class_size, substitute, last_turn }
 }
 
 pub fn Lesson.is_pupil(self, seat: Seat) -> Bool { seat < @class_size and seat != @substitute }
@@ -162,14 +174,14 @@ pub fn Lesson.looks_left(self) -> Int { max_looks - @looks.size }
 pub fn Lesson.may_look(self) -> Bool { @looks_left() > 0 and not @looks.has(@turn) }
 
 // This counts the current turn.
-pub fn Lesson.turns_left(self) -> Length { last_turn + 1 - @turn }
+pub fn Lesson.turns_left(self) -> Length { @last_turn + 1 - @turn }
 
 pub fn Lesson.fly(edit self, pupil: Seat, length: Length) fails Refusal {
   claim succeeds
     == (old @phase is :window
       and @is_pupil(pupil)
       and not (old self).is_out(pupil)
-      and @turn + length - 1 <= last_turn)
+      and @turn + length - 1 <= @last_turn)
   claim if succeeds {
     @flights == old @flights + [Flight { pupil, first_turn: @turn, length }]
   }
@@ -306,7 +318,7 @@ pub fn Lesson.close_roll(edit self) {
     }
   }
 
-  claim if old @turn == last_turn { @phase is :over } else { @turn == old @turn + 1 }
+  claim if old @turn == @last_turn { @phase is :over } else { @turn == old @turn + 1 }
 
   :answering(called) = @phase else never
   was_out = @is_out(called)
@@ -319,7 +331,7 @@ pub fn Lesson.close_roll(edit self) {
 
   @heard.push(:reply(called, verdict))
   @rolls.push(Roll { turn: @turn, called, was_out, voices: replace(edit @voices, []) })
-  if @turn == last_turn {
+  if @turn == @last_turn {
     @phase = :over
   } else {
     @turn += 1

@@ -110,3 +110,16 @@ test "turning around catches everyone who is out, and works twice" {
   lesson.close_window()
   expect lesson.turn_around() fails :no_looks_left
 }
+
+test "a lesson of any length has room for a flight to its bell, and no longer" {
+  turns = each(6..=20)
+  var lesson = Lesson.new(5, 0, turns)
+  lesson.fly(1, turns)
+  for turn in 1..=turns {
+    expect lesson.phase is :window and lesson.turn == turn and lesson.is_out(1)
+    if turn > 1 { expect lesson.fly(2, turns - turn + 2) fails :past_the_bell }
+    lesson.pass_turn()
+  }
+
+  expect lesson.phase is :over
+}

@@ -1,6 +1,6 @@
 // The words of a lesson. In each function, `names` is the class register.
 import ./command { Callee }
-import ./lesson { Lesson, Mistake, Refusal, Seat, Sound, Turn, last_turn }
+import ./lesson { Lesson, Mistake, Refusal, Seat, Sound, Turn, TurnCount }
 import ./names { listed }
 import ./scoring { worth }
 
@@ -41,7 +41,7 @@ pub fn unknown(callee: Callee) -> Text {
   }
 }
 
-pub fn turn_heading(turn: Turn, looks_left: Int) -> Text {
+pub fn turn_heading(turn: Turn, last_turn: TurnCount, looks_left: Int) -> Text {
   looks = looks_left.with_noun("look", "looks")
   "\n--- Turn {turn} of {last_turn}. The substitute has {looks} left. ---"
 }

@@ -66,3 +66,6 @@ test "a pupil in the air is told nothing about someone else's roll" {
   lesson.close_roll()
   expect aside(lesson, class, 1) is none
 }
+
+expect turn_heading(1, 6, 2) == "\n--- Turn 1 of 6. The substitute has 2 looks left. ---"
+expect window_prompt(Lesson.new(5, 0, 20), 1) == "> Sit tight, or type: fly TURNS (up to 20)"

@@ -1,6 +1,6 @@
 // The attendance notebook, which tells everything about a lesson that's over.
 import unicode
-import ./lesson { Lesson, Roll, Seat, Turn, last_turn }
+import ./lesson { Lesson, Roll, Seat, Turn }
 import ./narration { named }
 import ./remarks { Occasion }
 import ./scoring
@@ -72,7 +72,9 @@ fn has_been_everyone(lesson: Lesson, pupil: Seat) -> Bool {
 
 // A row for each pupil, and a column for each turn.
 fn chart(lesson: Lesson, names: [Text]) -> Text {
-  var rows: List<List<Text>> = [["Turn"] + List.filled_by(last_turn, at => "{at + 1}".pad_end(2))]
+  // The padding keeps a column wide enough for an X, and the last needs none.
+  padded: List<Text> = List.filled_by(lesson.last_turn - 1, at => "{at + 1}".pad_end(2))
+  var rows: List<List<Text>> = [["Turn"] + padded + ["{lesson.last_turn}"]]
   for pupil in lesson.pupils() {
     rows.push([names[pupil]] + lesson.rolls.map(roll => mark(lesson, pupil, roll)))
   }

@@ -56,3 +56,19 @@ test "the notebook reveals every flight and every voice" {
 
     """
 }
+
+test "the chart has a column for each turn of a short or a long lesson" {
+  (turns, chart) = each(
+    (6, "Turn  1   2   3   4   5   6\nAnn   6X  ~   ~   ~   ~   ~\n"),
+    (
+      20,
+      "Turn  1    2   3   4   5   6   7   8   9   10  11  12  13  14  15  16  17  18  19  20\n"
+        + "Ann   20X  ~   ~   ~   ~   ~   ~   ~   ~   ~   ~   ~   ~   ~   ~   ~   ~   ~   ~   ~\n",
+    ),
+  )
+  var lesson = Lesson.new(5, 0, turns)
+  lesson.fly(1, turns)
+  for _ in 0..turns { play_roll(edit lesson, 1, []) }
+  page = write(lesson, ["Sub", "Ann", "Bo", "Cy", "Di"])
+  expect page.contains(chart) and page.count("Called Ann") == turns
+}

@@ -11,7 +11,7 @@ pub fn worth(length: Length) -> Int { length * length }
 // Staying out always pays better than two shorter flights over the same turns.
 claim every first: Length {
   every second: Length {
-    if first + second <= 10 { worth(first + second) > worth(first) + worth(second) }
+    if first + second <= 20 { worth(first + second) > worth(first) + worth(second) }
   }
 }
 

@@ -16,6 +16,7 @@ spec fn differ_only_in_voices(first: Lesson, second: Lesson) -> Bool {
   first.heard == second.heard
     and first.class_size == second.class_size
     and first.substitute == second.substitute
+    and first.last_turn == second.last_turn
     and first.turn == second.turn
     and first.phase == second.phase
     and first.flights == second.flights
