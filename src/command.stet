@@ -1,6 +1,7 @@
 // What a player can type.
-import ./lesson { Length }
+import ./lesson { Length, TurnCount }
 import ./names
+import ./timetable { Pace, Setting }
 
 const default_room = "1a"
 
@@ -11,7 +12,7 @@ pub data Address { name: Text, room: Text }
 pub type Callee = named(Text) | numbered(Size)
 
 pub type Move = fly(Length) | here | call(Callee) | turn | ready
-pub type Command = start | move(Move) | who | help | quit
+pub type Command = set(Setting) | start | move(Move) | who | help | quit
 
 // Reads a player's first line, which is NAME or NAME ROOM.
 pub fn parse_address(line: Str) -> Address? {
@@ -28,6 +29,8 @@ expect parse_address(each("", "ann !", "a b c")) is none
 
 pub fn parse(line: Str) -> Command? {
   match line.lower_ascii().words().list() {
+    ["set", "turns", turns] => :set(:turns(try TurnCount.of(try turns.parse_digits(10))))
+    ["set", "pace", pace] => :set(:pace(try Pace.from_name(pace)))
     ["start"] => :start
     ["fly", turns] => :move(:fly(try Length.of(try turns.parse_digits(10))))
     ["here"] | ["here!"] => :move(:here)
@@ -63,3 +66,9 @@ expect parse("call {each("#", "# 3", "#100", "#003", "#+3", "#-3", "#a", "#٣", 
 
 expect parse(each("", "whom", "who is it", "call", "here is Bo")) is none
 expect parse(each("fly", "fly 0", "fly -1", "fly 21", "fly 99999999999999999999999")) is none
+
+expect parse("set turns 6") == :set(:turns(6))
+expect parse("set turns 20") == :set(:turns(20))
+expect parse("SET pace Slow") == :set(:pace(:slow))
+expect parse(each("set", "set turns", "set turns 5", "set turns 21", "set turns +6")) is none
+expect parse(each("set pace", "set pace quick", "set pace 6", "set turns 6 pace slow")) is none

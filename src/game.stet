@@ -12,16 +12,10 @@ import ./notebook
 import ./post { Post, as_line }
 import ./register { Register, are_different, can_share_a_class }
 import ./scoring
-
-// The window and the answers always take their full time. If they ended once everyone had typed,
-// the substitute could learn something from the clock.
-const window_beats = 7
-const answer_beats = 4
-const call_beats = 12
-const computer_call_beats = 3
-const break_beats = 40
+import ./timetable { Timetable }
 
 pub type Game {
+  pub readonly timetable: Timetable,
   register: Register,
   lesson: Lesson,
   // The people who are playing this lesson. The computer has the other seats.
@@ -31,6 +25,10 @@ pub type Game {
 }
   // The lesson is for the whole register, and is taught by the one whose turn it is.
   claim @lesson.substitute == @register.in_charge and @lesson.class_size == @register.names.size
+
+  // Every lesson keeps to the timetable that the game began with.
+  claim @lesson.last_turn == @timetable.turns
+  claim every method { @timetable == old @timetable }
 
   claim are_different(@players)
 
@@ -93,24 +91,31 @@ spec fn ends_the_reading(before: Game, after: Game) -> Bool {
 
 spec fn Game.board(self) -> blackboard.Blackboard { blackboard_of(@lesson, @register.names) }
 
-pub fn Game.start(edit post: Post, audience: [Text], take rng: Rng) -> Game {
+pub fn Game.start(
+  edit post: Post,
+  audience: [Text],
+  take rng: Rng,
+  timetable: Timetable = Timetable {},
+) -> Game {
   proved require can_share_a_class(audience)
 
   claim result.register.names[..audience.size] == audience
   claim every score in result.register.scores { score == 0 }
   claim result.register.in_charge == 0 and progress(result.lesson) == 0
-  claim post.alarm is not none
+  claim result.timetable == timetable and post.alarm == timetable.pace.window
 
   register = Register.new(audience)
-  var game = Game { lesson: next_lesson(register), register, players: copy audience, rng }
+  lesson = next_lesson(register, timetable)
+  var game = Game { timetable, register, lesson, players: copy audience, rng }
   game.begin_lesson(edit post, audience)
   game
 }
 
-fn next_lesson(register: Register) -> Lesson {
+fn next_lesson(register: Register, timetable: Timetable) -> Lesson {
   claim result.substitute == register.in_charge and result.class_size == register.names.size
+  claim result.last_turn == timetable.turns
 
-  Lesson.new(register.names.size, register.in_charge)
+  Lesson.new(register.names.size, register.in_charge, timetable.turns)
 }
 
 // True from a lesson's opening lines until its bell.
@@ -218,7 +223,9 @@ pub fn Game.play(edit self, edit post: Post, audience: [Text], name: Str, move: 
   // A move can't put off the alarm. It sets a new one only by calling a name, or by being the last
   // to finish reading.
   claim post.alarm == old post.alarm
-    or (old @lesson.phase is :calling and @lesson.phase is :answering(_) and post.alarm == 4)
+    or (old @lesson.phase is :calling
+      and @lesson.phase is :answering(_)
+      and post.alarm == @timetable.pace.answer)
     or (ends_the_reading(old self, self) and post.alarm == 0)
 
   seat = @seat_played_by(name) else return post.tell(name, narration.only_listening)
@@ -279,10 +286,12 @@ pub fn Game.ring(edit self, edit post: Post, audience: [Text]) {
 
   // There's always another alarm until the game is over, and its time depends on nothing secret.
   claim match @lesson.phase {
-    :window => post.alarm == 7
-    :calling => post.alarm == if @players.has(@register.names[@lesson.substitute]) { 12 } else { 3 }
-    :answering(_) => post.alarm == 4
-    :over => @is_over() or post.alarm == 40
+    :window => post.alarm == @timetable.pace.window
+    :calling if @players.has(@register.names[@lesson.substitute]) =>
+      post.alarm == @timetable.pace.call
+    :calling => post.alarm == @timetable.pace.computer_call
+    :answering(_) => post.alarm == @timetable.pace.answer
+    :over => @is_over() or post.alarm == @timetable.pace.break_time
   }
 
   // The next seat takes charge after a break, and at no other time. Any other alarm moves the
@@ -312,7 +321,7 @@ pub fn Game.ring(edit self, edit post: Post, audience: [Text]) {
         @register.hand_over()
         for name in audience { @register.admit(name) }
         @players = audience.filter(name => @register.seat_of(name) is not none)
-        @lesson = next_lesson(@register)
+        @lesson = next_lesson(@register, @timetable)
         @begin_lesson(edit post, audience)
       }
     }
@@ -336,7 +345,7 @@ fn Game.begin_lesson(self, edit post: Post, audience: [Text]) {
 }
 
 fn Game.begin_turn(self, edit post: Post, audience: [Text]) {
-  claim post.alarm == 7
+  claim post.alarm == @timetable.pace.window
   claim every reader in audience {
     if are_different(audience) and @faces_blackboard(reader) {
       post.sent_to(reader)
@@ -366,7 +375,7 @@ fn Game.begin_turn(self, edit post: Post, audience: [Text]) {
     }
   }
 
-  post.alarm = window_beats
+  post.alarm = @timetable.pace.window
 }
 
 fn Game.close_window(edit self, edit post: Post, audience: [Text]) fails Refusal {
@@ -379,7 +388,8 @@ fn Game.close_window(edit self, edit post: Post, audience: [Text]) fails Refusal
 
   @lesson.close_window()
   @announce(edit post, audience)
-  post.alarm = if @is_computer(@lesson.substitute) { computer_call_beats } else { call_beats }
+  pace = @timetable.pace
+  post.alarm = if @is_computer(@lesson.substitute) { pace.computer_call } else { pace.call }
 }
 
 // This plays for the computer, and calls a name for a person who hasn't.
@@ -394,7 +404,7 @@ fn Game.act_for_substitute(edit self, edit post: Post, audience: [Text]) fails R
         @lesson.last_turn,
         @lesson.looks_left(),
       ) {
-    post.alarm = computer_call_beats
+    post.alarm = @timetable.pace.computer_call
     return @turn_around(edit post, audience)
   }
 
@@ -410,13 +420,13 @@ fn Game.turn_around(edit self, edit post: Post, audience: [Text]) fails Refusal 
 fn Game.call(edit self, edit post: Post, audience: [Text], pupil: Seat) fails Refusal {
   @lesson.call(pupil)
   @announce(edit post, audience)
-  post.alarm = answer_beats
+  post.alarm = @timetable.pace.answer
 }
 
 fn Game.close_roll(edit self, edit post: Post, audience: [Text], called: Seat) fails Refusal {
   claim if succeeds {
-    (@lesson.phase is :window and post.alarm == 7)
-      or (@lesson.phase is :over and (@is_over() or post.alarm == 40))
+    (@lesson.phase is :window and post.alarm == @timetable.pace.window)
+      or (@lesson.phase is :over and (@is_over() or post.alarm == @timetable.pace.break_time))
   }
 
   others_seated = @lesson.pupils().size - @lesson.absentees().size - 1
@@ -491,7 +501,7 @@ fn Game.end_lesson(edit self, edit post: Post, audience: [Text]) {
       "After the break, {@register.names[@register.in_charge + 1]} is in charge.",
     )
     post.tell_all(@players, "> When you've read enough, type: ready")
-    post.alarm = break_beats
+    post.alarm = @timetable.pace.break_time
   }
 }
 

@@ -1,4 +1,5 @@
 import ./lesson { Length, Phase, Sound, Turn }
+import ./timetable { Pace }
 
 const five: List<Text> = ["Sub", "Ann", "Bo", "Cy", "Di"]
 const computers: List<Text> = ["Wattle", "Mulga", "Myrtle", "Ash"]
@@ -114,6 +115,13 @@ test "leaving doesn't cut the break short for someone who is still reading, or o
   if people.size == 3 { game.play(edit post, people, "Ann", :ready) }
   game.leave(edit post, "Sub")
   expect post.alarm == 40
+}
+
+test "the break lasts its time at each pace" (pace: Pace) {
+  var post = Post {}
+  var game = Game.start(edit post, five, random.new(1), Timetable { pace })
+  while game.is_in_lesson() { game.ring(edit post, five) }
+  expect post.alarm == at_pace(pace, 40, 20)
 }
 
 type Pupil = Int where 1 <= it <= 4
@@ -244,9 +252,9 @@ type Rabble { game: Game, audience: List<Text>, post: Post, dice: Rng }
 
 type Step = arrive(Text) | leave(Text) | move(Text, Move) | ring
 
-fn Rabble.new(seed: u64, count: Count) -> Rabble {
+fn Rabble.new(seed: u64, count: Count, chosen: Timetable) -> Rabble {
   var post = Post {}
-  game = Game.start(edit post, five[..count], random.stream(seed, 0))
+  game = Game.start(edit post, five[..count], random.stream(seed, 0), chosen)
   Rabble { game, audience: copy five[..count], post, dice: random.stream(seed, 1) }
 }
 
@@ -259,7 +267,7 @@ fn Rabble.choose_step(edit self) -> Step {
 
   if not @audience.has(name) or @dice.chance(0.1) { return :ring }
   :move(name, match @dice.below(10) {
-    0 => :fly(@dice.between(1, 10))
+    0 => :fly(@dice.between(1, @game.timetable.turns))
     1 => :fly(@dice.between(1, 3))
     2..=4 => :here
     5..=6 => :call(:named(@game.register.names[@dice.below(@game.register.names.size)]))
@@ -285,8 +293,9 @@ fn Rabble.take_step(edit self, step: Step) {
 test "calling a number does just what calling that name does, whoever tries it and when" (
   seed: u64,
   count: Count,
+  chosen: Timetable,
 ) {
-  var rabble = Rabble.new(seed, count)
+  var rabble = Rabble.new(seed, count, chosen)
   while rabble.game.register.in_charge < 2 {
     rabble.take_step(rabble.choose_step())
     caller = rabble.audience[rabble.dice.below(rabble.audience.size)]
@@ -332,8 +341,9 @@ fn scoreboard_in(text: Str) -> List<(Text, List<Int>)> {
 test "each scoreboard adds up all that has been earned, and the highest total wins" (
   seed: u64,
   count: Count,
+  chosen: Timetable,
 ) {
-  var rabble = Rabble.new(seed, count), totals = Map<Text, Int>()
+  var rabble = Rabble.new(seed, count, chosen), totals = Map<Text, Int>()
   while not rabble.game.is_over() {
     was_over = rabble.game.lesson.phase is :over
     rabble.take_step(rabble.choose_step())
@@ -359,8 +369,9 @@ test "each scoreboard adds up all that has been earned, and the highest total wi
 test "everyone with a seat has one lesson in charge, whoever types, leaves, returns or is late" (
   seed: u64,
   count: Count,
+  chosen: Timetable,
 ) {
-  var rabble = Rabble.new(seed, count)
+  var rabble = Rabble.new(seed, count, chosen)
   var owed = five[..count] + computers[..5 - count]
   var text = rabble.post.text_for("Sub")
   while not rabble.game.is_over() {
@@ -381,7 +392,7 @@ test "everyone with a seat has one lesson in charge, whoever types, leaves, retu
   for at, name in owed {
     expect lessons[at].starts_with("{at + 1} OF ")
     expect lessons[at].contains("\n{name} is in charge of ")
-    expect lessons[at].count("The substitute calls") == 10
+    expect lessons[at].count("The substitute calls") == chosen.turns
     expect lessons[at].count("NOTEBOOK OF {name.upper_ascii()}\n") == 1
   }
 }
@@ -408,6 +419,7 @@ test "someone who arrives in the last lesson, or finds the register full, only l
 data Blackboard {
   names: List<Text>,
   players: List<Text>,
+  timetable: Timetable,
   substitute: Seat,
   turn: Int,
   phase: Phase,
@@ -419,6 +431,7 @@ fn Game.blackboard(self) -> Blackboard {
   Blackboard {
     names: @register.names,
     players: @players,
+    timetable: @timetable,
     substitute: @lesson.substitute,
     turn: @lesson.turn,
     phase: @lesson.phase,
@@ -468,20 +481,32 @@ fn script(before: Blackboard, after: Blackboard, step: Step, name: Str) -> Text 
 
   if after.phase is :window {
     looks = looks_left.with_noun("look", "looks")
-    text.add("\n--- Turn {after.turn} of 10. The substitute has {looks} left. ---\n")
+    turns = after.timetable.turns
+    text.add("\n--- Turn {after.turn} of {turns}. The substitute has {looks} left. ---\n")
     if is_teaching { text.add("You write on the blackboard, and listen.\n") }
   }
 
   text
 }
 
+// How long something lasts at `pace`, given its time at the other two.
+fn at_pace(pace: Pace, normal: Size, fast: Size) -> Size {
+  match pace {
+    :slow => 2 * normal
+    :normal => normal
+    :fast => fast
+  }
+}
+
 // The alarm that a step should set.
-fn timetable(before: Blackboard, after: Blackboard, step: Step) -> Size? {
+fn alarm_after(before: Blackboard, after: Blackboard, step: Step) -> Size? {
   if after.phase == before.phase and step is not :ring { return none }
+  pace = after.timetable.pace
   match after.phase {
-    :window => 7
-    :calling => if after.players.has(after.names[after.substitute]) { 12 } else { 3 }
-    :answering(_) => 4
+    :window => at_pace(pace, 7, 4)
+    :calling if after.players.has(after.names[after.substitute]) => at_pace(pace, 12, 8)
+    :calling => at_pace(pace, 3, 2)
+    :answering(_) => at_pace(pace, 4, 3)
     :over => panic("the bell has rung")
   }
 }
@@ -489,8 +514,9 @@ fn timetable(before: Blackboard, after: Blackboard, step: Step) -> Size? {
 test "whoever plays, the substitute's words and times follow from the blackboard alone" (
   seed: u64,
   count: Count,
+  chosen: Timetable,
 ) {
-  var rabble = Rabble.new(seed, count)
+  var rabble = Rabble.new(seed, count, chosen)
   while not rabble.game.is_over() {
     before = rabble.game.blackboard()
     step = rabble.choose_step()
@@ -498,7 +524,7 @@ test "whoever plays, the substitute's words and times follow from the blackboard
     after = rabble.game.blackboard()
     if before.phase is :over or after.phase is :over { continue }
 
-    expect rabble.post.alarm == timetable(before, after, step)
+    expect rabble.post.alarm == alarm_after(before, after, step)
     for name in rabble.audience {
       if after.is_teaching(name) or not after.players.has(name) {
         expect rabble.post.text_for(name) == script(before, after, step, name)
@@ -510,8 +536,9 @@ test "whoever plays, the substitute's words and times follow from the blackboard
 test "the computer answers as a seated pupil would, and never plays for someone who is there" (
   seed: u64,
   count: Count,
+  chosen: Timetable,
 ) {
-  var rabble = Rabble.new(seed, count)
+  var rabble = Rabble.new(seed, count, chosen)
   while not rabble.game.is_over() {
     step = rabble.choose_step()
     if step is not :ring or rabble.game.lesson.phase is :over {
@@ -557,11 +584,11 @@ test "a computer pupil can't tell whether a person has answered" (seed: u64) {
 
 // Returns the lessons of ten games in which nobody types. With two people, the second leaves at
 // once.
-fn unattended_lessons(people: [Text]) -> List<Lesson> {
+fn unattended_lessons(people: [Text], chosen: Timetable = Timetable {}) -> List<Lesson> {
   var lessons = List<Lesson>()
   for seed in 0..10 {
     var post = Post {}
-    var game = Game.start(edit post, people, random.new(seed))
+    var game = Game.start(edit post, people, random.new(seed), chosen)
     for name in people[1..] { game.leave(edit post, name) }
     while not game.is_over() {
       post = Post {}
@@ -585,7 +612,8 @@ test "each computer pupil flies and covers, and so does the seat of someone who 
 }
 
 test "a computer substitute uses both looks, and calls on everyone" {
-  lessons = unattended_lessons(five[..1]).filter(lesson => lesson.substitute == 1)
+  chosen = Timetable { turns: each(6, 10, 20) }
+  lessons = unattended_lessons(five[..1], chosen).filter(lesson => lesson.substitute == 1)
   expect lessons.all(lesson => lesson.looks.size == 2)
   called = lessons.flat_map(lesson => lesson.rolls.map(roll => roll.called))
   expect Set.of(called) == Set.of([Seat(0), 2, 3, 4])

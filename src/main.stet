@@ -13,7 +13,7 @@ type Beat = Duration where 1ms <= it <= 1m, "has to be from 1ms to 1m"
 
 data Options is cli.Cli {
   listen: net.Address,  // where players connect
-  beat: Beat = 1s,      // the pace of the game, in which pupils have four beats to answer
+  beat: Beat = 1s,      // the unit of time: at normal pace, pupils have four to answer
 }
 
 fn main() {

@@ -252,6 +252,7 @@ test "no command is taken for a name, and who, help and quit work without one" w
     (" QUIT\r", "Goodbye."),
     ("help", "At any time: who, help, quit"),
     ("who", "You aren't in a room yet."),
+    ("set turns 6", "You aren't in a room yet."),
     ("start", "You aren't in a room yet."),
     ("fly 3", "You aren't in a room yet."),
     ("here", "You aren't in a room yet."),
@@ -417,5 +418,88 @@ test "people who crowd the door at once go unheard, and can still fill the room"
     bell = receive_until("sub", "type: ready") + receive("sub")
     expect bell.count("has arrived") == 25
     expect newcomers.all(i => bell.contains("\nP{i} has arrived.\n"))
+  })
+}
+
+const in_attic: List<Text> = ["sub", "ann", "bo", "cy", "di"]
+const pardon = "Pardon? For the commands, type: help\n"
+
+// Expects that each of these connections has been sent just `text` since it last read.
+fn expect_all_read(connections: [Text], text: Str) {
+  for connection in connections { expect receive(connection) == text }
+}
+
+// Types a line, and expects that all of `connections`, including the typist, read just `text`.
+fn expect_announced(typist: Str, line: Str, connections: [Text], text: Str) {
+  expect send(typist, "{line}\n") == text
+  expect_all_read(connections.filter(connection => connection != typist), text)
+}
+
+// Five people meet in the attic, and choose six slow turns.
+fn set_up_the_attic() {
+  expect greeting("sub", "sub attic")
+    .starts_with("Hello, Sub. In the room: Sub.\nRoom Attic: 10 turns a lesson, at normal pace.\n")
+  for name in in_attic[1..] { _ = greeting(name, "{name} attic") }
+  for name in in_attic { _ = receive(name) }
+  expect_announced(
+    "ann",
+    "set turns 6",
+    in_attic,
+    "Room Attic: 6 turns a lesson, at normal pace.\n",
+  )
+  expect_announced("bo", "SET pace Slow", in_attic, "Room Attic: 6 turns a lesson, at slow pace.\n")
+  for line in ["set turns 5", "set turns 21", "set pace quick"] {
+    expect send("bo", "{line}\n") == pardon
+  }
+
+  expect greeting("ed", "ed").lines()[1] == "Room 1a: 10 turns a lesson, at normal pace."
+}
+
+// Expects that `marker` reaches Sub this long after `since`, and returns what Sub read. A reply is
+// returned 100 ms after it arrives, so `since` should be taken just after one.
+fn expect_after(since: Int, time: Duration, marker: Str) -> Text {
+  reply = write_bytes_until("sub", "", time + 1s, so_far => so_far.bytes().contains(marker))
+  expect reply.bytes().contains(marker) and (checkpoint().at - since - time.ms()).abs() <= 100
+  reply.bytes().utf8_lossy()
+}
+
+// Starts the attic's game, and plays it as far as the first call, with Ann out for three turns.
+fn open_the_slow_window() {
+  expect send("sub", "start\n")
+    .contains("\n--- Turn 1 of 6. The substitute has 2 looks left. ---\n")
+  since = checkpoint().at
+  expect receive("ann").ends_with("\n> Sit tight, or type: fly TURNS (up to 6)\n")
+  for line in ["fly 7\n", "fly 20\n"] {
+    expect send("ann", line) == "You wouldn't be back by the bell.\n"
+  }
+
+  expect send("ann", "fly 21\n") == pardon
+  expect send("ann", "fly 3\n") == "Out you go, for 3 turns and 9 points.\n"
+  _ = receive("cy")
+  expect send("cy", "set turns 10\n") == "The game has already started.\n"
+  _ = expect_after(since, 14s, "call NAME")
+}
+
+test "a room chooses its own turns and pace, and keeps them until it's empty" with scenarios {
+  with_server(() => {
+    set_up_the_attic()
+    open_the_slow_window()
+    for name in in_attic { expect write_bytes(name, "quit\n", 1s).is_closed() }
+    expect greeting("hal", "hal attic").lines()[1]
+      == "Room Attic: 10 turns a lesson, at normal pace."
+  })
+}
+
+test "of a set and a start at once, the game has what was last announced" with scenarios {
+  with_server(() => {
+    for name in ["ann", "bo", "cy"] { _ = send(name, "{name}\n") }
+    lines: List<(Text, Text)> = [("ann", "set turns 6\n"), ("bo", "start\n")]
+    replies = simulate(only: [], () => tasks.map(lines, ((name, line)) => send(name, line)))
+    text = receive_until("cy", "--- Turn 1 ")
+    if (replies[0] + receive("ann")).contains("already started") {
+      expect text.contains("Turn 1 of 10.") and not text.contains("6 turns")
+    } else {
+      expect text.contains("6 turns a lesson") and text.contains("Turn 1 of 6.")
+    }
   })
 }

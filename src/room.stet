@@ -3,12 +3,15 @@ import random
 import ./command { Command }
 import ./computer
 import ./game { Game }
+import ./lesson { max_turns, min_turns }
 import ./names
 import ./post { Post }
 import ./register { can_share_a_class, max_class_size }
 import ./scoring { catch_points, chorus_penalty, cover_points, whole_class_points }
+import ./timetable { Timetable }
 
 const start_prompt = "> When everyone is here, type: start"
+const already_started = "The game has already started."
 
 pub const rules: Text = """
 
@@ -24,11 +27,16 @@ pub const rules: Text = """
     call #3   Call a pupil by the number that your prompt shows.
     turn      Before you call, turn around and catch everyone who is out.
               You can do that twice in a lesson.
+  Before a game, for the whole room:
+    set turns 6    Give each lesson from {min_turns} to {max_turns} turns.
+    set pace slow  Play at a slow, normal or fast pace.
   At any time: who, help, quit
 
   """
 
 pub type Room {
+  name: Text,
+  timetable: Timetable = Timetable {},
   pub readonly members: List<Text> = [],  // everyone who is connected, in the order that they came
   // The members who came during this lesson. A name could be a hint, so nobody else is told of them
   // until it ends.
@@ -36,6 +44,11 @@ pub type Room {
   game: Game? = none,
 }
   claim can_share_a_class(@members)
+
+  // A game has the timetable that the room had at `start`, and nobody can change it until it's
+  // over.
+  claim if @game is some(game) { game.timetable == @timetable }
+  claim every method { old @game is none or @timetable == old @timetable }
 
   // Only a lesson has anyone at its door, and they don't play in it.
   claim @at_door.is_empty() or @is_in_lesson()
@@ -72,7 +85,7 @@ spec fn tells_only(name: Str, before: Post, after: Post) -> Bool {
 
 pub type JoinRefusal = name_taken | room_full
 
-pub fn Room.new() -> Room { Room {} }
+pub fn Room.new(name: Str) -> Room { Room { name } }
 
 pub fn Room.join(edit self, edit post: Post, name: Str) fails JoinRefusal {
   // Whoever arrives during a lesson is at the door, and nobody else can tell.
@@ -95,7 +108,7 @@ pub fn Room.join(edit self, edit post: Post, name: Str) fails JoinRefusal {
     announce_arrivals(edit post, @members, [name])
   }
 
-  post.tell(name, "Hello, {name}. {@company(name)}\n{rules}")
+  post.tell(name, "Hello, {name}. {@company(name)}\n{@settings()}\n{rules}")
   post.tell(
     name,
     if @game is none {
@@ -125,9 +138,14 @@ pub fn Room.obey(edit self, edit post: Post, name: Str, command: Command) {
   }
 
   match command {
+    :set(setting) => {
+      if @game is not none { return post.tell(name, already_started) }
+      @timetable.set(setting)
+      post.tell_all(@members, @settings())
+    }
     :start => {
-      if @game is not none { return post.tell(name, "The game has already started.") }
-      @game = Game.start(edit post, @members, random.new(Random.bytes(8).load_le64(0)))
+      if @game is not none { return post.tell(name, already_started) }
+      @game = Game.start(edit post, @members, random.new(Random.bytes(8).load_le64(0)), @timetable)
     }
     :move(move) => {
       edit game = @game else return post.tell(name, start_prompt)
@@ -166,6 +184,10 @@ fn announce_arrivals(edit post: Post, members: [Text], newcomers: [Text]) {
   for name in newcomers {
     post.tell_all(members.filter(member => member != name), "{name} has arrived.")
   }
+}
+
+fn Room.settings(self) -> Text {
+  "Room {@name}: {@timetable.turns} turns a lesson, at {@timetable.pace.name} pace."
 }
 
 fn Room.company(self, reader: Str) -> Text { "In the room: {names.listed(@seen_by(reader))}." }

@@ -1,3 +1,5 @@
+import ./timetable { Pace }
+
 type Person = Int where 0 <= it <= 5
 type Wait = Int where 1 <= it <= 40
 
@@ -12,7 +14,7 @@ type Event =
 test "whatever people do, letters go only to members, and a game always has an alarm" (
   events: List<Event>,
 ) {
-  var room = Room.new(), post = Post {}
+  var room = Room.new("Attic"), post = Post {}
   room.join(edit post, "P0")
   room.obey(edit post, "P0", :start)
   for event in events {
@@ -40,7 +42,7 @@ test "whatever people do, letters go only to members, and a game always has an a
 // If every game went the same way, a substitute would soon know where each computer pupil was.
 test "the computer plays differently in each game" {
   games = List.filled_by(2, _ => {
-    var room = Room.new(), post = Post {}
+    var room = Room.new("Attic"), post = Post {}
     room.join(edit post, "Ann")
     room.obey(edit post, "Ann", :start)
     while room.game is not none { room.ring(edit post) }
@@ -78,7 +80,7 @@ test "the prompt has a way to call each pupil in ASCII, which is the same for th
   seed: u64,
 ) {
   people = awkward_names(seed)[..each(2, 6, max_class_size)]
-  var room = Room.new(), post = Post {}, ways = Map<Text, Text>()
+  var room = Room.new("Attic"), post = Post {}, ways = Map<Text, Text>()
   for name in people[1..] { room.join(edit post, name) }
   room.obey(edit post, people[1], :start)
   room.join(edit post, people[0])  // This one has a seat from the second lesson on.
@@ -127,7 +129,7 @@ fn Room.choose_step(self, edit dice: random.Rng) -> Step {
   }
 
   if @members.size > 1 and dice.chance(0.15) { return :leave(name) }
-  :obey(name, match dice.below(9) {
+  :obey(name, match dice.below(11) {
     0 => :start
     1 => :who
     2 => :help
@@ -136,6 +138,8 @@ fn Room.choose_step(self, edit dice: random.Rng) -> Step {
     5 => :move(:call(:named(visitors[dice.below(visitors.size)])))
     6 => :move(:call(:numbered(dice.below(10))))
     7 => :move(:turn)
+    8 => :set(:turns(dice.between(6, 20)))
+    9 => :set(:pace(Pace.all[dice.below(3)]))
     else => :move(:ready)
   })
 }
@@ -203,7 +207,7 @@ fn lines_about_company(post: Post) -> List<(Text, Text)> {
 }
 
 fn room_with(name: Str) -> Room {
-  var room = Room.new()
+  var room = Room.new("Attic")
   _ = room.take_step(:arrive(name))
   room
 }
@@ -239,6 +243,35 @@ test "until the bell, a lesson's words and times are the same whoever comes to t
       expected = if is_at_door { Post {} } else { undisturbed.take_step(step) }
       expect post.letters.filter(letter => undisturbed.members.has(letter.to)) == expected.letters
       expect post.alarm == expected.alarm
+    }
+  }
+}
+
+test "each lesson has the turns and pace that were last set before its game" (seed: u64) {
+  var room = room_with("Sub"), dice = random.new(seed), turns = 10, window = 7
+  for _ in 0..1000 {
+    step = room.choose_step(edit dice)
+    is_game_on = room.game is not none
+    post = room.take_step(step)
+    if step is :obey(name, :set(setting)) {
+      if is_game_on {
+        expect post.letters.map(letter => (letter.to, letter.text))
+          == [(name, "The game has already started.\n")]
+        continue
+      }
+
+      expect post.letters.map(letter => letter.to) == room.members
+      match setting {
+        :turns(count) => turns = count
+        :pace(:slow) => window = 14
+        :pace(:normal) => window = 7
+        :pace(:fast) => window = 4
+      }
+    }
+
+    if post.says("--- Turn") { expect post.says(" of {turns}. ") and post.alarm == window }
+    if post.says("THE BELL RINGS") {
+      expect post.says("{turns}. Called") and not post.says("{turns + 1}. Called")
     }
   }
 }

@@ -45,7 +45,7 @@ pub fn doorbell(address: Address) -> tasks.Notify {
 
 pub fn School.join(edit self, edit tx: Tx, address: Address) fails JoinRefusal {
   var post = Post {}
-  @rooms.get_or_insert(address.room, Room.new()).join(edit post, address.name)
+  @rooms.get_or_insert(address.room, Room.new(address.room)).join(edit post, address.name)
   @outboxes.put(address, Outbox {})
   @deliver(edit tx, address.room, post)
 }
