@@ -13,17 +13,22 @@ pub data Blackboard {
   turn: Turn,
   last_turn: TurnCount,
   phase: Phase,
+  is_paused: Bool,
   looks: List<Turn>,
   sound: Sound?,  // the latest
 }
 
-pub spec fn blackboard_of(lesson: Lesson, names: List<Text>) -> Blackboard {
+// What has become of the reader's own pause.
+pub type OwnPause = unused | awaited | used
+
+pub spec fn blackboard_of(lesson: Lesson, names: List<Text>, is_paused: Bool) -> Blackboard {
   Blackboard {
     names,
     substitute: lesson.substitute,
     turn: lesson.turn,
     last_turn: lesson.last_turn,
     phase: lesson.phase,
+    is_paused,
     looks: lesson.looks,
     sound: lesson.heard.last(),
   }
@@ -46,11 +51,22 @@ pub spec fn turn_opening(board: Blackboard, is_teaching: Bool) -> [u8] {
   if is_teaching { heading + as_line(narration.listening) } else { heading }
 }
 
+pub spec fn pause_opening(own_pause: OwnPause) -> [u8] {
+  news = as_line(narration.paused)
+  if own_pause is :awaited { news + as_line(narration.resume_prompt) } else { news }
+}
+
 // What's sent when the time for a phase is up.
-pub spec fn after_alarm(ended: Phase, board: Blackboard, is_teaching: Bool) -> [u8] {
+pub spec fn after_alarm(
+  ended: Phase,
+  board: Blackboard,
+  is_teaching: Bool,
+  own_pause: OwnPause,
+) -> [u8] {
   news = announcement(board, is_teaching)
   match ended {
     :calling if is_teaching => as_line(narration.dithering) + news
+    :answering(_) if board.is_paused => news + pause_opening(own_pause)
     :answering(_) => news + turn_opening(board, is_teaching)
     :window | :calling | :over => news
   }
@@ -63,9 +79,21 @@ spec fn is_in_register(callee: Callee, names: [Text]) -> Bool {
   }
 }
 
-// What's sent to the substitute, or to a listener, for a move of theirs that makes no sound.
-pub spec fn refusal(board: Blackboard, is_teaching: Bool, move: Move) -> [u8] {
+// What's sent to the substitute, or to a listener, for a move of theirs that makes no sound and
+// ends no pause.
+pub spec fn reply(board: Blackboard, is_teaching: Bool, own_pause: OwnPause, move: Move) -> [u8] {
   if not is_teaching { return as_line(narration.only_listening) }
+  if board.is_paused {
+    is_back = move is :resume and own_pause is :awaited
+    return as_line(if is_back { narration.still_away } else { narration.paused })
+  }
+
+  if move is :pause {
+    return as_line(
+      if own_pause is :unused { narration.pause_promised } else { narration.pause_used }
+    )
+  }
+
   if move is :call(callee) and not is_in_register(callee, board.names) {
     return as_line(narration.unknown(callee))
   }
@@ -75,6 +103,6 @@ pub spec fn refusal(board: Blackboard, is_teaching: Bool, move: Move) -> [u8] {
     :turn if board.looks.size == 2 => :no_looks_left
     :turn if board.phase is :calling => :already_looked
     :call(_) if board.phase is :calling => :not_a_pupil
-    :turn | :call(_) | :ready => :not_now
+    :turn | :call(_) | :ready | :pause | :resume => :not_now
   }))
 }

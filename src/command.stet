@@ -11,7 +11,7 @@ pub data Address { name: Text, room: Text }
 // Whom the substitute asks for. A pupil's number is their place in the register, counted from 1.
 pub type Callee = named(Text) | numbered(Size)
 
-pub type Move = fly(Length) | here | call(Callee) | turn | ready
+pub type Move = fly(Length) | here | call(Callee) | turn | ready | pause | resume
 pub type Command = set(Setting) | start | move(Move) | who | help | quit
 
 // Reads a player's first line, which is NAME or NAME ROOM.
@@ -37,6 +37,8 @@ pub fn parse(line: Str) -> Command? {
     ["call", word] => :move(:call(try parse_callee(word)))
     ["turn"] | ["turn", "around"] => :move(:turn)
     ["ready"] => :move(:ready)
+    ["pause"] => :move(:pause)
+    ["resume"] => :move(:resume)
     ["who"] => :who
     ["help"] => :help
     ["quit"] => :quit
@@ -56,6 +58,8 @@ expect parse("fly 20") == :move(:fly(20))
 expect parse(each("here", "Here!")) == :move(:here)
 expect parse(each("turn", "turn around")) == :move(:turn)
 expect parse("ready") == :move(:ready)
+expect parse("Pause") == :move(:pause)
+expect parse("resume") == :move(:resume)
 expect parse("Call ZOË") == :move(:call(:named("Zoë")))
 expect parse("call 2") == :move(:call(:named("2")))
 expect parse(each("call #4", "CALL #04")) == :move(:call(:numbered(4)))

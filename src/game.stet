@@ -12,7 +12,7 @@ import ./notebook
 import ./post { Post, as_line }
 import ./register { Register, are_different, can_share_a_class }
 import ./scoring
-import ./timetable { Timetable }
+import ./timetable { Timetable, pause_beats }
 
 pub type Game {
   pub readonly timetable: Timetable,
@@ -20,7 +20,10 @@ pub type Game {
   lesson: Lesson,
   // The people who are playing this lesson. The computer has the other seats.
   pub readonly players: List<Text>,
-  ready: Set<Text> = Set(),  // who has finished with the notebook
+  ready: Set<Text> = Set(),      // who has finished with the notebook
+  had_pause: Set<Text> = Set(),  // who has asked for their seat's one pause
+  away: List<Text> = [],         // whom this pause is waiting for, or the next one will
+  is_paused: Bool = false,
   rng: Rng,
 }
   // The lesson is for the whole register, and is taught by the one whose turn it is.
@@ -89,7 +92,17 @@ spec fn ends_the_reading(before: Game, after: Game) -> Bool {
   before.lesson.phase is :over and before.is_anyone_reading() and not after.is_anyone_reading()
 }
 
-spec fn Game.board(self) -> blackboard.Blackboard { blackboard_of(@lesson, @register.names) }
+spec fn ends_the_pause(before: Game, after: Game) -> Bool {
+  before.is_paused and not after.is_paused
+}
+
+spec fn Game.board(self) -> blackboard.Blackboard {
+  blackboard_of(@lesson, @register.names, @is_paused)
+}
+
+spec fn Game.own_pause(self, name: Str) -> blackboard.OwnPause {
+  if @away.has(name) { :awaited } else if @had_pause.has(name) { :used } else { :unused }
+}
 
 pub fn Game.start(
   edit post: Post,
@@ -134,17 +147,24 @@ pub fn Game.is_over(self) -> Bool {
 
 // The computer takes over. Someone who returns under that name only listens until the next lesson,
 // so that the substitute can't use a second connection to look out of a vacant seat.
-pub fn Game.leave(edit self, edit post: Post, name: Str) {
-  claim @lesson == old @lesson and post.letters == old post.letters
+// `audience` no longer includes them.
+pub fn Game.leave(edit self, edit post: Post, audience: [Text], name: Str) {
+  claim @lesson == old @lesson
+  claim post.letters == old post.letters or ends_the_pause(old self, self)
   claim every player: Text {
     @players.has(player) == ((old @players).has(player) and player != name)
   }
 
-  // Leaving can't put off the alarm, and brings it forward only if nobody else is still reading.
-  claim post.alarm == old post.alarm or (ends_the_reading(old self, self) and post.alarm == 0)
+  // Leaving changes the alarm only if nobody else is still reading, or still away.
+  claim post.alarm == old post.alarm
+    or (ends_the_reading(old self, self) and post.alarm == 0)
+    or (ends_the_pause(old self, self) and post.alarm == @timetable.pace.window)
 
-  was_reading = @lesson.phase is :over and @players.has(name) and not @ready.has(name)
+  if not @players.has(name) { return }
+
+  was_reading = @lesson.phase is :over and not @ready.has(name)
   @players.retain(player => player != name)
+  @stop_waiting_for(edit post, audience, name)
   if was_reading and @is_everyone_ready() { post.alarm = 0 }
 }
 
@@ -170,8 +190,10 @@ pub fn Game.play(edit self, edit post: Post, audience: [Text], name: Str, move: 
         == (old post).sent_to(reader)
           + if @lesson.heard != old @lesson.heard {
             blackboard.announcement(@board(), @players.has(reader))
+          } else if ends_the_pause(old self, self) {
+            blackboard.turn_opening(@board(), @players.has(reader))
           } else if reader == name {
-            blackboard.refusal(@board(), @players.has(reader), move)
+            blackboard.reply(@board(), @players.has(reader), (old self).own_pause(reader), move)
           } else {
             []
           }
@@ -194,8 +216,9 @@ pub fn Game.play(edit self, edit post: Post, audience: [Text], name: Str, move: 
       match move {
         :here if old @lesson.phase is :answering(_) => @lesson.voices.has(seat)
         :fly(length)
-          if old @lesson.phase is :window and @lesson.turn + length - 1 <= @lesson.last_turn =>
-            @lesson.is_out(seat)
+          if old @lesson.phase is :window
+            and not @is_paused
+            and @lesson.turn + length - 1 <= @lesson.last_turn => @lesson.is_out(seat)
         else => true
       }
     }
@@ -221,14 +244,19 @@ pub fn Game.play(edit self, edit post: Post, audience: [Text], name: Str, move: 
   }
 
   // A move can't put off the alarm. It sets a new one only by calling a name, or by being the last
-  // to finish reading.
+  // to finish reading or to resume.
   claim post.alarm == old post.alarm
     or (old @lesson.phase is :calling
       and @lesson.phase is :answering(_)
       and post.alarm == @timetable.pace.answer)
     or (ends_the_reading(old self, self) and post.alarm == 0)
+    or (ends_the_pause(old self, self) and post.alarm == @timetable.pace.window)
 
   seat = @seat_played_by(name) else return post.tell(name, narration.only_listening)
+  if @is_paused and not (move is :resume and @away.has(name)) {
+    return post.tell(name, narration.paused)
+  }
+
   if move is :call(_) | :turn and seat != @lesson.substitute {
     return post.tell(name, "Only the substitute can do that.")
   }
@@ -251,6 +279,8 @@ pub fn Game.play(edit self, edit post: Post, audience: [Text], name: Str, move: 
       }
       :turn => @turn_around(edit post, audience)
       :ready => @finish_reading(edit post, name)
+      :pause => @ask_for_pause(edit post, name)
+      :resume => @resume(edit post, audience, name)
     }
   } catch refusal {
     post.tell(name, narration.explain(refusal))
@@ -270,7 +300,30 @@ fn Game.finish_reading(edit self, edit post: Post, name: Str) fails Refusal {
   }
 }
 
-// Ends the current phase, whose time is up.
+// A name keeps its seat for the whole game, so leaving and returning earns no second pause.
+fn Game.ask_for_pause(edit self, edit post: Post, name: Str) {
+  if not @had_pause.add(name) { return post.tell(name, narration.pause_used) }
+
+  @away.push(name)
+  post.tell(name, narration.pause_promised)
+}
+
+fn Game.resume(edit self, edit post: Post, audience: [Text], name: Str) fails Refusal {
+  if not @is_paused { fail Refusal.not_now }
+
+  @stop_waiting_for(edit post, audience, name)
+  if @is_paused { post.tell(name, narration.still_away) }
+}
+
+fn Game.stop_waiting_for(edit self, edit post: Post, audience: [Text], name: Str) {
+  @away.retain(other => other != name)
+  if @is_paused and @away.is_empty() {
+    @is_paused = false
+    @begin_turn(edit post, audience)
+  }
+}
+
+// Ends the current phase or pause, whose time is up.
 pub fn Game.ring(edit self, edit post: Post, audience: [Text]) {
   require not @is_over()
   proved require are_different(audience)
@@ -280,12 +333,22 @@ pub fn Game.ring(edit self, edit post: Post, audience: [Text]) {
     if old @lesson.phase is not :over and @lesson.phase is not :over and @faces_blackboard(reader) {
       post.sent_to(reader)
         == (old post).sent_to(reader)
-          + blackboard.after_alarm(old @lesson.phase, @board(), @players.has(reader))
+          + if old @is_paused {
+            blackboard.turn_opening(@board(), @players.has(reader))
+          } else {
+            blackboard.after_alarm(
+              old @lesson.phase,
+              @board(),
+              @players.has(reader),
+              @own_pause(reader),
+            )
+          }
     }
   }
 
   // There's always another alarm until the game is over, and its time depends on nothing secret.
   claim match @lesson.phase {
+    :window if @is_paused => post.alarm == 120
     :window => post.alarm == @timetable.pace.window
     :calling if @players.has(@register.names[@lesson.substitute]) =>
       post.alarm == @timetable.pace.call
@@ -294,10 +357,12 @@ pub fn Game.ring(edit self, edit post: Post, audience: [Text]) {
     :over => @is_over() or post.alarm == @timetable.pace.break_time
   }
 
-  // The next seat takes charge after a break, and at no other time. Any other alarm moves the
-  // lesson on.
+  // The next seat takes charge after a break, and at no other time. Any other alarm ends a
+  // pause or moves the lesson on.
   claim if old @lesson.phase is :over {
     @register.in_charge == old @register.in_charge + 1 and progress(@lesson) == 0
+  } else if old @is_paused {
+    not @is_paused and @register == old @register and @lesson == old @lesson
   } else {
     @register.in_charge == old @register.in_charge and progress(@lesson) > progress(old @lesson)
   }
@@ -313,6 +378,11 @@ pub fn Game.ring(edit self, edit post: Post, audience: [Text]) {
 
   {
     match @lesson.phase {
+      :window if @is_paused => {
+        @away.clear()
+        @is_paused = false
+        @begin_turn(edit post, audience)
+      }
       :window => @close_window(edit post, audience)
       :calling => @act_for_substitute(edit post, audience)
       :answering(called) => @close_roll(edit post, audience, called)
@@ -336,12 +406,22 @@ spec fn is_paid(before: [Int], after: [Int], lesson: Lesson) -> Bool {
   }
 }
 
-fn Game.begin_lesson(self, edit post: Post, audience: [Text]) {
+fn Game.begin_lesson(edit self, edit post: Post, audience: [Text]) {
   number = "{@lesson.substitute + 1} OF {@lesson.class_size}"
   substitute = @register.names[@lesson.substitute]
   pupils = narration.named(@register.names, @lesson.pupils())
   post.tell_all(audience, "\n===== LESSON {number} =====\n{substitute} is in charge of {pupils}.")
-  @begin_turn(edit post, audience)
+  @begin_turn_or_pause(edit post, audience)
+}
+
+// Nobody is told who asked for the pause.
+fn Game.begin_turn_or_pause(edit self, edit post: Post, audience: [Text]) {
+  if @away.is_empty() { return @begin_turn(edit post, audience) }
+
+  @is_paused = true
+  post.tell_all(audience, narration.paused)
+  post.tell_all(@away, narration.resume_prompt)
+  post.alarm = pause_beats
 }
 
 fn Game.begin_turn(self, edit post: Post, audience: [Text]) {
@@ -425,7 +505,8 @@ fn Game.call(edit self, edit post: Post, audience: [Text], pupil: Seat) fails Re
 
 fn Game.close_roll(edit self, edit post: Post, audience: [Text], called: Seat) fails Refusal {
   claim if succeeds {
-    (@lesson.phase is :window and post.alarm == @timetable.pace.window)
+    (@lesson.phase is :window
+        and post.alarm == if @is_paused { 120 } else { @timetable.pace.window })
       or (@lesson.phase is :over and (@is_over() or post.alarm == @timetable.pace.break_time))
   }
 
@@ -444,7 +525,7 @@ fn Game.close_roll(edit self, edit post: Post, audience: [Text], called: Seat) f
   if @lesson.phase is :over {
     @end_lesson(edit post, audience)
   } else {
-    @begin_turn(edit post, audience)
+    @begin_turn_or_pause(edit post, audience)
   }
 }
 

@@ -1,4 +1,5 @@
 import ./lesson { Length, Phase, Sound, Turn }
+import ./post { Letter }
 import ./timetable { Pace }
 
 const five: List<Text> = ["Sub", "Ann", "Bo", "Cy", "Di"]
@@ -9,6 +10,8 @@ type Count = Int where 1 <= it <= 5
 fn Post.text_for(self, name: Str) -> Text {
   @letters.filter(letter => letter.to == name).map(letter => letter.text).join("")
 }
+
+fn without(name: Str, people: [Text]) -> List<Text> { people.filter(other => other != name) }
 
 test "people play a turn, and only the substitute can call or turn around" {
   var post = Post {}
@@ -63,7 +66,7 @@ test "a pupil who leaves stays in the air, and on returning only listens until t
   var post = Post {}
   var game = Game.start(edit post, five, random.new(1))
   game.play(edit post, five, "Ann", :fly(10))
-  game.leave(edit post, "Ann")
+  game.leave(edit post, without("Ann", five), "Ann")
 
   audience = five + ["Late"]
   post = Post {}
@@ -85,7 +88,7 @@ test "a pupil who answers and then leaves is still one voice" {
   game.ring(edit post, five)
   game.play(edit post, five, "Sub", :call(:named("Ann")))
   game.play(edit post, five, "Ann", :here)
-  game.leave(edit post, "Ann")
+  game.leave(edit post, without("Ann", five), "Ann")
   game.ring(edit post, five)
   expect game.lesson.rolls[0].voices == [1]
 }
@@ -113,7 +116,7 @@ test "leaving doesn't cut the break short for someone who is still reading, or o
   var game = Game.start(edit post, people, random.new(1))
   while game.lesson.phase is not :over { game.ring(edit post, people + ["Late"]) }
   if people.size == 3 { game.play(edit post, people, "Ann", :ready) }
-  game.leave(edit post, "Sub")
+  game.leave(edit post, people[1..] + ["Late"], "Sub")
   expect post.alarm == 40
 }
 
@@ -237,7 +240,15 @@ test "a pupil who answers can't tell whether anyone else has" {
 test "a pupil's moves are told to nobody else, and don't move the clock" (length: Length) {
   var post = Post {}
   var game = Game.start(edit post, five, random.new(1))
-  move = each(Move.fly(length), Move.here, Move.turn, Move.call(:named("Bo")), Move.ready)
+  move = each(
+    Move.fly(length),
+    Move.here,
+    Move.turn,
+    Move.call(:named("Bo")),
+    Move.ready,
+    Move.pause,
+    Move.resume,
+  )
   for _ in 0..each(0..3) { game.ring(edit post, five) }
   post = Post {}
   game.play(edit post, five, "Ann", move)
@@ -266,13 +277,15 @@ fn Rabble.choose_step(edit self) -> Step {
   }
 
   if not @audience.has(name) or @dice.chance(0.1) { return :ring }
-  :move(name, match @dice.below(10) {
+  if @dice.chance(0.003) { return :move(name, :pause) }
+  :move(name, match @dice.below(11) {
     0 => :fly(@dice.between(1, @game.timetable.turns))
     1 => :fly(@dice.between(1, 3))
     2..=4 => :here
     5..=6 => :call(:named(@game.register.names[@dice.below(@game.register.names.size)]))
     7 => :call(:numbered(@dice.between(1, @game.register.names.size)))
     8 => :turn
+    9 => :resume
     else => :ready
   })
 }
@@ -283,7 +296,7 @@ fn Rabble.take_step(edit self, step: Step) {
     :arrive(name) => @audience.push(name)
     :leave(name) => {
       @audience.retain(member => member != name)
-      @game.leave(edit @post, name)
+      @game.leave(edit @post, @audience, name)
     }
     :move(name, move) => @game.play(edit @post, @audience, name, move)
     :ring => @game.ring(edit @post, @audience)
@@ -415,7 +428,8 @@ test "someone who arrives in the last lesson, or finds the register full, only l
   expect game.register.names == people
 }
 
-// All that someone who faces the blackboard may know. It has no flights and no voices.
+// All that may decide what's sent to someone who faces the blackboard. It has no flights and no
+// voices.
 data Blackboard {
   names: List<Text>,
   players: List<Text>,
@@ -423,6 +437,9 @@ data Blackboard {
   substitute: Seat,
   turn: Int,
   phase: Phase,
+  is_paused: Bool,
+  had_pause: Set<Text>,
+  away: List<Text>,
   looks: List<Turn>,
   heard: List<Sound>,
 }
@@ -435,6 +452,9 @@ fn Game.blackboard(self) -> Blackboard {
     substitute: @lesson.substitute,
     turn: @lesson.turn,
     phase: @lesson.phase,
+    is_paused: @is_paused,
+    had_pause: @had_pause,
+    away: @away,
     looks: @lesson.looks,
     heard: @lesson.heard,
   }
@@ -445,23 +465,28 @@ fn Blackboard.is_teaching(self, name: Str) -> Bool {
 }
 
 // What the substitute is told about a move of theirs that makes no sound.
-fn Blackboard.refusal(self, move: Move) -> Str {
+fn Blackboard.reply(self, move: Move) -> Str {
+  name = @names[@substitute]
   match move {
+    :resume if @is_paused and @away.has(name) => "Someone else is still away."
+    _ if @is_paused => "The class is paused."
+    :pause if @had_pause.has(name) => "You've had your pause for this game."
+    :pause => "You'll get your pause before the next turn."
     :fly(_) | :here => "The substitute isn't a pupil."
     :turn if @looks.size == 2 => "You've already turned around twice."
     :turn if @phase is :calling => "You've only just looked."
     :call(_) if @phase is :calling => "The substitute isn't a pupil."
-    :turn | :call(_) | :ready => "This isn't the moment for that."
+    :turn | :call(_) | :ready | :resume => "This isn't the moment for that."
   }
 }
 
 // Every word that a step should send to the substitute, or to someone who is only listening.
 fn script(before: Blackboard, after: Blackboard, step: Step, name: Str) -> Text {
   is_teaching = before.is_teaching(name)
-  if after.heard == before.heard {
+  if after.heard == before.heard and after.is_paused == before.is_paused {
     :move(mover, move) = step else return ""
     if mover != name { return "" }
-    return if is_teaching { "{before.refusal(move)}\n" } else { "You're only listening for now.\n" }
+    return if is_teaching { "{before.reply(move)}\n" } else { "You're only listening for now.\n" }
   }
 
   var text = ""
@@ -479,7 +504,10 @@ fn script(before: Blackboard, after: Blackboard, step: Step, name: Str) -> Text 
     text.add("{narration.substitute_prompt(after.names, after.substitute, may_look, looks_left)}\n")
   }
 
-  if after.phase is :window {
+  if after.is_paused {
+    text.add("The class is paused.\n")
+    if is_teaching and after.away.has(name) { text.add("> When you're back, type: resume\n") }
+  } else if after.phase is :window {
     looks = looks_left.with_noun("look", "looks")
     turns = after.timetable.turns
     text.add("\n--- Turn {after.turn} of {turns}. The substitute has {looks} left. ---\n")
@@ -500,7 +528,11 @@ fn at_pace(pace: Pace, normal: Size, fast: Size) -> Size {
 
 // The alarm that a step should set.
 fn alarm_after(before: Blackboard, after: Blackboard, step: Step) -> Size? {
-  if after.phase == before.phase and step is not :ring { return none }
+  if after.phase == before.phase and after.is_paused == before.is_paused and step is not :ring {
+    return none
+  }
+
+  if after.is_paused { return 120 }
   pace = after.timetable.pace
   match after.phase {
     :window => at_pace(pace, 7, 4)
@@ -589,7 +621,7 @@ fn unattended_lessons(people: [Text], chosen: Timetable = Timetable {}) -> List<
   for seed in 0..10 {
     var post = Post {}
     var game = Game.start(edit post, people, random.new(seed), chosen)
-    for name in people[1..] { game.leave(edit post, name) }
+    for name in people[1..] { game.leave(edit post, people[..1], name) }
     while not game.is_over() {
       post = Post {}
       game.ring(edit post, people[..1])
@@ -624,7 +656,7 @@ test "a computer substitute uses both looks, and calls on everyone" {
 fn heard_by_computer(seed: u64, stay_out: Bool) -> List<Sound> {
   var post = Post {}
   var game = Game.start(edit post, five, random.new(seed))
-  game.leave(edit post, "Sub")
+  game.leave(edit post, five[1..], "Sub")
   game.play(edit post, five, "Ann", :fly(if stay_out { 10 } else { 1 }))
   while game.lesson.looks.is_empty() {
     if stay_out and game.lesson.turn == 2 { game.play(edit post, five, "Bo", :fly(9)) }
@@ -637,4 +669,126 @@ fn heard_by_computer(seed: u64, stay_out: Bool) -> List<Sound> {
 
 test "a computer substitute goes by what it hears, and not by who is out" (seed: u64) {
   expect heard_by_computer(seed, true) == heard_by_computer(seed, false)
+}
+
+fn Post.says(self, words: Str) -> Bool { @letters.any(letter => letter.text.contains(words)) }
+
+// Everyone's letters, in order, without those about a pause.
+fn without_pauses(letters: [Letter]) -> List<Letter> {
+  letters.filter(letter => not letter.text.contains("pause") and not letter.text.contains("resume"))
+}
+
+// `steady` is the same game, except that nobody in it pauses, and it misses whatever is typed
+// during a pause. The computer's dice are the same in both.
+test "a game with pauses has the same words, flights and points as one without" (
+  seed: u64,
+  count: Count,
+  chosen: Timetable,
+) {
+  var rabble = Rabble.new(seed, count, chosen)
+  var steady = copy rabble, read = List<Letter>(), steady_read = List<Letter>()
+  while not rabble.game.is_over() {
+    step = rabble.choose_step()
+    is_skipped = match step {
+      :move(_, move) => rabble.game.is_paused or move is :pause
+      :ring => rabble.game.is_paused
+      :arrive(_) | :leave(_) => false
+    }
+
+    // Someone who came or went during a pause would get its turn's heading in only one game.
+    if rabble.game.is_paused and not is_skipped { continue }
+
+    was_paused = rabble.game.is_paused
+    rabble.take_step(step)
+    if not is_skipped {
+      steady.take_step(step)
+      steady_read += steady.post.letters
+    }
+
+    if not is_skipped or (was_paused and not rabble.game.is_paused) {
+      read += without_pauses(rabble.post.letters)
+    }
+
+    expect rabble.game.lesson == steady.game.lesson and rabble.game.register == steady.game.register
+    if not rabble.game.is_paused {
+      expect replace(edit read, []) == replace(edit steady_read, [])
+    }
+  }
+}
+
+// The rules of a pause, worked out from the steps and from what the players read.
+type PauseModel { asked: Set<Text> = Set(), waiting: Set<Text> = Set(), is_on: Bool = false }
+
+// Returns what the one who moves should be told, if it's about a pause.
+fn PauseModel.follow(edit self, step: Step, players: [Text]) -> Text? {
+  match step {
+    :leave(name) => _ = @waiting.swap_remove(name)
+    :ring => if @is_on { @waiting = Set() }
+    :arrive(_) => {}
+    :move(name, _) if not players.has(name) => return "You're only listening for now."
+    :move(name, :resume) if @is_on and @waiting.has(name) => {
+      _ = @waiting.swap_remove(name)
+      if not @waiting.is_empty() { return "Someone else is still away." }
+    }
+    :move(_, _) if @is_on => return "The class is paused."
+    :move(_, :resume) => return "This isn't the moment for that."
+    :move(name, :pause) => {
+      if not @asked.add(name) { return "You've had your pause for this game." }
+      _ = @waiting.add(name)
+      return "You'll get your pause before the next turn."
+    }
+    :move(_, _) => {}
+  }
+
+  none
+}
+
+test "a pause comes before a turn, waits for those who asked, and no seat gets two" (
+  seed: u64,
+  count: Count,
+) {
+  var rabble = Rabble.new(seed, count, Timetable { turns: 6 }), model = PauseModel {}
+  while not rabble.game.is_over() {
+    var step = rabble.choose_step()
+    if step is :move(name, _) and rabble.dice.chance(0.02) { step = :move(name, :pause) }
+    reply = model.follow(step, rabble.game.players)
+    rabble.take_step(step)
+    post = rabble.post
+    if reply is some(line) and step is :move(name, _) {
+      expect post == Post { letters: [Letter { to: name, text: "{line}\n" }] }
+      continue
+    }
+
+    is_roll_over = ["is marked present", "EXPOSED", "seated after all"].any(end => post.says(end))
+    is_due = post.says("===== LESSON") or (is_roll_over and not post.says("THE BELL RINGS"))
+    expect post.says("--- Turn") == ((is_due or model.is_on) and model.waiting.is_empty())
+    expect (post.alarm == 120) == (is_due and not model.waiting.is_empty())
+    model.is_on = (is_due or model.is_on) and not model.waiting.is_empty()
+    if not (is_due and model.is_on) { continue }
+
+    for name in rabble.audience {
+      prompt = if model.waiting.has(name) { "> When you're back, type: resume\n" } else { "" }
+      expect post.text_for(name).ends_with("\nThe class is paused.\n{prompt}")
+    }
+  }
+}
+
+test "leaving withdraws a request, and returning doesn't earn another pause" {
+  var post = Post {}
+  var game = Game.start(edit post, five, random.new(1))
+  game.play(edit post, five, "Ann", :pause)
+  game.leave(edit post, without("Ann", five), "Ann")
+  while game.register.in_charge == 0 { game.ring(edit post, five) }
+  game.play(edit post, five, "Ann", :pause)
+  expect post.text_for("Ann").ends_with("You've had your pause for this game.\n")
+  expect not post.says("The class is paused.")
+}
+
+test "a pause that's asked for in the game's last turn never comes" {
+  var post = Post {}
+  var game = Game.start(edit post, five, random.new(1))
+  while game.register.in_charge < 4 or game.lesson.turn < 10 { game.ring(edit post, five) }
+  game.play(edit post, five, "Ann", :pause)
+  while not game.is_over() { game.ring(edit post, five) }
+  expect post.says("You'll get your pause") and not post.says("The class is paused.")
 }

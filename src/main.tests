@@ -261,6 +261,8 @@ test "no command is taken for a name, and who, help and quit work without one" w
     ("turn", "You aren't in a room yet."),
     ("turn around", "You aren't in a room yet."),
     ("ready", "You aren't in a room yet."),
+    ("pause", "You aren't in a room yet."),
+    ("resume", "You aren't in a room yet."),
   )
   earlier = each("", "ann\n", "?!\n")
   with_server(() => {
@@ -501,5 +503,32 @@ test "of a set and a start at once, the game has what was last announced" with s
     } else {
       expect text.contains("6 turns a lesson") and text.contains("Turn 1 of 6.")
     }
+  })
+}
+
+// Ann, Bo and Cy ask for a pause, and the game is played until it begins.
+fn start_a_pause() {
+  start_class()
+  for name in ["ann", "bo", "cy"] { _ = send(name, "pause\n") }
+  _ = receive_until("sub", "The class is paused.\n")
+}
+
+test "when people resume and leave at the same moment, the turn begins once" with scenarios {
+  with_server(() => {
+    start_a_pause()
+    lines: List<(Text, Text)> = [("ann", "resume\nresume\n"), ("bo", "resume\n"), ("cy", "quit\n")]
+    _ = simulate(only: [], () => tasks.map(lines, ((name, line)) => send(name, line)))
+    text = receive_until("sub", "call NAME")
+    expect text.starts_with("Cy has gone home.\n\n--- Turn 2 of 10.")
+      and text.count("--- Turn") == 1
+  })
+}
+
+test "the last one back can fly at once, without waiting for the heading" with scenarios {
+  with_server(() => {
+    start_a_pause()
+    for name in ["ann", "bo"] { close(name) }
+    _ = receive("sub")
+    expect send("cy", "resume\nfly 2\n").ends_with("Out you go, for 2 turns and 4 points.\n")
   })
 }

@@ -33,6 +33,11 @@ table noise(mistake: Mistake) -> Str {
 pub const listening = "You write on the blackboard, and listen."
 pub const dithering = "You dither, and read out the first name you see."
 pub const only_listening = "You're only listening for now."
+pub const pause_promised = "You'll get your pause before the next turn."
+pub const pause_used = "You've had your pause for this game."
+pub const paused = "The class is paused."
+pub const resume_prompt = "> When you're back, type: resume"
+pub const still_away = "Someone else is still away."
 
 pub fn unknown(callee: Callee) -> Text {
   match callee {

@@ -30,6 +30,10 @@ pub const rules: Text = """
   Before a game, for the whole room:
     set turns 6    Give each lesson from {min_turns} to {max_turns} turns.
     set pace slow  Play at a slow, normal or fast pace.
+  During a game:
+    pause     Pause before the next turn, for up to two minutes. You can do
+              that once in a game.
+    resume    Say that you're back from your pause.
   At any time: who, help, quit
 
   """
@@ -123,13 +127,14 @@ pub fn Room.leave(edit self, edit post: Post, name: Str) {
   claim if (old @at_door).has(name) { is_undisturbed(old self, self) and post == old post }
 
   @members.retain(member => member != name)
-  if edit @game is some(game) { game.leave(edit post, name) }
   if @at_door.has(name) {
     @at_door.retain(member => member != name)
     proof leaving_keeps_inside(old @members, old @at_door, name)
   } else {
     post.tell_all(@members, "{name} has gone home.")
   }
+
+  if edit @game is some(game) { game.leave(edit post, @members, name) }
 }
 
 pub fn Room.obey(edit self, edit post: Post, name: Str, command: Command) {

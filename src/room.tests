@@ -129,7 +129,7 @@ fn Room.choose_step(self, edit dice: random.Rng) -> Step {
   }
 
   if @members.size > 1 and dice.chance(0.15) { return :leave(name) }
-  :obey(name, match dice.below(11) {
+  :obey(name, match dice.below(13) {
     0 => :start
     1 => :who
     2 => :help
@@ -140,6 +140,8 @@ fn Room.choose_step(self, edit dice: random.Rng) -> Step {
     7 => :move(:turn)
     8 => :set(:turns(dice.between(6, 20)))
     9 => :set(:pace(Pace.all[dice.below(3)]))
+    10 => :move(:pause)
+    11 => :move(:resume)
     else => :move(:ready)
   })
 }

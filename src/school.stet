@@ -54,13 +54,15 @@ pub fn School.leave(edit self, edit tx: Tx, address: Address) {
   var post = Post {}
   edit room = @rooms.at_to_edit(address.room)
   room.leave(edit post, address.name)
-  if room.members.is_empty() {
+  is_empty = room.members.is_empty()
+  @outboxes.remove(address)
+  @deliver(edit tx, address.room, post)
+
+  // This comes last, since leaving in a pause sets an alarm, which mustn't outlive the room.
+  if is_empty {
     @rooms.remove(address.room)
     @deadlines.remove(address.room)
   }
-
-  @outboxes.remove(address)
-  @deliver(edit tx, address.room, post)
 }
 
 pub fn School.obey(edit self, edit tx: Tx, address: Address, command: Command) {

@@ -103,3 +103,18 @@ test "the break ends on time, though someone types ready again or leaves just as
 
   expect mail(ann).contains("LESSON 2")
 }
+
+test "a room that empties during a pause leaves no alarm for the next people in it" {
+  join(ann)
+  start(ann)
+  shared_state.change(Shared, (school, tx) => school.obey(edit tx, ann, :move(:pause)))
+  while not mail(ann).contains("The class is paused.") {
+    ring_next(() => {})
+  }
+
+  shared_state.change(Shared, (school, tx) => school.leave(edit tx, ann))
+  join(bo)
+  _ = mail(bo)
+  tasks.cancel_when(() => { _ = tasks.sleep(1h) }, keep_time)
+  expect mail(bo) == "" and Log.lines.is_empty()
+}

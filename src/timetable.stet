@@ -9,6 +9,8 @@ pub table Pace | window: Size | call: Size | computer_call: Size | answer: Size 
   fast         | 4            | 8          | 2                   | 3            | 20
 }
 
+pub const pause_beats = 120  // the longest that a pause lasts, at any pace
+
 pub data Timetable { turns: TurnCount = usual_turns, pace: Pace = :normal }
 
 pub type Setting = turns(TurnCount) | pace(Pace)
