@@ -103,6 +103,6 @@ pub spec fn reply(board: Blackboard, is_teaching: Bool, own_pause: OwnPause, mov
     :turn if board.looks.size == 2 => :no_looks_left
     :turn if board.phase is :calling => :already_looked
     :call(_) if board.phase is :calling => :not_a_pupil
-    :turn | :call(_) | :ready | :pause | :resume => :not_now
+    :turn | :call(_) | :ready | :pause | :resume | :stop => :not_now
   }))
 }

@@ -11,7 +11,7 @@ pub data Address { name: Text, room: Text }
 // Whom the substitute asks for. A pupil's number is their place in the register, counted from 1.
 pub type Callee = named(Text) | numbered(Size)
 
-pub type Move = fly(Length) | here | call(Callee) | turn | ready | pause | resume
+pub type Move = fly(Length) | here | call(Callee) | turn | ready | pause | resume | stop
 pub type Command = set(Setting) | start | move(Move) | who | help | quit
 
 // Reads a player's first line, which is NAME or NAME ROOM.
@@ -39,6 +39,7 @@ pub fn parse(line: Str) -> Command? {
     ["ready"] => :move(:ready)
     ["pause"] => :move(:pause)
     ["resume"] => :move(:resume)
+    ["stop"] => :move(:stop)
     ["who"] => :who
     ["help"] => :help
     ["quit"] => :quit
@@ -60,6 +61,7 @@ expect parse(each("turn", "turn around")) == :move(:turn)
 expect parse("ready") == :move(:ready)
 expect parse("Pause") == :move(:pause)
 expect parse("resume") == :move(:resume)
+expect parse("stop") == :move(:stop)
 expect parse("Call ZOË") == :move(:call(:named("Zoë")))
 expect parse("call 2") == :move(:call(:named("2")))
 expect parse(each("call #4", "CALL #04")) == :move(:call(:numbered(4)))

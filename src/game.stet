@@ -21,6 +21,7 @@ pub type Game {
   // The people who are playing this lesson. The computer has the other seats.
   pub readonly players: List<Text>,
   ready: Set<Text> = Set(),      // who has finished with the notebook
+  votes: Set<Text> = Set(),      // who has voted to stop in this break
   had_pause: Set<Text> = Set(),  // who has asked for their seat's one pause
   away: List<Text> = [],         // whom this pause is waiting for, or the next one will
   is_paused: Bool = false,
@@ -92,6 +93,13 @@ spec fn ends_the_reading(before: Game, after: Game) -> Bool {
   before.lesson.phase is :over and before.is_anyone_reading() and not after.is_anyone_reading()
 }
 
+// True in a break in which more of the players have voted to stop than haven't.
+spec fn Game.is_voted_out(self) -> Bool {
+  @lesson.phase is :over
+    and @players.count(player => @votes.has(player))
+      > @players.count(player => not @votes.has(player))
+}
+
 spec fn ends_the_pause(before: Game, after: Game) -> Bool {
   before.is_paused and not after.is_paused
 }
@@ -140,32 +148,44 @@ pub fn Game.is_in_lesson(self) -> Bool {
 
 pub fn Game.is_over(self) -> Bool {
   claim result
-    == (@lesson.rolls.size == @lesson.last_turn and @lesson.substitute == @register.names.size - 1)
+    == (@lesson.rolls.size == @lesson.last_turn
+      and (@lesson.substitute == @register.names.size - 1 or @is_voted_out()))
 
-  @lesson.phase is :over and @register.has_everyone_taught()
+  @lesson.phase is :over and (@register.has_everyone_taught() or @has_majority())
 }
+
+// Only the players who are still there count.
+fn Game.vote_count(self) -> Size { @players.count(player => @votes.has(player)) }
+
+fn Game.has_majority(self) -> Bool { 2 * @vote_count() > @players.size }
 
 // The computer takes over. Someone who returns under that name only listens until the next lesson,
 // so that the substitute can't use a second connection to look out of a vacant seat.
 // `audience` no longer includes them.
 pub fn Game.leave(edit self, edit post: Post, audience: [Text], name: Str) {
   claim @lesson == old @lesson
-  claim post.letters == old post.letters or ends_the_pause(old self, self)
+  claim post.letters == old post.letters or ends_the_pause(old self, self) or @is_voted_out()
   claim every player: Text {
     @players.has(player) == ((old @players).has(player) and player != name)
   }
 
-  // Leaving changes the alarm only if nobody else is still reading, or still away.
+  // Leaving changes the alarm only if nobody else is still reading or still away, or if it carries
+  // the vote.
   claim post.alarm == old post.alarm
     or (ends_the_reading(old self, self) and post.alarm == 0)
     or (ends_the_pause(old self, self) and post.alarm == @timetable.pace.window)
+    or @is_voted_out()
 
   if not @players.has(name) { return }
 
   was_reading = @lesson.phase is :over and not @ready.has(name)
   @players.retain(player => player != name)
   @stop_waiting_for(edit post, audience, name)
-  if was_reading and @is_everyone_ready() { post.alarm = 0 }
+  if @has_majority() {
+    close_early(edit post, audience)
+  } else if was_reading and @is_everyone_ready() {
+    post.alarm = 0
+  }
 }
 
 // If there are only listeners, they get the whole break to read in.
@@ -244,13 +264,14 @@ pub fn Game.play(edit self, edit post: Post, audience: [Text], name: Str, move: 
   }
 
   // A move can't put off the alarm. It sets a new one only by calling a name, or by being the last
-  // to finish reading or to resume.
+  // to finish reading or to resume, and it cancels it only by carrying the vote.
   claim post.alarm == old post.alarm
     or (old @lesson.phase is :calling
       and @lesson.phase is :answering(_)
       and post.alarm == @timetable.pace.answer)
     or (ends_the_reading(old self, self) and post.alarm == 0)
     or (ends_the_pause(old self, self) and post.alarm == @timetable.pace.window)
+    or @is_voted_out()
 
   seat = @seat_played_by(name) else return post.tell(name, narration.only_listening)
   if @is_paused and not (move is :resume and @away.has(name)) {
@@ -281,6 +302,7 @@ pub fn Game.play(edit self, edit post: Post, audience: [Text], name: Str, move: 
       :ready => @finish_reading(edit post, name)
       :pause => @ask_for_pause(edit post, name)
       :resume => @resume(edit post, audience, name)
+      :stop => @vote_to_stop(edit post, audience, name)
     }
   } catch refusal {
     post.tell(name, narration.explain(refusal))
@@ -298,6 +320,20 @@ fn Game.finish_reading(edit self, edit post: Post, name: Str) fails Refusal {
   } else if was_reading {
     post.alarm = 0
   }
+}
+
+fn Game.vote_to_stop(edit self, edit post: Post, audience: [Text], name: Str) fails Refusal {
+  if @lesson.phase is not :over { fail Refusal.not_now }
+  if not @votes.add(name) { return post.tell(name, "You've already voted.") }
+
+  players = @players.size.with_noun("player", "players")
+  post.tell_all(audience, "{name} votes to stop ({@vote_count()} of {players}).")
+  if @has_majority() { close_early(edit post, audience) }
+}
+
+fn close_early(edit post: Post, audience: [Text]) {
+  post.tell_all(audience, "School closes early, with no winner.")
+  post.cancel_alarm()
 }
 
 // A name keeps its seat for the whole game, so leaving and returning earns no second pause.
@@ -388,6 +424,7 @@ pub fn Game.ring(edit self, edit post: Post, audience: [Text]) {
       :answering(called) => @close_roll(edit post, audience, called)
       :over => {
         @ready = Set()
+        @votes = Set()
         @register.hand_over()
         for name in audience { @register.admit(name) }
         @players = audience.filter(name => @register.seat_of(name) is not none)

@@ -248,6 +248,7 @@ test "a pupil's moves are told to nobody else, and don't move the clock" (length
     Move.ready,
     Move.pause,
     Move.resume,
+    Move.stop,
   )
   for _ in 0..each(0..3) { game.ring(edit post, five) }
   post = Post {}
@@ -278,6 +279,9 @@ fn Rabble.choose_step(edit self) -> Step {
 
   if not @audience.has(name) or @dice.chance(0.1) { return :ring }
   if @dice.chance(0.003) { return :move(name, :pause) }
+
+  // Nobody votes in a break, so that the game is played out.
+  if @game.is_in_lesson() and @dice.chance(0.02) { return :move(name, :stop) }
   :move(name, match @dice.below(11) {
     0 => :fly(@dice.between(1, @game.timetable.turns))
     1 => :fly(@dice.between(1, 3))
@@ -476,7 +480,7 @@ fn Blackboard.reply(self, move: Move) -> Str {
     :turn if @looks.size == 2 => "You've already turned around twice."
     :turn if @phase is :calling => "You've only just looked."
     :call(_) if @phase is :calling => "The substitute isn't a pupil."
-    :turn | :call(_) | :ready | :resume => "This isn't the moment for that."
+    :turn | :call(_) | :ready | :resume | :stop => "This isn't the moment for that."
   }
 }
 
@@ -791,4 +795,69 @@ test "a pause that's asked for in the game's last turn never comes" {
   game.play(edit post, five, "Ann", :pause)
   while not game.is_over() { game.ring(edit post, five) }
   expect post.says("You'll get your pause") and not post.says("The class is paused.")
+}
+
+test "a game stops just when more than half of those still playing have voted in one break" (
+  seed: u64,
+  count: Count,
+) {
+  var rabble = Rabble.new(seed, count, Timetable { turns: 6 })
+  var playing = copy five[..count], voters = Set<Text>(), is_break = false
+  while not rabble.game.is_over() {
+    var step = rabble.choose_step()
+    if is_break and step is :move(name, _) {
+      if rabble.dice.chance(0.3) {
+        step = :move(name, :stop)
+      } else if rabble.audience.size > 1 and rabble.dice.chance(0.1) {
+        step = :leave(name)
+      }
+    }
+
+    rabble.take_step(step)
+    post = rabble.post
+    match step {
+      :ring => {
+        is_break = post.says("After the break")
+        voters = Set()
+        if post.says("===== LESSON") { playing = copy rabble.audience }
+      }
+      :leave(name) => {
+        playing.retain(other => other != name)
+        _ = voters.swap_remove(name)
+      }
+      :move(name, :stop) if is_break => if not playing.has(name) {
+        expect post.letters == [Letter { to: name, text: "You're only listening for now.\n" }]
+      } else if not voters.add(name) {
+        expect post.letters == [Letter { to: name, text: "You've already voted.\n" }]
+      } else {
+        noun = if playing.size == 1 { "player" } else { "players" }
+        news = "{name} votes to stop ({voters.size} of {playing.size} {noun}).\n"
+        expect rabble.audience.all(reader => post.text_for(reader).starts_with(news))
+        expect post.alarm is none
+      }
+      :move(_, _) | :arrive(_) => expect not post.says("votes to stop")
+    }
+
+    is_carried = voters.size > playing.size / 2
+    expect post.cancels_alarm == is_carried
+    expect rabble.game.is_over() == (is_carried or post.says("SCHOOL'S OUT"))
+    for reader in rabble.audience {
+      expect post.text_for(reader).ends_with("School closes early, with no winner.\n") == is_carried
+    }
+  }
+}
+
+test "a vote isn't ready, and a departure that carries it ends the game and not the break" {
+  people = five[..2]
+  var post = Post {}
+  var game = Game.start(edit post, people, random.new(1))
+  while game.is_in_lesson() { game.ring(edit post, people) }
+  game.play(edit post, people, "Sub", :stop)
+  var trial = copy game
+  trial.play(edit post, people, "Ann", :ready)
+  expect post.text_for("Ann").ends_with("Still reading: Sub.\n")
+
+  game.play(edit post, people, "Sub", :ready)
+  game.leave(edit post, ["Sub"], "Ann")
+  expect game.is_over() and post.alarm is none and post.cancels_alarm
 }

@@ -263,6 +263,7 @@ test "no command is taken for a name, and who, help and quit work without one" w
     ("ready", "You aren't in a room yet."),
     ("pause", "You aren't in a room yet."),
     ("resume", "You aren't in a room yet."),
+    ("stop", "You aren't in a room yet."),
   )
   earlier = each("", "ann\n", "?!\n")
   with_server(() => {
@@ -530,5 +531,23 @@ test "the last one back can fly at once, without waiting for the heading" with s
     for name in ["ann", "bo"] { close(name) }
     _ = receive("sub")
     expect send("cy", "resume\nfly 2\n").ends_with("Out you go, for 2 turns and 4 points.\n")
+  })
+}
+
+const closing = "School closes early, with no winner.\n> To play again, type: start\n"
+
+test "when everyone votes or leaves at the same moment, the game stops once" with scenarios {
+  with_server(() => {
+    start_class()
+    for turn in 2..=10 { _ = receive_until("sub", "--- Turn {turn} ") }
+    _ = receive_until("sub", "type: ready")
+    _ = simulate(only: [], () => tasks.map(["ann", "bo", "cy", "di"], name => {
+      send(name, if name == "di" { "quit\n" } else { "stop\nstop\nready\n" })
+    }))
+
+    wait(2m)
+    text = receive("sub")
+    expect text.count("votes to stop") == 3 and text.count(closing) == 1
+    expect text.replace("Di has gone home.\n", "").ends_with(closing)
   })
 }

@@ -34,6 +34,8 @@ pub const rules: Text = """
     pause     Pause before the next turn, for up to two minutes. You can do
               that once in a game.
     resume    Say that you're back from your pause.
+    stop      In a break, vote to end the game. It takes more than half of
+              the players, and nobody wins.
   At any time: who, help, quit
 
   """
@@ -135,6 +137,7 @@ pub fn Room.leave(edit self, edit post: Post, name: Str) {
   }
 
   if edit @game is some(game) { game.leave(edit post, @members, name) }
+  @end_game_if_over(edit post)
 }
 
 pub fn Room.obey(edit self, edit post: Post, name: Str, command: Command) {
@@ -155,6 +158,7 @@ pub fn Room.obey(edit self, edit post: Post, name: Str, command: Command) {
     :move(move) => {
       edit game = @game else return post.tell(name, start_prompt)
       game.play(edit post, @members, name, move)
+      @end_game_if_over(edit post)
     }
     :who => post.tell(name, @company(name))
     :help => post.tell(name, rules)
@@ -170,7 +174,11 @@ pub fn Room.ring(edit self, edit post: Post) {
     announce_arrivals(edit post, @members, replace(edit @at_door, []))
   }
 
-  if game.is_over() {
+  @end_game_if_over(edit post)
+}
+
+fn Room.end_game_if_over(edit self, edit post: Post) {
+  if @game is some(game) and game.is_over() {
     @game = none
     post.tell_all(@members, "> To play again, type: start")
   }

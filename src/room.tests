@@ -129,7 +129,7 @@ fn Room.choose_step(self, edit dice: random.Rng) -> Step {
   }
 
   if @members.size > 1 and dice.chance(0.15) { return :leave(name) }
-  :obey(name, match dice.below(13) {
+  :obey(name, match dice.below(14) {
     0 => :start
     1 => :who
     2 => :help
@@ -142,6 +142,7 @@ fn Room.choose_step(self, edit dice: random.Rng) -> Step {
     9 => :set(:pace(Pace.all[dice.below(3)]))
     10 => :move(:pause)
     11 => :move(:resume)
+    12 => :move(:stop)
     else => :move(:ready)
   })
 }
