@@ -455,6 +455,7 @@ fn set_up_the_attic() {
     expect send("bo", "{line}\n") == pardon
   }
 
+  expect send("cy", "pause\n") == "> When everyone is here, type: start\n"
   expect greeting("ed", "ed").lines()[1] == "Room 1a: 10 turns a lesson, at normal pace."
 }
 
@@ -480,6 +481,10 @@ fn open_the_slow_window() {
   expect send("ann", "fly 3\n") == "Out you go, for 3 turns and 9 points.\n"
   _ = receive("cy")
   expect send("cy", "set turns 10\n") == "The game has already started.\n"
+  for line in ["stop\n", "resume\n"] {
+    expect send("cy", line) == "This isn't the moment for that.\n"
+  }
+
   _ = expect_after(since, 14s, "call NAME")
 }
 
@@ -549,5 +554,152 @@ test "when everyone votes or leaves at the same moment, the game stops once" wit
     text = receive("sub")
     expect text.count("votes to stop") == 3 and text.count(closing) == 1
     expect text.replace("Di has gone home.\n", "").ends_with(closing)
+  })
+}
+
+const promised = "You'll get your pause before the next turn.\n"
+const paused = "The class is paused.\n"
+const resume_prompt = "> When you're back, type: resume\n"
+const only_listening = "You're only listening for now.\n"
+
+// Ann and Bo ask for a pause while Cy covers for Ann, and it begins once the roll is over.
+fn pause_after_the_first_roll() {
+  _ = send("sub", "call ann\n")
+  since = checkpoint().at
+  for name in in_attic[1..] { _ = receive(name) }
+  for name in ["ann", "bo"] { expect send(name, "pause\n") == promised }
+  _ = send("cy", "here\n")
+
+  roll = "\"Here!\" One voice. Ann is marked present.\n"
+  expect expect_after(since, 8s, paused) == roll + paused
+  expect receive("ann") == "{roll}You owe somebody a favor.\n{paused}{resume_prompt}"
+  expect receive("bo") == "{roll}That was Cy.\n{paused}{resume_prompt}"
+  expect receive("cy") == "{roll}That was you.\n{paused}"
+  expect receive("di") == "{roll}That was Cy.\n{paused}"
+}
+
+// Nothing happens until both are back. Flo comes to the door meanwhile.
+fn sit_out_the_pause() {
+  for line in ["fly 2\n", "pause\n", "resume\n"] { expect send("di", line) == paused }
+  expect send("sub", "turn\n") == paused
+  _ = greeting("flo", "flo attic")
+  expect send("flo", "pause\n") == only_listening
+  expect send("ann", "resume\n") == "Someone else is still away.\n"
+  expect_silence(in_attic)
+
+  expect send("bo", "resume\n").starts_with("\n--- Turn 2 of 6.")
+  since = checkpoint().at
+  expect receive("ann").ends_with("You're in the air, with 9 points at stake. 2 turns to go.\n")
+  expect send("ann", "pause\n") == "You've had your pause for this game.\n"
+  _ = expect_after(since, 14s, "call NAME")
+}
+
+// Returns a pupil's total, from the scoreboard in `bell`.
+fn total_in(bell: Str, name: Str) -> Int? {
+  rows = try bell.cut_text("total so far\n").1
+  row = try rows.lines().first_where(row => row.starts_with("{name} "))
+  (try row.words().last()).to_int()
+}
+
+// Di asks for a pause in the last turn, gets it after the break, and never resumes.
+fn pause_across_the_bell() {
+  for turn in 2..=6 {
+    if turn > 2 { _ = play_until_call(turn, []) }
+    _ = send("sub", "call bo\n")
+    _ = send("bo", "here\n")
+  }
+
+  expect send("di", "pause\n").ends_with(promised)
+  bell = receive_until("sub", "type: ready")
+  var since = checkpoint().at
+  expect bell.contains("\nTurn  1   2   3   4   5   6\n")
+  expect ["Sub", "Ann", "Bo", "Cy", "Di"].map(name => total_in(bell, name)) == [0, 9, 0, 2, 0]
+
+  everyone = in_attic + ["flo"]
+  for name in everyone { _ = receive(name) }
+  expect_announced("cy", "stop", everyone, "Cy votes to stop (1 of 5 players).\n")
+
+  opening = "\n===== LESSON 2 OF 6 =====\nAnn is in charge of Sub, Bo, Cy, Di and Flo.\n{paused}"
+  expect expect_after(since, 80s, paused) == opening
+  since = checkpoint().at
+  expect_all_read(["ann", "bo", "cy", "flo"], opening)
+  expect receive("di") == opening + resume_prompt
+  expect expect_after(since, 120s, "--- Turn").starts_with("\n--- Turn 1 of 6.")
+}
+
+// Half of the players vote in the second break, and Flo's leaving makes that a majority.
+fn stop_after_the_second_lesson() {
+  for turn in 2..=6 { _ = receive_until("sub", "--- Turn {turn} ") }
+  _ = receive_until("sub", "type: ready")
+  players = in_attic + ["flo"]
+  for name in players { _ = receive(name) }
+  expect_announced("sub", "stop", players, "Sub votes to stop (1 of 6 players).\n")
+  expect send("sub", "stop\n") == "You've already voted.\n"
+  expect_announced("ann", "stop", players, "Ann votes to stop (2 of 6 players).\n")
+  expect_announced("bo", "stop", players, "Bo votes to stop (3 of 6 players).\n")
+  _ = greeting("gus", "gus attic")
+  expect send("gus", "stop\n") == only_listening
+  expect_all_read(players, "Gus has arrived.\n")
+
+  expect write_bytes("flo", "quit\n", 1s).is_closed()
+  expect_all_read(in_attic + ["gus"], "Flo has gone home.\n{closing}")
+  wait(2m)
+  expect_silence(in_attic + ["gus"])
+}
+
+// In a new game, Ann flies for all twenty turns, asks for a pause and quits.
+fn fly_the_longest_flight() {
+  news = "Room Attic: 20 turns a lesson, at slow pace.\n"
+  expect_announced("ann", "set turns 20", in_attic + ["gus"], news)
+  expect send("ann", "set pace fast\nstart\n").contains("LESSON 1 OF 6 =====\nSub is in charge of ")
+  since = checkpoint().at
+  expect send("ann", "fly 20\n") == "Out you go, for 20 turns and 400 points.\n"
+  expect send("ann", "pause\n") == promised
+  expect write_bytes("ann", "quit\n", 1s).is_closed()
+
+  var text = expect_after(since, 4s, "call NAME")
+  for turn in 1..=20 {
+    if turn > 1 { text.add(play_until_call(turn, [])) }
+    text.add(send("sub", "call bo\n"))
+  }
+
+  expect not text.contains(paused) and not text.contains("THE BELL RINGS")
+  expect total_in(receive_until("sub", "type: ready"), "Ann") == 400
+}
+
+// The room empties, and the next person to come plays one lesson alone.
+fn stop_alone() {
+  for name in ["sub", "bo", "cy", "di", "gus"] {
+    expect write_bytes(name, "quit\n", 1s).is_closed()
+    close(name)
+  }
+
+  expect greeting("sub", "hal attic").lines()[1] == "Room Attic: 10 turns a lesson, at normal pace."
+  expect send("sub", "set pace fast\nstart\n")
+    .contains("\n--- Turn 1 of 10. The substitute has 2 looks left. ---\n")
+  for turn in 2..=10 { _ = receive_until("sub", "--- Turn {turn} ") }
+  _ = receive_until("sub", "type: ready")
+  expect send("sub", "stop\n") == "Hal votes to stop (1 of 1 player).\n{closing}"
+}
+
+test "a room sets its timetable, pauses, stops and plays again" with scenarios {
+  with_server(() => {
+    set_up_the_attic()
+    open_the_slow_window()
+    pause_after_the_first_roll()
+    sit_out_the_pause()
+    pause_across_the_bell()
+    stop_after_the_second_lesson()
+    fly_the_longest_flight()
+    stop_alone()
+  })
+}
+
+test "help explains how to set, pause and stop" with scenarios {
+  with_server(() => {
+    help = send("ann", "help\n")
+    for typed in ["set turns", "set pace", "pause", "resume", "stop"] {
+      expect help.contains("\n  {typed} ")
+    }
   })
 }
