@@ -36,6 +36,15 @@ pub type Game {
 
   claim are_different(@players)
 
+  // A pause comes before a turn's window opens, and waits for somebody.
+  claim if @is_paused { @lesson.phase is :window and not @away.is_empty() }
+
+  // Nobody is awaited without having asked.
+  claim are_different(@away) and every name in @away { @had_pause.has(name) }
+
+  // Votes lapse when the break ends.
+  claim @lesson.phase is :over or @votes.is_empty()
+
   // Nothing that a person does changes a total, or who is in charge.
   claim every method except [ring, close_roll, end_lesson] { @register == old @register }
 
@@ -175,6 +184,7 @@ pub fn Game.leave(edit self, edit post: Post, audience: [Text], name: Str) {
     or (ends_the_reading(old self, self) and post.alarm == 0)
     or (ends_the_pause(old self, self) and post.alarm == @timetable.pace.window)
     or @is_voted_out()
+  claim post.cancels_alarm == old post.cancels_alarm or @is_voted_out()
 
   if not @players.has(name) { return }
 
@@ -272,6 +282,7 @@ pub fn Game.play(edit self, edit post: Post, audience: [Text], name: Str, move: 
     or (ends_the_reading(old self, self) and post.alarm == 0)
     or (ends_the_pause(old self, self) and post.alarm == @timetable.pace.window)
     or @is_voted_out()
+  claim post.cancels_alarm == old post.cancels_alarm or @is_voted_out()
 
   seat = @seat_played_by(name) else return post.tell(name, narration.only_listening)
   if @is_paused and not (move is :resume and @away.has(name)) {
@@ -444,6 +455,8 @@ spec fn is_paid(before: [Int], after: [Int], lesson: Lesson) -> Bool {
 }
 
 fn Game.begin_lesson(edit self, edit post: Post, audience: [Text]) {
+  proved require @lesson.phase is :window and not @is_paused
+
   number = "{@lesson.substitute + 1} OF {@lesson.class_size}"
   substitute = @register.names[@lesson.substitute]
   pupils = narration.named(@register.names, @lesson.pupils())
@@ -453,6 +466,22 @@ fn Game.begin_lesson(edit self, edit post: Post, audience: [Text]) {
 
 // Nobody is told who asked for the pause.
 fn Game.begin_turn_or_pause(edit self, edit post: Post, audience: [Text]) {
+  proved require @lesson.phase is :window and not @is_paused
+
+  claim identical(self, Game { ..old self, is_paused: not @away.is_empty() })
+  claim post.alarm == if @is_paused { 120 } else { @timetable.pace.window }
+  claim every reader in audience {
+    if are_different(audience) and @faces_blackboard(reader) {
+      post.sent_to(reader)
+        == (old post).sent_to(reader)
+          + if @is_paused {
+            blackboard.pause_opening(@own_pause(reader))
+          } else {
+            blackboard.turn_opening(@board(), @players.has(reader))
+          }
+    }
+  }
+
   if @away.is_empty() { return @begin_turn(edit post, audience) }
 
   @is_paused = true
@@ -496,6 +525,8 @@ fn Game.begin_turn(self, edit post: Post, audience: [Text]) {
 }
 
 fn Game.close_window(edit self, edit post: Post, audience: [Text]) fails Refusal {
+  proved require not @is_paused
+
   for pupil in @seated_computers() {
     character = computer.character_for(@register.names[pupil])
     choice =
@@ -541,10 +572,33 @@ fn Game.call(edit self, edit post: Post, audience: [Text], pupil: Seat) fails Re
 }
 
 fn Game.close_roll(edit self, edit post: Post, audience: [Text], called: Seat) fails Refusal {
+  proved require @lesson.phase is :answering(_)
+
   claim if succeeds {
     (@lesson.phase is :window
         and post.alarm == if @is_paused { 120 } else { @timetable.pace.window })
       or (@lesson.phase is :over and (@is_over() or post.alarm == @timetable.pace.break_time))
+  }
+
+  claim if succeeds and @lesson.phase is :over {
+    is_paid(old @register.scores, @register.scores, @lesson)
+  } else {
+    @register == old @register
+  }
+
+  claim every reader in audience {
+    if succeeds
+        and are_different(audience)
+        and @lesson.phase is not :over
+        and @faces_blackboard(reader) {
+      post.sent_to(reader)
+        == (old post).sent_to(reader) + blackboard.after_alarm(
+          old @lesson.phase,
+          @board(),
+          @players.has(reader),
+          @own_pause(reader),
+        )
+    }
   }
 
   others_seated = @lesson.pupils().size - @lesson.absentees().size - 1

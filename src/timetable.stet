@@ -9,6 +9,14 @@ pub table Pace | window: Size | call: Size | computer_call: Size | answer: Size 
   fast         | 4            | 8          | 2                   | 3            | 20
 }
 
+// A pace's times, in the order of the table's columns.
+spec fn times(pace: Pace) -> [Int] {
+  [pace.window, pace.call, pace.computer_call, pace.answer, pace.break_time]
+}
+
+claim times(:normal) == [7, 12, 3, 4, 40] and times(:fast) == [4, 8, 2, 3, 20]
+claim every at in 0..5 { times(:slow)[at] == 2 * times(:normal)[at] }
+
 pub const pause_beats = 120  // the longest that a pause lasts, at any pace
 
 pub data Timetable { turns: TurnCount = usual_turns, pace: Pace = :normal }
