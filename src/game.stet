@@ -35,12 +35,24 @@ pub type Game {
   claim every method { @timetable == old @timetable }
 
   claim are_different(@players)
+  claim every player in @players { @register.names.has(player) }
 
   // A pause comes before a turn's window opens, and waits for somebody.
   claim if @is_paused { @lesson.phase is :window and not @away.is_empty() }
 
   // Nobody is awaited without having asked.
   claim are_different(@away) and every name in @away { @had_pause.has(name) }
+
+  // No seat gets two pauses. Only a first request is awaited, and none outlasts its pause.
+  claim every method {
+    every name in old @had_pause {
+      @had_pause.has(name) and ((old @away).has(name) or not @away.has(name))
+    }
+  }
+
+  claim every method {
+    if ends_the_pause(old self, self) { @away.is_empty() }
+  }
 
   // Votes lapse when the break ends.
   claim @lesson.phase is :over or @votes.is_empty()
@@ -113,6 +125,13 @@ spec fn ends_the_pause(before: Game, after: Game) -> Bool {
   before.is_paused and not after.is_paused
 }
 
+// True if the flights, the voices, the totals and the computer's dice are just as they were.
+spec fn changes_no_play(before: Game, after: Game) -> Bool {
+  after.lesson == before.lesson
+    and after.register == before.register
+    and identical(after.rng, before.rng)
+}
+
 spec fn Game.board(self) -> blackboard.Blackboard {
   blackboard_of(@lesson, @register.names, @is_paused)
 }
@@ -132,6 +151,7 @@ pub fn Game.start(
   claim result.register.names[..audience.size] == audience
   claim every score in result.register.scores { score == 0 }
   claim result.register.in_charge == 0 and progress(result.lesson) == 0
+  claim result.had_pause.is_empty() and not result.is_paused
   claim result.timetable == timetable and post.alarm == timetable.pace.window
 
   register = Register.new(audience)
@@ -172,11 +192,29 @@ fn Game.has_majority(self) -> Bool { 2 * @vote_count() > @players.size }
 // so that the substitute can't use a second connection to look out of a vacant seat.
 // `audience` no longer includes them.
 pub fn Game.leave(edit self, edit post: Post, audience: [Text], name: Str) {
-  claim @lesson == old @lesson
+  proved require are_different(audience)
+
+  claim changes_no_play(old self, self) and @votes == old @votes
   claim post.letters == old post.letters or ends_the_pause(old self, self) or @is_voted_out()
   claim every player: Text {
     @players.has(player) == ((old @players).has(player) and player != name)
   }
+
+  // If it ends a pause, the substitute is sent just what's in the script.
+  claim every reader in audience {
+    if ends_the_pause(old self, self) and @faces_blackboard(reader) {
+      post.sent_to(reader)
+        == (old post).sent_to(reader) + blackboard.turn_opening(@board(), @players.has(reader))
+    }
+  }
+
+  // Leaving withdraws a player's own request, and a pause goes on while anyone else is away.
+  claim every other: Text {
+    @away.has(other)
+      == ((old @away).has(other) and not (other == name and (old @players).has(name)))
+  }
+
+  claim @is_paused == (old @is_paused and not @away.is_empty())
 
   // Leaving changes the alarm only if nobody else is still reading or still away, or if it carries
   // the vote.
@@ -271,6 +309,31 @@ pub fn Game.play(edit self, edit post: Post, audience: [Text], name: Str, move: 
   // Only the substitute's moves make a sound or end a phase.
   claim if not @players.has(name) or name != @register.names[@lesson.substitute] {
     @lesson.heard == old @lesson.heard and @lesson.phase == old @lesson.phase
+  }
+
+  // Asking for a pause, resuming, and anything that's typed during one leave the play as it was.
+  claim if old @is_paused or move is :pause | :resume { changes_no_play(old self, self) }
+
+  // A player's first request counts at any moment outside a pause, wherever they are, and stands
+  // until they resume in it. No move begins a pause.
+  claim every other: Text {
+    @away.has(other)
+      == if other != name or not @players.has(name) {
+        (old @away).has(other)
+      } else if old @is_paused {
+        (old @away).has(name) and move is not :resume
+      } else {
+        (old @away).has(name) or (move is :pause and not (old @had_pause).has(name))
+      }
+  }
+
+  claim @is_paused == (old @is_paused and not @away.is_empty())
+
+  // The only vote that's added is a player's own `stop` in a break, and that always counts.
+  claim @players == old @players and every voter: Text {
+    @votes.has(voter)
+      == ((old @votes).has(voter)
+        or (voter == name and @players.has(name) and move is :stop and old @lesson.phase is :over))
   }
 
   // A move can't put off the alarm. It sets a new one only by calling a name, or by being the last
@@ -404,12 +467,22 @@ pub fn Game.ring(edit self, edit post: Post, audience: [Text]) {
     :over => @is_over() or post.alarm == @timetable.pace.break_time
   }
 
+  // A pause begins just when a turn is due and someone has asked, and its end changes no play.
+  claim @is_paused
+    == (old @lesson.phase is :answering(_) | :over
+      and @lesson.phase is :window
+      and not (old @away).is_empty())
+  claim if old @is_paused { changes_no_play(old self, self) } else { @away == old @away }
+
+  // Each break begins with no votes.
+  claim @votes.is_empty()
+
   // The next seat takes charge after a break, and at no other time. Any other alarm ends a
   // pause or moves the lesson on.
   claim if old @lesson.phase is :over {
     @register.in_charge == old @register.in_charge + 1 and progress(@lesson) == 0
   } else if old @is_paused {
-    not @is_paused and @register == old @register and @lesson == old @lesson
+    not @is_paused and @register == old @register
   } else {
     @register.in_charge == old @register.in_charge and progress(@lesson) > progress(old @lesson)
   }
@@ -578,6 +651,11 @@ fn Game.close_roll(edit self, edit post: Post, audience: [Text], called: Seat) f
     (@lesson.phase is :window
         and post.alarm == if @is_paused { 120 } else { @timetable.pace.window })
       or (@lesson.phase is :over and (@is_over() or post.alarm == @timetable.pace.break_time))
+  }
+
+  claim @away == old @away
+  claim if succeeds {
+    @is_paused == (@lesson.phase is :window and not @away.is_empty())
   }
 
   claim if succeeds and @lesson.phase is :over {

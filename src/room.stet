@@ -56,6 +56,11 @@ pub type Room {
   claim if @game is some(game) { game.timetable == @timetable }
   claim every method { old @game is none or @timetable == old @timetable }
 
+  // Nothing that a person types or does ends a game during a lesson.
+  claim every method except [ring, abandon_game] {
+    if (old self).is_in_lesson() { @is_in_lesson() }
+  }
+
   // Only a lesson has anyone at its door, and they don't play in it.
   claim @at_door.is_empty() or @is_in_lesson()
   claim if @game is some(game) {
@@ -147,6 +152,13 @@ pub fn Room.obey(edit self, edit post: Post, name: Str, command: Command) {
     identical(self, old self) and tells_only(name, old post, post)
   }
 
+  // Between games, `set` changes just what it names. Nothing else changes the timetable.
+  claim @timetable == match command {
+    :set(:turns(turns)) if old @game is none => Timetable { ..old @timetable, turns }
+    :set(:pace(pace)) if old @game is none => Timetable { ..old @timetable, pace }
+    else => old @timetable
+  }
+
   match command {
     :set(setting) => {
       if @game is not none { return post.tell(name, already_started) }
@@ -180,6 +192,8 @@ pub fn Room.ring(edit self, edit post: Post) {
 }
 
 fn Room.end_game_if_over(edit self, edit post: Post) {
+  claim if old @game is some(game) { (@game is none) == game.is_over() }
+
   if @game is some(game) and game.is_over() {
     @game = none
     post.tell_all(@members, "> To play again, type: start")
