@@ -1,5 +1,5 @@
 // Plays whole games against the built server, at a thousand times the usual pace: the largest class
-// with the longest names, and beside it two hundred rooms with one person in each.
+// with the longest names and lessons, and beside it two hundred rooms with one person in each.
 import exec
 import net
 import settings
@@ -24,11 +24,18 @@ fn main() {
   }
 
   for i in 0..small_rooms { clients.push(join(port, "ann room{i}")) }
+  clients[class_size - 1].add("set turns 20\n".bytes)
   for client in clients[class_size - 1..] { client.add("start\n".bytes) }
 
-  notebooks = tasks.map_index(clients.size, i => play(clients[i]).count("THE ATTENDANCE NOTEBOOK"))
+  games = tasks.map_index(clients.size, i => play(clients[i]))
+  notebooks = games.map(game => game.count("THE ATTENDANCE NOTEBOOK"))
   if notebooks != List.filled(class_size, class_size) + List.filled(small_rooms, 5) {
     panic("a player missed a lesson")
+  }
+
+  for game in games[..class_size] {
+    if game.count("--- Turn 20 of 20.") != class_size { panic("a lesson was cut short") }
+    if not game.contains("The class is paused.") { panic("the class never paused") }
   }
 
   // On Windows, :term is a kill.
@@ -49,14 +56,16 @@ fn join(port: net.Port, name_and_room: Str) -> net.Conn {
   client
 }
 
-// Flies and answers at every chance, which makes for the longest notebooks. Returns all that
-// arrived.
+// Flies and answers at every chance, which makes for the longest notebooks, and pauses in the
+// second lesson. Returns all that arrived.
 fn play(client: net.Conn) -> Text {
   var received = List<u8>()
   loop {
     chunk = client.next() else panic("a player was disconnected")
     if chunk.contains("fly TURNS") and Random.below(4) > 0 { client.add("fly 1\n".bytes) }
     if chunk.contains("type: here") { client.add("here\n".bytes) }
+    if chunk.contains("LESSON 2 OF") { client.add("pause\n".bytes) }
+    if chunk.contains("type: resume") { client.add("resume\n".bytes) }
     received.extend(chunk)
 
     // The game's last line may be split between chunks, or followed by the reply to a late move.
