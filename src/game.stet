@@ -215,6 +215,7 @@ pub fn Game.leave(edit self, edit post: Post, audience: [Text], name: Str) {
   }
 
   claim @is_paused == (old @is_paused and not @away.is_empty())
+  claim if ends_the_pause(old self, self) { post.alarm == @timetable.pace.window }
 
   // Leaving changes the alarm only if nobody else is still reading or still away, or if it carries
   // the vote.
@@ -328,6 +329,7 @@ pub fn Game.play(edit self, edit post: Post, audience: [Text], name: Str, move: 
   }
 
   claim @is_paused == (old @is_paused and not @away.is_empty())
+  claim if ends_the_pause(old self, self) { post.alarm == @timetable.pace.window }
 
   // The only vote that's added is a player's own `stop` in a break, and that always counts.
   claim @players == old @players and every voter: Text {
