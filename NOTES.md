@@ -1,5 +1,8 @@
 # Notes
 
+## Open question
+- Should the substitute see the whole running score? The ticket for `score` gives it to anyone, but it would tell them who answered and who flew, against rule 3, which the ticket doesn't name. So the rule stands. In a lesson, their scoreboard has earlier lessons' totals and one catch for each pupil who has been found out, with 0 for flying and answering. From turn 2, a line below it says so. A second catch of one pupil waits for the bell, since it would show that the whooshes in between were that pupil's. A listener gets the same, since they could be the substitute on a second connection.
+
 ## What must always hold
 1. I come back exactly when I said I would. Nothing brings me back early or keeps me out, not even being caught.
 2. One voice passes, whoever it belongs to. Silence or several voices exposes the absentee who was called, and nobody else. Only a seated pupil has a voice, and only one.
@@ -13,17 +16,20 @@
 10. A pause changes only the clock. It never interrupts a turn, the same moves give the same flights and points, and no seat gets two.
 11. Every lesson has the turns and pace that the room had at `start`.
 12. A vote ends a game only in a break, with a majority of the players.
+13. Asking for the score changes no move, point or time, and nobody else can tell that I asked.
+14. In a break, `score` shows exactly the scoreboard that the bell did.
 
 ## Other rules
 - A flight has to end by the bell, and its first turn is the one in which it's chosen. A pupil who lands may leave again at once.
-- Pupils see whose seats are empty once the window closes, but never for how long. Seated pupils hear who answered when the time is up. Those in the air wait for the notebook.
+- Pupils see whose seats are empty once the window closes, but never for how long. Seated pupils hear who answered when the time is up. Those in the air aren't told, though their `score` shows the same points as any pupil's.
 - The secret lasts until the bell. Then everyone reads the notebook, including the substitute.
 - Working out a voice by elimination is fair play. Rule 3 means that the substitute would receive the same if someone else had answered.
 - Silence or a chorus for a seated pupil is a false alarm, and no flight is lost.
 - The substitute can turn around only before calling a name, and once in a turn. They may call any pupil, any number of times. If they call nobody in time, a name is picked for them.
 - `call #3` does just what calling the third name in the register does, with the same refusals. The `#` is followed directly by one or two of the digits 0 to 9, and any other form gets "Pardon?". A number with no seat is refused without its leading zero, as in "#6 isn't in the register." `call 2` means the pupil whose name is 2.
 - A flight is caught only once, but covering for a pupil who has been caught still earns points.
-- Scores appear only at the bell, and can be negative. A tie has several winners.
+- In a lesson, `score` counts an answer or a catch once its turn's time for answering is up, and a flight once its last turn's is. After the last bell there's no game on, so it gets the prompt to start.
+- Scores can be negative. A tie has several winners.
 - The break lasts its time at the room's pace, unless every player who's still there is ready sooner, or a vote ends the game. If only listeners are left, it runs its full time.
 - Each `set` is announced to the whole room, even if it changes nothing, and the greeting's second line gives the settings too. A `set` in any other form gets "Pardon?", even during a game. A room keeps its settings from game to game, until it's empty.
 - `fly` takes 1 to 20 in a lesson of any length, and a flight past the bell is refused.
@@ -42,6 +48,6 @@
 - There's no chat, and there are no passwords. Anyone can enter a room, even during a game, or take a name that's free, along with its seat and score.
 - A name is up to 20 letters or digits, in any script, and its case doesn't matter. An accent or a vowel sign that's a character of its own counts toward the 20. Each name has one spelling, in which ß is ss and İ is I, but a dotless ı after the first letter isn't I. Wattle, Mulga, Myrtle and Ash are the computer's.
 - Names may look alike, as Ann does beside Аnn with a Cyrillic А.
-- A first line that's a command, such as `help` or `call ann`, is never taken for a name.
+- A first line that's a command, such as `help`, `score` or `call ann`, is never taken for a name. `score attic` isn't a command, so it joins the attic as Score.
 - A connection is closed if it's silent for a minute before giving a name, or falls 256 KB behind. A line over 256 bytes is refused.
 - Nothing is saved, so stopping the server ends its games.
