@@ -173,6 +173,9 @@ pub fn Lesson.looks_left(self) -> Int { max_looks - @looks.size }
 
 pub fn Lesson.may_look(self) -> Bool { @looks_left() > 0 and not @looks.has(@turn) }
 
+// A turn is finished when its time for answering is up.
+pub fn Lesson.has_finished(self, turn: Int) -> Bool { turn <= @rolls.size }
+
 // This counts the current turn.
 pub fn Lesson.turns_left(self) -> Length { @last_turn + 1 - @turn }
 

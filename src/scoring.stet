@@ -1,4 +1,4 @@
-// What a finished lesson is worth to each player.
+// What a lesson's finished turns are worth to each player.
 import ./lesson { Flight, Length, Lesson, Roll, Seat }
 
 pub const cover_points = 2
@@ -16,15 +16,25 @@ claim every first: Length {
 }
 
 pub fn flying_points(lesson: Lesson, seat: Seat) -> Int {
+  // A flight counts once its last turn is finished.
   claim result == lesson.flights.sum(flight => {
-    if flight.pupil == seat and flight.caught is none { flight.length * flight.length } else { 0 }
+    if flight.pupil == seat
+        and flight.caught is none
+        and (lesson.phase is :over or flight.first_turn + flight.length <= lesson.turn) {
+      flight.length * flight.length
+    } else {
+      0
+    }
   })
 
   claim if lesson.flights.all(flight => flight.pupil != seat or flight.caught is not none) {
     result == 0
   }
 
-  lesson.flights.sum(flight => if flight.pupil == seat { earned(flight) } else { 0 })
+  lesson.flights.sum(flight => {
+    has_landed = lesson.has_finished(flight.return_turn() - 1)
+    if flight.pupil == seat and has_landed { earned(flight) } else { 0 }
+  })
 }
 
 pub fn earned(flight: Flight) -> Int {
@@ -59,12 +69,21 @@ pub fn answering_points(lesson: Lesson, seat: Seat) -> Int {
 }
 
 pub fn catching_points(lesson: Lesson, seat: Seat) -> Int {
+  // A catch counts once its turn is finished.
   claim result == lesson.flights.sum(flight => {
-    if seat == lesson.substitute and flight.caught is not none { 2 } else { 0 }
+    if seat == lesson.substitute
+        and flight.caught is some(caught)
+        and (lesson.phase is :over or caught.turn < lesson.turn) {
+      2
+    } else {
+      0
+    }
   })
 
   if seat != lesson.substitute { return 0 }
-  catch_points * lesson.flights.count(flight => flight.caught is not none)
+  catch_points * lesson.flights.count(flight => {
+    flight.caught is some(caught) and lesson.has_finished(caught.turn)
+  })
 }
 
 pub fn points(lesson: Lesson, seat: Seat) -> Int {

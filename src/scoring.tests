@@ -2,13 +2,30 @@ import ./helpers { play_roll }
 
 fn all_points(lesson: Lesson) -> List<Int> { List.filled_by(5, seat => points(lesson, seat)) }
 
-test "a flight earns its length squared, unless it's caught" {
+test "a flight earns its length squared once its last turn is finished, unless it's caught" {
   var lesson = Lesson.new(5, 0)
   lesson.fly(1, 4)
   lesson.fly(2, 5)
-  play_roll(edit lesson, 2, [])
+  for _ in 0..3 {
+    play_roll(edit lesson, 2, [])
+    expect all_points(lesson) == [2, 0, 0, 0, 0]
+  }
+
   play_roll(edit lesson, 2, [])
   expect all_points(lesson) == [2, 16, 0, 0, 0]
+}
+
+test "a catch and an answer count once their turn is finished, even if it's the last" {
+  var lesson = Lesson.new(5, 0)
+  for _ in 0..each(0, 9) { play_roll(edit lesson, 1, [1]) }
+  lesson.fly(1, 1)
+  lesson.close_window()
+  lesson.turn_around()
+  lesson.call(1)
+  lesson.answer(2)
+  expect all_points(lesson) == [0, 0, 0, 0, 0]
+  lesson.close_roll()
+  expect all_points(lesson) == [2, 0, 2, 0, 0]
 }
 
 test "a lone voice is paid only for saving an absentee" {
