@@ -12,7 +12,7 @@ pub data Address { name: Text, room: Text }
 pub type Callee = named(Text) | numbered(Size)
 
 pub type Move = fly(Length) | here | call(Callee) | turn | ready | pause | resume | stop
-pub type Command = set(Setting) | start | move(Move) | who | help | quit
+pub type Command = set(Setting) | start | move(Move) | score | who | help | quit
 
 // Reads a player's first line, which is NAME or NAME ROOM.
 pub fn parse_address(line: Str) -> Address? {
@@ -40,6 +40,7 @@ pub fn parse(line: Str) -> Command? {
     ["pause"] => :move(:pause)
     ["resume"] => :move(:resume)
     ["stop"] => :move(:stop)
+    ["score"] => :score
     ["who"] => :who
     ["help"] => :help
     ["quit"] => :quit
@@ -54,6 +55,7 @@ fn parse_callee(word: Str) -> Callee? {
 }
 
 expect parse(" WHO ") == :who
+expect parse(each("score", "SCORE")) == :score
 expect parse("fly 10") == :move(:fly(10))
 expect parse("fly 20") == :move(:fly(20))
 expect parse(each("here", "Here!")) == :move(:here)
@@ -70,7 +72,7 @@ expect parse("call #99") == :move(:call(:numbered(99)))
 expect parse("call {each("#", "# 3", "#100", "#003", "#+3", "#-3", "#a", "#٣", "＃3", "##3")}")
   is none
 
-expect parse(each("", "whom", "who is it", "call", "here is Bo")) is none
+expect parse(each("", "whom", "who is it", "call", "here is Bo", "score bo")) is none
 expect parse(each("fly", "fly 0", "fly -1", "fly 21", "fly 99999999999999999999999")) is none
 
 expect parse("set turns 6") == :set(:turns(6))

@@ -1,7 +1,6 @@
 // A game from the first lesson to the last: who plays each seat, how long each phase lasts, and
 // who is told what. `audience` is everyone who is connected to the room.
 import random { Rng }
-import unicode
 import ./blackboard { blackboard_of }
 import ./command { Callee, Move }
 import ./computer
@@ -11,6 +10,7 @@ import ./narration
 import ./notebook
 import ./post { Post, as_line }
 import ./register { Register, are_different, can_share_a_class }
+import ./scoreboard
 import ./scoring
 import ./timetable { Timetable, pause_beats }
 
@@ -757,18 +757,27 @@ fn Game.end_lesson(edit self, edit post: Post, audience: [Text]) {
   }
 }
 
-fn Game.scoreboard(self) -> Text {
-  var rows: List<List<Text>> = [["", "flying", "answering", "catching", "total so far"]]
-  seats = List.filled_by(@lesson.class_size, seat => Seat(seat))
-  for seat in seats.sorted_by(each => -@register.scores[each]) {
-    rows.push([
-      @register.names[seat],
-      "{scoring.flying_points(@lesson, seat)}",
-      "{scoring.answering_points(@lesson, seat)}",
-      "{scoring.catching_points(@lesson, seat)}",
-      "{@register.scores[seat]}",
-    ])
+// The reply to `score`. The full running score would show the substitute who answered and who flew.
+pub fn Game.score_for(self, name: Str) -> Text {
+  is_pupil = @seat_played_by(name) is some(seat) and @lesson.is_pupil(seat)
+  if @is_in_lesson() and not is_pupil {
+    scoreboard.write_as_heard(@register.names, @register.scores, @lesson.substitute, @lesson.heard)
+  } else {
+    @scoreboard()
   }
+}
 
-  unicode.format_table(rows, [:left, :right, :right, :right, :right])
+fn Game.scoreboard(self) -> Text {
+  scoreboard.write(List.filled_by(@lesson.class_size, seat => @standing(seat)))
+}
+
+fn Game.standing(self, seat: Seat) -> scoreboard.Row {
+  unawarded = if @is_in_lesson() { scoring.points(@lesson, seat) } else { 0 }
+  scoreboard.Row {
+    name: @register.names[seat],
+    flying: scoring.flying_points(@lesson, seat),
+    answering: scoring.answering_points(@lesson, seat),
+    catching: scoring.catching_points(@lesson, seat),
+    total: @register.scores[seat] + unawarded,
+  }
 }

@@ -141,7 +141,7 @@ data Plan {
 }
 
 // Plays a lesson, and returns what the substitute and a listener are sent up to the bell, with the
-// alarm that follows each step.
+// alarm that follows each step. Both ask for the score in every turn.
 fn overheard(plans: [Plan], use_other_voices: Bool) -> List<(Text, Text, Size?)> {
   audience = five + ["Late"]
   var log = List<(Text, Text, Size?)>(), post = Post {}
@@ -160,6 +160,7 @@ fn overheard(plans: [Plan], use_other_voices: Bool) -> List<(Text, Text, Size?)>
       game.play(edit post, audience, five[1 + (first + offset) % 4], :here)
     }
 
+    for name in ["Sub", "Late"] { post.tell(name, game.score_for(name)) }
     log.push((post.text_for("Sub"), post.text_for("Late"), post.alarm))
     post = Post {}
     game.ring(edit post, audience)
@@ -182,7 +183,7 @@ test "the substitute is sent the same words at the same times, whoever answers" 
 data QuietTurn { flights: [Length?; 3], called: Pupil? }
 
 // Returns what the substitute and a listener are sent at each step before the bell, and the alarm.
-// `flyers` says who takes each of a turn's three flights.
+// Both ask for the score after every step. `flyers` says who takes each of a turn's three flights.
 fn overheard_flights(turns: [QuietTurn], flyers: [Text]) -> List<(Text, Text, Size?)> {
   audience = five + ["Late"]
   var log = List<(Text, Text, Size?)>(), post = Post {}
@@ -207,6 +208,7 @@ fn overheard_flights(turns: [QuietTurn], flyers: [Text]) -> List<(Text, Text, Si
         game.ring(edit post, audience)
       }
 
+      for name in ["Sub", "Late"] { post.tell(name, game.score_for(name)) }
       until_bell = post.text_for("Sub").cut_text("THE BELL RINGS").0
       log.push((until_bell, post.text_for("Late").cut_text("THE BELL RINGS").0, post.alarm))
     }
@@ -860,4 +862,38 @@ test "a vote isn't ready, and a departure that carries it ends the game and not 
   game.play(edit post, people, "Sub", :ready)
   game.leave(edit post, ["Sub"], "Ann")
   expect game.is_over() and post.alarm is none and post.cancels_alarm
+}
+
+// Ann is exposed in both turns. The second has two whooshes, which are either Ann landing and
+// leaving again, or Bo and Cy going out.
+test "the substitute's points for catching don't show whose whooshes they heard" {
+  is_new_flight = each(true, false)
+  flights: List<List<(Text, Length)>> = if is_new_flight {
+    [[("Ann", 1)], [("Ann", 1)]]
+  } else {
+    [[("Ann", 2)], [("Bo", 2), ("Cy", 2)]]
+  }
+
+  var post = Post {}
+  var game = Game.start(edit post, five, random.new(1))
+  for departures in flights {
+    for (name, length) in departures { game.play(edit post, five, name, :fly(length)) }
+    game.ring(edit post, five)
+    game.play(edit post, five, "Sub", :call(:named("Ann")))
+    game.ring(edit post, five)
+  }
+
+  expect post.text_for("Sub").contains("Whoosh, whoosh. (2)")
+  caught = if is_new_flight { 4 } else { 2 }
+  expect scoreboard_in(game.score_for("Di"))[0] == ("Sub", [0, 0, caught, caught])
+  expect game.score_for(each("Sub", "Late")) == """
+         flying  answering  catching  total so far
+    Sub       0          0         2             2
+    Ann       0          0         0             0
+    Bo        0          0         0             0
+    Cy        0          0         0             0
+    Di        0          0         0             0
+
+    Until the bell, you aren't shown flying, answering, or a second catch of one pupil.
+    """
 }

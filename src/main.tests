@@ -252,6 +252,7 @@ test "no command is taken for a name, and who, help and quit work without one" w
     (" QUIT\r", "Goodbye."),
     ("help", "At any time: who, help, quit"),
     ("who", "You aren't in a room yet."),
+    ("score", "You aren't in a room yet."),
     ("set turns 6", "You aren't in a room yet."),
     ("start", "You aren't in a room yet."),
     ("fly 3", "You aren't in a room yet."),
@@ -695,10 +696,10 @@ test "a room sets its timetable, pauses, stops and plays again" with scenarios {
   })
 }
 
-test "help explains how to set, pause and stop" with scenarios {
+test "help explains how to set, pause, stop and see the score" with scenarios {
   with_server(() => {
     help = send("ann", "help\n")
-    for typed in ["set turns", "set pace", "pause", "resume", "stop"] {
+    for typed in ["set turns", "set pace", "pause", "resume", "stop", "score"] {
       expect help.contains("\n  {typed} ")
     }
   })

@@ -31,6 +31,8 @@ pub const rules: Text = """
     set turns 6    Give each lesson from {min_turns} to {max_turns} turns.
     set pace slow  Play at a slow, normal or fast pace.
   During a game:
+    score     See the scoreboard after the last finished turn. Until the bell,
+              only boomerangs see this lesson's flying and answering.
     pause     Pause before the next turn, for up to two minutes. You can do
               that once in a game.
     resume    Say that you're back from your pause.
@@ -173,6 +175,10 @@ pub fn Room.obey(edit self, edit post: Post, name: Str, command: Command) {
       edit game = @game else return post.tell(name, start_prompt)
       game.play(edit post, @members, name, move)
       @end_game_if_over(edit post)
+    }
+    :score => {
+      game = @game else return post.tell(name, start_prompt)
+      post.tell(name, game.score_for(name))
     }
     :who => post.tell(name, @company(name))
     :help => post.tell(name, rules)

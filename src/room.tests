@@ -129,7 +129,7 @@ fn Room.choose_step(self, edit dice: random.Rng) -> Step {
   }
 
   if @members.size > 1 and dice.chance(0.15) { return :leave(name) }
-  :obey(name, match dice.below(14) {
+  :obey(name, match dice.below(15) {
     0 => :start
     1 => :who
     2 => :help
@@ -143,6 +143,7 @@ fn Room.choose_step(self, edit dice: random.Rng) -> Step {
     10 => :move(:pause)
     11 => :move(:resume)
     12 => :move(:stop)
+    13 => :score
     else => :move(:ready)
   })
 }
@@ -276,5 +277,22 @@ test "each lesson has the turns and pace that were last set before its game" (se
     if post.says("THE BELL RINGS") {
       expect post.says("{turns}. Called") and not post.says("{turns + 1}. Called")
     }
+  }
+}
+
+// `incurious` is the same game, except that nobody asks for the score between its steps.
+test "a game's words and times are the same whoever asks for the score" (seed: u64) {
+  var room = room_with("Sub"), dice = random.new(seed)
+  while room.game is none { _ = room.take_step(room.choose_step(edit dice)) }
+
+  var incurious = copy room
+  while room.game is not none {
+    asker = copy room.members[dice.below(room.members.size)]
+    reply = room.read_line(asker, "score")
+    expect reply.letters.map(letter => letter.to) == [asker] and reply.says("total so far")
+    expect reply.alarm is none and not reply.cancels_alarm
+
+    step = room.choose_step(edit dice)
+    expect room.take_step(step) == incurious.take_step(step)
   }
 }
