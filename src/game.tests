@@ -327,15 +327,18 @@ test "calling a number does just what calling that name does, whoever tries it a
 }
 
 // README.md's table of points, worked out without src/scoring.stet: for flying, for answering and
-// for catching.
-fn plain_points(lesson: Lesson, seat: Seat) -> [Int; 3] {
+// for catching, in the first `turns` turns.
+fn plain_points(lesson: Lesson, seat: Seat, turns: Int) -> [Int; 3] {
   var flying = 0, answering = 0, catching = 0
   for flight in lesson.flights {
-    if flight.pupil == seat and flight.caught is none { flying += flight.length * flight.length }
-    if lesson.substitute == seat and flight.caught is not none { catching += 2 }
+    if flight.caught is some(caught) {
+      if lesson.substitute == seat and caught.turn <= turns { catching += 2 }
+    } else if flight.pupil == seat and flight.first_turn + flight.length - 1 <= turns {
+      flying += flight.length * flight.length
+    }
   }
 
-  for roll in lesson.rolls {
+  for roll in lesson.rolls[..turns] {
     if not roll.voices.has(seat) or roll.called == seat { continue }
     out = lesson.flights.filter(flight => 0 <= roll.turn - flight.first_turn < flight.length)
     if roll.voices.size > 1 {
@@ -348,7 +351,7 @@ fn plain_points(lesson: Lesson, seat: Seat) -> [Int; 3] {
   [flying, answering, catching]
 }
 
-// Reads the scoreboard at a bell, as a name and four numbers for each row.
+// Reads a scoreboard, as a name and four numbers for each row.
 fn scoreboard_in(text: Str) -> List<(Text, List<Int>)> {
   rest = text.cut_text("total so far\n").1 else panic("there's no scoreboard")
   rest.cut_text("\n\n").0.lines().map(row => {
@@ -370,7 +373,7 @@ test "each scoreboard adds up all that has been earned, and the highest total wi
 
     var rows = List<(Text, List<Int>)>()
     for seat, name in rabble.game.register.names {
-      points = plain_points(rabble.game.lesson, seat)
+      points = plain_points(rabble.game.lesson, seat, chosen.turns)
       totals.get_or_insert(name, 0) += points.sum()
       rows.push((name, [points[0], points[1], points[2], totals[name]]))
     }
@@ -896,4 +899,69 @@ test "the substitute's points for catching don't show whose whooshes they heard"
 
     Until the bell, you aren't shown flying, answering, or a second catch of one pupil.
     """
+}
+
+// What anyone in the room could keep track of, from the lines that all of them read.
+type ScoreModel {
+  totals: Map<Text, Int> = Map(),  // at the last bell
+  bell: Text? = none,              // all that was sent at the bell, while its break lasts
+  turns: Int = 0,                  // how many are finished
+  this_turn: Text = "",
+  found_out: Set<Text> = Set(),  // in the finished turns
+}
+
+fn ScoreModel.follow(edit self, text: Str, names: [Text]) {
+  if text.contains("===== LESSON") { self = ScoreModel { totals: @totals } }
+  @this_turn.add(text)
+  if ["is marked present", "EXPOSED", "seated after all"].any(end => text.contains(end)) {
+    turn = replace(edit @this_turn, "")
+    seen = (turn.cut_text("Caught outside: ").1 else "").cut('.').0
+    @found_out.extend(
+      names.filter(name => seen.contains(name) or turn.contains("{name} is EXPOSED"))
+    )
+    @turns += 1
+  }
+
+  if text.contains("THE BELL RINGS") {
+    @bell = text
+    for (name, points) in scoreboard_in(text) { @totals[name] = points[3] }
+  }
+}
+
+fn ScoreModel.rows_for(self, game: Game, reader: Str) -> List<(Text, List<Int>)> {
+  substitute = game.register.names[game.register.in_charge]
+  var rows = List<(Text, List<Int>)>()
+  for seat, name in game.register.names {
+    points = if game.players.has(reader) and reader != substitute {
+      plain_points(game.lesson, seat, @turns)
+    } else {
+      [0, 0, if name == substitute { 2 * @found_out.size } else { 0 }]
+    }
+
+    rows.push((name, [points[0], points[1], points[2], points.sum() + (@totals.get(name) else 0)]))
+  }
+
+  rows.sorted_by(row => -row.1[3])
+}
+
+test "score shows pupils the finished turns, others what they heard, and all the last bell" (
+  seed: u64,
+  count: Count,
+) {
+  var rabble = Rabble.new(seed, count, Timetable { turns: 6 }), model = ScoreModel {}
+  while not rabble.game.is_over() {
+    rabble.take_step(rabble.choose_step())
+    model.follow(rabble.post.text_for(rabble.audience[0]), rabble.game.register.names)
+    reader = rabble.audience[rabble.dice.below(rabble.audience.size)]
+    reply = rabble.game.score_for(reader)
+    if model.bell is some(bell) {
+      expect bell.contains("h said \"here\")\n\n{reply}\n")
+        and scoreboard_in(reply) == scoreboard_in(bell)
+    } else {
+      expect scoreboard_in(reply) == model.rows_for(rabble.game, reader)
+      is_pupil =
+        rabble.game.players.has(reader) and not rabble.game.blackboard().is_teaching(reader)
+      expect reply.contains("Until the bell") == (model.turns > 0 and not is_pupil)
+    }
+  }
 }
