@@ -36,6 +36,7 @@ fn main() {
   for game in games[..class_size] {
     if game.count("--- Turn 20 of 20.") != class_size { panic("a lesson was cut short") }
     if not game.contains("The class is paused.") { panic("the class never paused") }
+    if game.count("total so far") <= class_size { panic("score got no scoreboard") }
   }
 
   // On Windows, :term is a kill.
@@ -56,14 +57,15 @@ fn join(port: net.Port, name_and_room: Str) -> net.Conn {
   client
 }
 
-// Flies and answers at every chance, which makes for the longest notebooks, and pauses in the
-// second lesson. Returns all that arrived.
+// Flies and answers at every chance, which makes for the longest notebooks, asks for the score in
+// every turn, and pauses in the second lesson. Returns all that arrived.
 fn play(client: net.Conn) -> Text {
   var received = List<u8>()
   loop {
     chunk = client.next() else panic("a player was disconnected")
     if chunk.contains("fly TURNS") and Random.below(4) > 0 { client.add("fly 1\n".bytes) }
     if chunk.contains("type: here") { client.add("here\n".bytes) }
+    if chunk.contains("--- Turn") { client.add("score\n".bytes) }
     if chunk.contains("LESSON 2 OF") { client.add("pause\n".bytes) }
     if chunk.contains("type: resume") { client.add("resume\n".bytes) }
     received.extend(chunk)
