@@ -5,38 +5,42 @@ import ./command { Callee, Move }
 import ./lesson { Lesson, Phase, Seat, Sound, Turn, TurnCount }
 import ./narration
 import ./post { as_line }
+import ./register { Register }
+import ./scoreboard
 
 // What the substitute may know. It has no flights and no voices, so the script can't tell of them.
 pub data Blackboard {
   names: List<Text>,
+  totals: List<Int>,  // at the last bell
   substitute: Seat,
   turn: Turn,
   last_turn: TurnCount,
   phase: Phase,
   is_paused: Bool,
   looks: List<Turn>,
-  sound: Sound?,  // the latest
+  heard: List<Sound>,
 }
 
 // What has become of the reader's own pause.
 pub type OwnPause = unused | awaited | used
 
-pub spec fn blackboard_of(lesson: Lesson, names: List<Text>, is_paused: Bool) -> Blackboard {
+pub spec fn blackboard_of(lesson: Lesson, register: Register, is_paused: Bool) -> Blackboard {
   Blackboard {
-    names,
+    names: register.names,
+    totals: register.scores,
     substitute: lesson.substitute,
     turn: lesson.turn,
     last_turn: lesson.last_turn,
     phase: lesson.phase,
     is_paused,
     looks: lesson.looks,
-    sound: lesson.heard.last(),
+    heard: lesson.heard,
   }
 }
 
 // What follows a new sound.
 pub spec fn announcement(board: Blackboard, is_teaching: Bool) -> [u8] {
-  sound = board.sound else return []
+  sound = board.heard.last() else return []
   news = as_line(narration.describe(sound, board.names))
   if not is_teaching or board.phase is not :calling { return news }
 
@@ -105,4 +109,9 @@ pub spec fn reply(board: Blackboard, is_teaching: Bool, own_pause: OwnPause, mov
     :call(_) if board.phase is :calling => :not_a_pupil
     :turn | :call(_) | :ready | :pause | :resume | :stop => :not_now
   }))
+}
+
+// The reply to `score`.
+pub spec fn score(board: Blackboard) -> Text {
+  scoreboard.write_as_heard(board.names, board.totals, board.substitute, board.heard)
 }

@@ -57,6 +57,13 @@ pub type Game {
   // Votes lapse when the break ends.
   claim @lesson.phase is :over or @votes.is_empty()
 
+  // All that the bell's scoreboard was made from stays as it is until the break ends.
+  claim every method except [end_lesson] {
+    if old @lesson.phase is :over and @lesson.phase is :over {
+      @lesson == old @lesson and @register == old @register
+    }
+  }
+
   // Nothing that a person does changes a total, or who is in charge.
   claim every method except [ring, close_roll, end_lesson] { @register == old @register }
 
@@ -132,9 +139,7 @@ spec fn changes_no_play(before: Game, after: Game) -> Bool {
     and identical(after.rng, before.rng)
 }
 
-spec fn Game.board(self) -> blackboard.Blackboard {
-  blackboard_of(@lesson, @register.names, @is_paused)
-}
+spec fn Game.board(self) -> blackboard.Blackboard { blackboard_of(@lesson, @register, @is_paused) }
 
 spec fn Game.own_pause(self, name: Str) -> blackboard.OwnPause {
   if @away.has(name) { :awaited } else if @had_pause.has(name) { :used } else { :unused }
@@ -759,6 +764,13 @@ fn Game.end_lesson(edit self, edit post: Post, audience: [Text]) {
 
 // The reply to `score`. The full running score would show the substitute who answered and who flew.
 pub fn Game.score_for(self, name: Str) -> Text {
+  // Until the bell, the substitute is sent just what's in the script.
+  claim if @lesson.phase is not :over and @faces_blackboard(name) {
+    result == blackboard.score(@board())
+  } else {
+    result == @scoreboard()
+  }
+
   is_pupil = @seat_played_by(name) is some(seat) and @lesson.is_pupil(seat)
   if @is_in_lesson() and not is_pupil {
     scoreboard.write_as_heard(@register.names, @register.scores, @lesson.substitute, @lesson.heard)

@@ -5,7 +5,7 @@ import ./computer
 import ./game { Game }
 import ./lesson { max_turns, min_turns }
 import ./names
-import ./post { Post }
+import ./post { Post, as_line }
 import ./register { can_share_a_class, max_class_size }
 import ./scoring { catch_points, chorus_penalty, cover_points, whole_class_points }
 import ./timetable { Timetable }
@@ -152,6 +152,15 @@ pub fn Room.leave(edit self, edit post: Post, name: Str) {
 pub fn Room.obey(edit self, edit post: Post, name: Str, command: Command) {
   claim if (old @at_door).has(name) {
     identical(self, old self) and tells_only(name, old post, post)
+  }
+
+  // Asking for the score changes nothing, and nobody else can tell.
+  claim if command is :score {
+    identical(self, old self) and tells_only(name, old post, post)
+  }
+
+  claim if command is :score and @game is some(game) {
+    post.sent_to(name) == (old post).sent_to(name) + as_line(game.score_for(name))
   }
 
   // Between games, `set` changes just what it names. Nothing else changes the timetable.
