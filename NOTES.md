@@ -18,6 +18,7 @@
 12. A vote ends a game only in a break, with a majority of the players.
 13. Asking for the score changes no move, point or time, and nobody else can tell that I asked.
 14. In a break, `score` shows exactly the scoreboard that the bell did.
+15. If my network drops in a game, my name is soon free.
 
 ## Other rules
 - A flight has to end by the bell, and its first turn is the one in which it's chosen. A pupil who lands may leave again at once.
@@ -50,4 +51,5 @@
 - Names may look alike, as Ann does beside Аnn with a Cyrillic А.
 - A first line that's a command, such as `help`, `score` or `call ann`, is never taken for a name. `score attic` isn't a command, so it joins the attic as Score.
 - A connection is closed if it's silent for a minute before giving a name, or falls 256 KB behind. A line over 256 bytes is refused.
+- A client that has stopped reading can acknowledge no more once its own buffer is full, so it's then given up as one whose network has dropped is. Its connection is reset, with no goodbye.
 - Nothing is saved, so stopping the server ends its games.

@@ -5,6 +5,7 @@ import tasks
 import server/listener
 import ./command { Address }
 import ./names
+import ./receipts { Receipts }
 import ./room
 import ./school { Shared }
 
@@ -27,10 +28,28 @@ fn leave(address: Address) {
   shared_state.change(Shared, (state, tx) => state.leave(edit tx, address))
 }
 
+// Each connection has its own.
+shared port Delivery = Receipts { note_flushed, check }
+
 pub fn handle_connection(edit connection: listener.Connection) {
+  socket = connection.socket
+  with Delivery = Receipts.new(Clock.monotonic()) {
+    tasks.cancel_when(() => converse(edit connection), () => wait_until_dead(socket))
+  }
+}
+
+// This has a task of its own, since the conversation may be stuck in a write.
+fn wait_until_dead(socket: net.ConnId) {
+  while tasks.sleep(1s) is :woke {
+    is_alive = Delivery.check(Net.unacked_bytes(socket), Clock.monotonic())
+    if not is_alive { return Net.reset_on_close(socket) }
+  }
+}
+
+fn converse(edit connection: listener.Connection) {
   connection.send("ROLL CALL FOR BOOMERANGS\n{name_prompt}")
   member = enroll(edit connection) else return connection.send(farewell)
-  connection.idle_timeout = forever  // A player may only listen. TCP keepalive drops a dead one.
+  connection.idle_timeout = forever  // A player may only listen.
   loop {
     outbox = shared_state.change(Shared, (state, _) => state.take_outbox(member.address))
     connection.send(outbox.text)
@@ -80,6 +99,12 @@ fn enroll(edit connection: listener.Connection) -> Member? {
 
 // Returns none for a line that's blank or too long, or if there's something to send first.
 fn next_line(edit connection: listener.Connection, address: Address) -> Text? {
+  // The read would flush too, but without saying when it had finished.
+  if not connection.buffered().has('\n') {
+    connection.flush()
+    Delivery.note_flushed(Net.bytes_written(connection.socket))
+  }
+
   connection.mark_idle()
   line = connection.read_line_or(
     max_line_size,
