@@ -841,3 +841,68 @@ test "of those who ask for the score at once, only a pupil sees who flew and ans
     expect boards[2].starts_with("{voice} 0 2 0 2, ")
   })
 }
+
+const ready_prompt = "> When you've read enough, type: ready\n"
+
+// Each of `people` joins the room on a connection of that name, and reads all that they're sent.
+fn gather(people: [Text], room: Str) {
+  for name in people { _ = greeting(name, "{name} {room}") }
+  for name in people { _ = receive(name) }
+}
+
+// Quits, joins again, and returns the greeting.
+fn rejoin(name: Str, room: Str) -> Text {
+  expect write_bytes(name, "quit\n", 1s).is_closed()
+  close(name)
+  greeting(name, "{name} {room}")
+}
+
+// Plays a lesson of six turns from its first, and returns what's read at the bell.
+fn play_until_bell(connection: Str) -> Text {
+  for turn in 2..=6 { _ = receive_until(connection, "--- Turn {turn} ") }
+  receive_until(connection, "After the break")
+}
+
+const in_cellar: List<Text> = ["ann", "bo", "cy", "flo"]
+
+fn return_in_the_break() {
+  gather(in_cellar[..3], "cellar")
+  _ = send("ann", "set turns 6\nstart\n")
+  _ = play_until_bell("ann")
+  for name in ["bo", "cy"] {
+    expect rejoin(name, "cellar").ends_with("quit\n\n{ready_prompt}")
+  }
+
+  gather(["flo"], "cellar")
+  expect send("flo", "stop\n") == only_listening
+  for name in in_cellar { _ = receive(name) }
+  expect_announced("ann", "stop", in_cellar, "Ann votes to stop (1 of 3 players).\n")
+  expect send("ann", "ready\n") == "Still reading: Bo and Cy.\n"
+  expect_announced("bo", "stop", in_cellar, "Bo votes to stop (2 of 3 players).\n{closing}")
+}
+
+fn return_in_the_lesson() {
+  _ = send("ann", "start\n")
+  _ = send("bo", "pause\n")
+  _ = rejoin("bo", "cellar")
+  expect send("bo", "here\n") == only_listening
+  expect play_until_bell("bo").ends_with(ready_prompt)
+  bell = checkpoint().at
+  expect send("bo", "pause\n") == "You've had your pause for this game.\n"
+  expect send("bo", "stop\n") == "Bo votes to stop (1 of 4 players).\n"
+
+  _ = send("bo", "ready\n")
+  _ = rejoin("bo", "cellar")
+  expect send("ann", "stop\n").ends_with("Ann votes to stop (1 of 4 players).\n")
+  for name in ["ann", "cy"] { _ = send(name, "ready\n") }
+  expect send("flo", "ready\n").ends_with("Still reading: Bo.\n")
+  _ = receive_until("bo", "LESSON 2")
+  expect (checkpoint().at - bell - 40_000).abs() <= 100
+}
+
+test "those who return to their seats are players in the break" with scenarios {
+  with_server(() => {
+    return_in_the_break()
+    return_in_the_lesson()
+  })
+}
