@@ -100,6 +100,8 @@ spec fn Game.faces_blackboard(self, name: Str) -> Bool {
   not @players.has(name) or @register.names.get(@lesson.substitute) == name
 }
 
+pub spec fn Game.has_seat_for(self, name: Str) -> Bool { @register.names.has(name) }
+
 spec fn Game.is_played_by(self, seat: Seat, name: Str) -> Bool {
   @players.has(name) and @register.names.get(seat) == name
 }

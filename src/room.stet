@@ -69,6 +69,12 @@ pub type Room {
     every player in game.players { @members.has(player) and not @at_door.has(player) }
   }
 
+  // In a break, everyone in the room who has a seat is a player, so a vote is counted among them
+  // all.
+  claim if @game is some(game) and not game.is_in_lesson() {
+    every name in @members { game.players.has(name) == game.has_seat_for(name) }
+  }
+
   // Nobody is let in while the lesson lasts.
   claim every method {
     if @is_in_lesson() {

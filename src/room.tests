@@ -296,3 +296,83 @@ test "a game's words and times are the same whoever asks for the score" (seed: u
     expect room.take_step(step) == incurious.take_step(step)
   }
 }
+
+// Most steps of a break are votes, comings and goings.
+fn Room.choose_break_step(self, edit dice: random.Rng) -> Step {
+  if dice.chance(0.1) { return @choose_step(edit dice) }
+
+  name = visitors[dice.below(visitors.size)]
+  if not @members.has(name) { return :arrive(name) }
+  if @members.size > 1 and dice.chance(0.3) { return :leave(name) }
+  :obey(name, :move(if dice.chance(0.25) { :stop } else { :ready }))
+}
+
+// Who has a seat and what they've said in this break, worked out without asking the game.
+type BreakModel {
+  register: Set<Text> = Set(),
+  is_on: Bool = false,
+  was_cut_short: Bool = false,
+  voters: Set<Text> = Set(),
+  ready: Set<Text> = Set(),
+}
+
+fn BreakModel.seated(self, members: [Text]) -> List<Text> {
+  members.filter(name => @register.has(name))
+}
+
+fn prompted_to_read(post: Post) -> List<Text> {
+  post.letters
+    .filter(letter => letter.text == "> When you've read enough, type: ready\n")
+    .map(letter => letter.to)
+}
+
+// Checks what a person's step in a break sent. `members` are those who are in the room after it.
+fn BreakModel.check(edit self, step: Step, post: Post, members: [Text]) {
+  seated = @seated(members)
+  match step {
+    :arrive(name) => {
+      expect prompted_to_read(post) == seated.filter(other => other == name)
+      expect post.says("A game is under way") == not seated.has(name)
+    }
+    :leave(name) => {
+      _ = @voters.swap_remove(name)
+      _ = @ready.swap_remove(name)
+    }
+    :obey(name, :move(_)) if not seated.has(name) => expect post.says("You're only listening")
+    :obey(name, :move(:stop)) => if @voters.add(name) {
+      expect post.says("{name} votes to stop ({@voters.size} of {seated.size} player")
+    }
+    :obey(name, :move(:ready)) => {
+      _ = @ready.add(name)
+      readers = seated.filter(other => not @ready.has(other))
+      expect readers.is_empty() or post.says("Still reading: {names.listed(readers)}.")
+    }
+    else => expect not post.says("You're only listening")
+  }
+
+  is_carried = 2 * @voters.size > seated.size
+  expect post.says("School closes early") == is_carried
+  @is_on = not is_carried
+
+  // An alarm replaces the one before it, so a second would put off the end of the break.
+  is_read = @is_on and not seated.is_empty() and @ready.size == seated.size
+  expect post.alarm == if is_read and not @was_cut_short { 0 } else { none }
+  if is_read { @was_cut_short = true }
+}
+
+test "a break counts everyone in the room who has a seat, however they come and go" (seed: u64) {
+  var room = room_with("Sub"), model = BreakModel {}, dice = random.new(seed)
+  for _ in 0..1000 {
+    step = if model.is_on { room.choose_break_step(edit dice) } else { room.choose_step(edit dice) }
+    post = room.take_step(step)
+    if model.is_on and step.actor() is not none {
+      model.check(step, post, room.members)
+      continue
+    }
+
+    if post.says("===== LESSON 1 ") { model.register = Set() }
+    if post.says("===== LESSON") { model.register.extend(room.members) }
+    model = BreakModel { register: model.register, is_on: post.says("After the break") }
+    expect prompted_to_read(post) == if model.is_on { model.seated(room.members) } else { [] }
+  }
+}
