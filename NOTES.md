@@ -15,7 +15,7 @@
 9. Until the bell, nothing that I receive, as the substitute or as a pupil, depends on who has come to the door during the lesson.
 10. A pause changes only the clock. It never interrupts a turn, the same moves give the same flights and points, and no seat gets two.
 11. Every lesson has the turns and pace that the room had at `start`.
-12. A vote ends a game only in a break, with a majority of the players.
+12. A vote ends a game only in a break, with a majority of the people in the room who have a seat.
 13. Asking for the score changes no move, point or time, and nobody else can tell that I asked.
 14. In a break, `score` shows exactly the scoreboard that the bell did.
 15. If my network drops in a game, my name is soon free.
@@ -37,7 +37,8 @@
 - A pause begins when the next turn's heading is due, which after a bell is just after the next lesson's opening lines. If the game ends first, there's none. Nobody is told who asked for it. It's part of its lesson, so newcomers wait at the door.
 - Asking uses up the seat's pause, even if the request is then withdrawn by leaving. A `pause` that's typed during a pause uses up nothing.
 - During a pause, a player's every move gets "The class is paused." and does nothing, except `resume` from one who is still awaited. Outside a pause, `resume` is refused, and doesn't withdraw a request.
-- A vote is counted among the players who are still there, so computer pupils and listeners have none, and leaving can tip it. Votes lapse when the break ends. A vote isn't `ready`, and a player may do both. If one departure both carries the vote and leaves nobody reading, the game stops.
+- In a break, everyone in the room whose name is in the register is a player, whether they returned in it or waited at the door for the bell. They get the prompt to type `ready`, at the bell or as their greeting's last line, and may use their seat's pause if it's unused. They return with no vote and not ready. A return never lengthens a break, even one that has just been cut short.
+- A vote is counted among those players, so computer pupils and anyone with no seat yet have none, and leaving can tip it. Votes lapse when the break ends. A vote isn't `ready`, and a player may do both. If one departure both carries the vote and leaves nobody reading, the game stops.
 - A listener's `pause`, `resume` or `stop` gets "You're only listening for now.", even during a pause.
 - People take charge in the order that they joined, and then each computer pupil takes a lesson too. Each of those has its own habits.
 - The computer plays to the lesson's own bell, and tends to keep a look for its second half. A computer pupil's longest flight is a habit, which doesn't grow with the lesson.
@@ -45,7 +46,7 @@
 - The computer plays for someone who leaves, including their lesson in charge. A room's game ends when the last person leaves.
 - Whoever arrives between a lesson's opening lines and its bell is at the door until that lesson ends, even under their old name. Nobody else is sent anything when they come, type or go. `who` and the greeting leave out everyone at the door, except the reader, who comes last. Their name is still taken, and they count toward a full room.
 - When a lesson ends, after its scoreboard and the lines about the break or the winners, everyone else reads "NAME has arrived." for each one who's still at the door, in the order that they came. The same follows the apology for an abandoned game. Any other arrival is announced at once, and so is the leaving of anyone who isn't at the door.
-- Someone who arrives during a game hears only what the substitute hears until the next lesson. Then they get the seat that has their name, or a new seat and the last lesson in charge. If the last lesson has begun, or the register has 30 names, they wait for the next game.
+- Someone who arrives during a game hears only what the substitute hears until they have a seat. They get the one that has their name as soon as there's a break, or else a new one at the next lesson, and the last lesson in charge. If the last lesson has begun, or the register has 30 names, they wait for the next game.
 - There's no chat, and there are no passwords. Anyone can enter a room, even during a game, or take a name that's free, along with its seat and score.
 - A name is up to 20 letters or digits, in any script, and its case doesn't matter. An accent or a vowel sign that's a character of its own counts toward the 20. Each name has one spelling, in which ß is ss and İ is I, but a dotless ı after the first letter isn't I. Wattle, Mulga, Myrtle and Ash are the computer's.
 - Names may look alike, as Ann does beside Аnn with a Cyrillic А.

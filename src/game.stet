@@ -18,13 +18,14 @@ pub type Game {
   pub readonly timetable: Timetable,
   register: Register,
   lesson: Lesson,
-  // The people who are playing this lesson. The computer has the other seats.
+  // The people who are playing in this lesson or break. The computer has the other seats.
   pub readonly players: List<Text>,
   ready: Set<Text> = Set(),      // who has finished with the notebook
   votes: Set<Text> = Set(),      // who has voted to stop in this break
   had_pause: Set<Text> = Set(),  // who has asked for their seat's one pause
   away: List<Text> = [],         // whom this pause is waiting for, or the next one will
   is_paused: Bool = false,
+  is_break_cut_short: Bool = false,
   rng: Rng,
 }
   // The lesson is for the whole register, and is taught by the one whose turn it is.
@@ -77,10 +78,10 @@ pub type Game {
     }
   }
 
-  // Once the last player has finished reading, nobody starts again until the next lesson.
+  // A break that has been cut short stays so, whoever returns.
   claim every method {
-    if @register.in_charge == old @register.in_charge and @is_anyone_reading() {
-      (old self).is_anyone_reading()
+    if @register.in_charge == old @register.in_charge and old @is_break_cut_short {
+      @is_break_cut_short
     }
   }
 
@@ -118,9 +119,13 @@ spec fn Game.is_anyone_reading(self) -> Bool {
   any player in @players { not @ready.has(player) }
 }
 
-// True if the last reader has just finished, which can happen only once in a break.
+// True if the last reader has just finished and cut the break short, which can happen only once.
 spec fn ends_the_reading(before: Game, after: Game) -> Bool {
-  before.lesson.phase is :over and before.is_anyone_reading() and not after.is_anyone_reading()
+  before.lesson.phase is :over
+    and before.is_anyone_reading()
+    and not after.is_anyone_reading()
+    and not before.is_break_cut_short
+    and after.is_break_cut_short
 }
 
 // True in a break in which more of the players have voted to stop than haven't.
@@ -195,7 +200,29 @@ fn Game.vote_count(self) -> Size { @players.count(player => @votes.has(player)) 
 
 fn Game.has_majority(self) -> Bool { 2 * @vote_count() > @players.size }
 
-// The computer takes over. Someone who returns under that name only listens until the next lesson,
+// Returns true if they play at once, as someone who returns to their seat in a break does.
+pub fn Game.arrive(edit self, name: Str) -> Bool {
+  proved require not @players.has(name)
+
+  claim result == (@lesson.phase is :over and @register.names.has(name))
+  claim changes_no_play(old self, self)
+  claim if result {
+    @players == old @players + [name] and not @ready.has(name) and every voter: Text {
+      @votes.has(voter) == ((old @votes).has(voter) and voter != name)
+    }
+  } else {
+    identical(self, old self)
+  }
+
+  if @is_in_lesson() or @register.seat_of(name) is none { return false }
+
+  @players.push(name)
+  _ = @ready.swap_remove(name)
+  _ = @votes.swap_remove(name)
+  true
+}
+
+// The computer takes over. Someone who returns under that name only listens until the bell,
 // so that the substitute can't use a second connection to look out of a vacant seat.
 // `audience` no longer includes them.
 pub fn Game.leave(edit self, edit post: Post, audience: [Text], name: Str) {
@@ -240,8 +267,14 @@ pub fn Game.leave(edit self, edit post: Post, audience: [Text], name: Str) {
   if @has_majority() {
     close_early(edit post, audience)
   } else if was_reading and @is_everyone_ready() {
-    post.alarm = 0
+    @cut_break_short(edit post)
   }
+}
+
+// Setting this alarm again would put it off, and someone could keep returning to do that.
+fn Game.cut_break_short(edit self, edit post: Post) {
+  if not @is_break_cut_short { post.alarm = 0 }
+  @is_break_cut_short = true
 }
 
 // If there are only listeners, they get the whole break to read in.
@@ -392,7 +425,7 @@ pub fn Game.play(edit self, edit post: Post, audience: [Text], name: Str, move: 
   }
 }
 
-// The break ends early once every player is ready. Setting that alarm again would put it off.
+// The break ends early once every player is ready.
 fn Game.finish_reading(edit self, edit post: Post, name: Str) fails Refusal {
   if @lesson.phase is not :over { fail Refusal.not_now }
 
@@ -401,7 +434,7 @@ fn Game.finish_reading(edit self, edit post: Post, name: Str) fails Refusal {
     readers = @players.filter(player => not @ready.has(player))
     post.tell(name, "Still reading: {listed(readers)}.")
   } else if was_reading {
-    post.alarm = 0
+    @cut_break_short(edit post)
   }
 }
 
@@ -483,6 +516,14 @@ pub fn Game.ring(edit self, edit post: Post, audience: [Text]) {
       and not (old @away).is_empty())
   claim if old @is_paused { changes_no_play(old self, self) } else { @away == old @away }
 
+  // Everyone with a seat takes it at the bell and as a lesson begins, and nobody does in between.
+  claim @players
+    == if old @lesson.phase is :over or @lesson.phase is :over {
+      @register.seated_among(audience)
+    } else {
+      old @players
+    }
+
   // Each break begins with no votes.
   claim @votes.is_empty()
 
@@ -518,9 +559,10 @@ pub fn Game.ring(edit self, edit post: Post, audience: [Text]) {
       :over => {
         @ready = Set()
         @votes = Set()
+        @is_break_cut_short = false
         @register.hand_over()
         for name in audience { @register.admit(name) }
-        @players = audience.filter(name => @register.seat_of(name) is not none)
+        @players = @register.seated_among(audience)
         @lesson = next_lesson(@register, @timetable)
         @begin_lesson(edit post, audience)
       }
@@ -654,7 +696,7 @@ fn Game.call(edit self, edit post: Post, audience: [Text], pupil: Seat) fails Re
 }
 
 fn Game.close_roll(edit self, edit post: Post, audience: [Text], called: Seat) fails Refusal {
-  proved require @lesson.phase is :answering(_)
+  proved require @lesson.phase is :answering(_) and are_different(audience)
 
   claim if succeeds {
     (@lesson.phase is :window
@@ -669,15 +711,13 @@ fn Game.close_roll(edit self, edit post: Post, audience: [Text], called: Seat) f
 
   claim if succeeds and @lesson.phase is :over {
     is_paid(old @register.scores, @register.scores, @lesson)
+      and @players == @register.seated_among(audience)
   } else {
-    @register == old @register
+    @register == old @register and @players == old @players
   }
 
   claim every reader in audience {
-    if succeeds
-        and are_different(audience)
-        and @lesson.phase is not :over
-        and @faces_blackboard(reader) {
+    if succeeds and @lesson.phase is not :over and @faces_blackboard(reader) {
       post.sent_to(reader)
         == (old post).sent_to(reader) + blackboard.after_alarm(
           old @lesson.phase,
@@ -744,13 +784,15 @@ fn Game.announce(self, edit post: Post, audience: [Text]) {
 // Points are awarded only at the bell, since a running score would show who had answered.
 fn Game.end_lesson(edit self, edit post: Post, audience: [Text]) {
   require @lesson.phase is :over
+  proved require are_different(audience)
 
   claim is_paid(old @register.scores, @register.scores, @lesson)
-  claim @lesson == old @lesson and @players == old @players
+  claim @lesson == old @lesson and @players == @register.seated_among(audience)
   claim @register.names == old @register.names and @register.in_charge == old @register.in_charge
 
   page = notebook.write(@lesson, @register.names)
   for seat in 0..@lesson.class_size { @register.award(seat, scoring.points(@lesson, seat)) }
+  @players = @register.seated_among(audience)
   post.tell_all(audience, "\nTHE BELL RINGS.\n\n{page}\n{@scoreboard()}")
   if @register.has_everyone_taught() {
     post.tell_all(audience, "SCHOOL'S OUT. Top of the class: {listed(@register.leaders())}.")
@@ -759,7 +801,7 @@ fn Game.end_lesson(edit self, edit post: Post, audience: [Text]) {
       audience,
       "After the break, {@register.names[@register.in_charge + 1]} is in charge.",
     )
-    post.tell_all(@players, "> When you've read enough, type: ready")
+    post.tell_all(@players, narration.ready_prompt)
     post.alarm = @timetable.pace.break_time
   }
 }

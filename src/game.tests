@@ -62,7 +62,7 @@ test "a game ends though nobody types, and everyone has had one lesson" (seed: u
   expect text.contains("SCHOOL'S OUT.")
 }
 
-test "a pupil who leaves stays in the air, and on returning only listens until the next lesson" {
+test "a pupil who leaves stays in the air, and on returning only listens until the bell" {
   var post = Post {}
   var game = Game.start(edit post, five, random.new(1))
   game.play(edit post, five, "Ann", :fly(10))
@@ -76,7 +76,10 @@ test "a pupil who leaves stays in the air, and on returning only listens until t
     game.ring(edit post, audience)
   }
 
-  expect post.text_for("Ann") == "You're only listening for now.\n" + post.text_for("Late")
+  expect post.text_for("Ann")
+    == "You're only listening for now.\n"
+      + post.text_for("Late")
+      + "> When you've read enough, type: ready\n"
   game.ring(edit post, audience)
   expect game.players == audience
   expect game.lesson.substitute == 1 and game.lesson.class_size == 6
@@ -299,7 +302,10 @@ fn Rabble.choose_step(edit self) -> Step {
 fn Rabble.take_step(edit self, step: Step) {
   @post = Post {}
   match step {
-    :arrive(name) => @audience.push(name)
+    :arrive(name) => {
+      @audience.push(name)
+      _ = @game.arrive(name)
+    }
     :leave(name) => {
       @audience.retain(member => member != name)
       @game.leave(edit @post, @audience, name)
@@ -588,12 +594,13 @@ test "the computer answers as a seated pupil would, and never plays for someone 
     }
 
     before = rabble.game.lesson
+    players = rabble.game.players
     rabble.take_step(step)
     game = rabble.game
     seated = before.pupils().filter(pupil => not before.is_out(pupil))
-    unmanned = seated.filter(pupil => not game.players.has(game.register.names[pupil]))
+    unmanned = seated.filter(pupil => not players.has(game.register.names[pupil]))
     expect game.lesson.flights[before.flights.size..].all(flight => unmanned.has(flight.pupil))
-    if game.players.has(game.register.names[before.substitute]) {
+    if players.has(game.register.names[before.substitute]) {
       expect game.lesson.looks == before.looks
     }
 
@@ -807,7 +814,7 @@ test "a game stops just when more than half of those still playing have voted in
   count: Count,
 ) {
   var rabble = Rabble.new(seed, count, Timetable { turns: 6 })
-  var playing = copy five[..count], voters = Set<Text>(), is_break = false
+  var playing = copy five[..count], seated = Set.of(playing), voters = Set<Text>(), is_break = false
   while not rabble.game.is_over() {
     var step = rabble.choose_step()
     if is_break and step is :move(name, _) {
@@ -824,8 +831,10 @@ test "a game stops just when more than half of those still playing have voted in
       :ring => {
         is_break = post.says("After the break")
         voters = Set()
-        if post.says("===== LESSON") { playing = copy rabble.audience }
+        if post.says("===== LESSON") { seated.extend(rabble.audience) }
+        if is_break { playing = rabble.audience.filter(name => seated.has(name)) }
       }
+      :arrive(name) if is_break and seated.has(name) => playing.push(name)
       :leave(name) => {
         playing.retain(other => other != name)
         _ = voters.swap_remove(name)

@@ -37,6 +37,7 @@ pub const pause_promised = "You'll get your pause before the next turn."
 pub const pause_used = "You've had your pause for this game."
 pub const paused = "The class is paused."
 pub const resume_prompt = "> When you're back, type: resume"
+pub const ready_prompt = "> When you've read enough, type: ready"
 pub const still_away = "Someone else is still away."
 
 pub fn unknown(callee: Callee) -> Text {

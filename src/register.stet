@@ -52,6 +52,10 @@ pub fn Register.new(people: [Text]) -> Register {
 
 pub fn Register.seat_of(self, name: Str) -> Seat? { @names.find_where(each => each == name) }
 
+pub fn Register.seated_among(self, people: [Text]) -> List<Text> {
+  people.filter(name => @names.has(name))
+}
+
 pub fn Register.seat_of_callee(self, callee: Callee) -> Seat? {
   match callee {
     :named(name) => @seat_of(name)

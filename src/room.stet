@@ -5,6 +5,7 @@ import ./computer
 import ./game { Game }
 import ./lesson { max_turns, min_turns }
 import ./names
+import ./narration
 import ./post { Post, as_line }
 import ./register { can_share_a_class, max_class_size }
 import ./scoring { catch_points, chorus_penalty, cover_points, whole_class_points }
@@ -123,6 +124,7 @@ pub fn Room.join(edit self, edit post: Post, name: Str) fails JoinRefusal {
   if @members.size >= max_class_size { fail JoinRefusal.room_full }
 
   @members.push(name)
+  is_player = if edit @game is some(game) { game.arrive(name) } else { false }
   if @game is some(game) and game.is_in_lesson() {
     @at_door.push(name)
   } else {
@@ -134,6 +136,8 @@ pub fn Room.join(edit self, edit post: Post, name: Str) fails JoinRefusal {
     name,
     if @game is none {
       start_prompt
+    } else if is_player {
+      narration.ready_prompt
     } else {
       "A game is under way. Listen at the door until there's a seat for you."
     },
