@@ -906,3 +906,34 @@ test "those who return to their seats are players in the break" with scenarios {
     return_in_the_lesson()
   })
 }
+
+const too_fast = "Not so fast. Try again in a few seconds.\n"
+
+test "a room takes twenty sets in ten seconds, whoever sends them" with scenarios {
+  with_server(() => {
+    gather(["ann", "mal"], "hall")
+    news = "Room Hall: 6 turns a lesson, at normal pace.\n".repeat(20)
+    expect send("mal", "set turns 6\n".repeat(20) + "set turns 7\n") == news + too_fast
+    expect receive("ann") == news
+
+    wait(800ms)
+    expect send("ann", "set pace fast\n") == too_fast
+    expect send("ann", "set turns 5\n") == pardon
+    wait(9800ms)
+    expect_announced(
+      "ann",
+      "set pace fast",
+      ["ann", "mal"],
+      "Room Hall: 6 turns a lesson, at fast pace.\n",
+    )
+  })
+}
+
+test "a flood of sets doesn't disconnect a slow reader" with scenarios {
+  with_server(() => {
+    gather(["ann", "mal"], "gym")
+    for _ in 0..80 { _ = send("mal", "set turns 6\nset turns 7\n".repeat(50)) }
+    reply = send("ann", "who\n")
+    expect reply.count("Room Gym: ") == 20 and reply.ends_with("In the room: Ann and Mal.\n")
+  })
+}
