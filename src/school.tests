@@ -1,3 +1,4 @@
+import random
 import sim
 import system { FakeLog }
 
@@ -17,9 +18,11 @@ fn join(address: Address) {
   shared_state.change(Shared, (school, tx) => school.join(edit tx, address))
 }
 
-fn start(address: Address) {
-  shared_state.change(Shared, (school, tx) => school.obey(edit tx, address, :start))
+fn obey(address: Address, command: Command) {
+  shared_state.change(Shared, (school, tx) => school.obey(edit tx, address, command))
 }
+
+fn start(address: Address) { obey(address, :start) }
 
 fn mail(address: Address) -> Text {
   shared_state.change(Shared, (school, _) => school.take_outbox(address)).text
@@ -117,4 +120,74 @@ test "a room that empties during a pause leaves no alarm for the next people in 
   _ = mail(bo)
   tasks.cancel_when(() => { _ = tasks.sleep(1h) }, keep_time)
   expect mail(bo) == "" and Log.lines.is_empty()
+}
+
+test "however long someone floods a room with commands, the others are soon sent no more" (
+  commands: [Command; 3],
+) {
+  for address in [ann, bo] { join(address) }
+  if each<Text?>(none, "--- Turn 1", "call NAME", "type: ready") is some(moment) {
+    start(ann)
+    while not mail(ann).contains(moment) {
+      ring_next(() => {})
+    }
+  }
+
+  for round in 0..50 {
+    for command in commands { obey(ann, command) }
+    news = mail(bo)
+    if round > 20 { expect news == "" }
+  }
+}
+
+test "a set is refused just when its room has taken twenty in the last ten real seconds" (seed: u64)
+    with Shared = new(1m) {
+  var dice = random.new(seed), taken = List<(Text, MonotonicTime)>(), turns = Map<Text, Int>()
+  everyone = [ann, bo, cy]
+  for address in everyone { join(address) }
+  for address in everyone { _ = mail(address) }
+  for _ in 0..300 {
+    _ = tasks.sleep(1ms * dice.below(if dice.chance(0.05) { 5000 } else { 100 }))
+    sender = everyone[dice.below(3)]
+    wanted = dice.between(6, 20)
+    now = Clock.monotonic()
+    obey(sender, :set(:turns(wanted)))
+
+    is_taken = taken.count(((room, at)) => room == sender.room and now - at < 10s) < 20
+    if is_taken {
+      taken.push((sender.room, now))
+      turns[sender.room] = wanted
+    }
+
+    for reader in everyone {
+      expect mail(reader)
+        == if is_taken and reader.room == sender.room {
+          "Room {reader.room}: {wanted} turns a lesson, at normal pace.\n"
+        } else if reader == sender {
+          "Not so fast. Try again in a few seconds.\n"
+        } else {
+          ""
+        }
+    }
+  }
+
+  start(ann)
+  expect mail(ann).contains("--- Turn 1 of {turns["Attic"]}.")
+}
+
+test "a set during a game is refused for that, and doesn't count" with Shared = new(1ms) {
+  join(ann)
+  earlier = each(19, 20)
+  for _ in 0..earlier { obey(ann, :set(:turns(6))) }
+  start(ann)
+  _ = mail(ann)
+  obey(ann, :set(:turns(7)))
+  expect mail(ann) == "The game has already started.\n"
+
+  while not mail(ann).contains("To play again") {
+    ring_next(() => {})
+  }
+
+  obey(ann, :set(:turns(7)))
+  expect mail(ann).starts_with(if earlier == 19 { "Room Attic: 7 turns" } else { "Not so fast." })
 }
