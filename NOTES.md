@@ -18,7 +18,7 @@
 12. A vote ends a game only in a break, with a majority of the people in the room who have a seat.
 13. Asking for the score changes no move, point or time, and nobody else can tell that I asked.
 14. In a break, `score` shows exactly the scoreboard that the bell did.
-15. If my network drops in a game, my name is soon free.
+15. Once I've joined, nobody's `set` gets me disconnected, and if my network drops in a game, my name is soon free.
 
 ## Other rules
 - A flight has to end by the bell, and its first turn is the one in which it's chosen. A pupil who lands may leave again at once.
@@ -32,7 +32,8 @@
 - In a lesson, `score` counts an answer or a catch once its turn's time for answering is up, and a flight once its last turn's is. After the last bell there's no game on, so it gets the prompt to start.
 - Scores can be negative. A tie has several winners.
 - The break lasts its time at the room's pace, unless every player who's still there is ready sooner, or a vote ends the game. If only listeners are left, it runs its full time.
-- Each `set` is announced to the whole room, even if it changes nothing, and the greeting's second line gives the settings too. A `set` in any other form gets "Pardon?", even during a game. A room keeps its settings from game to game, until it's empty.
+- Each `set` that's accepted is announced to the whole room, even if it changes nothing, and the greeting's second line gives the settings too. A `set` in any other form gets "Pardon?", even during a game. A room keeps its settings from game to game, until it's empty.
+- A room accepts at most 20 `set`s in any 10 real seconds, whoever sends them. A further one changes nothing and doesn't count, and only its sender reads "Not so fast. Try again in a few seconds." The other refusals come first, and don't count either. A room that empties forgets the count.
 - `fly` takes 1 to 20 in a lesson of any length, and a flight past the bell is refused.
 - A pause begins when the next turn's heading is due, which after a bell is just after the next lesson's opening lines. If the game ends first, there's none. Nobody is told who asked for it. It's part of its lesson, so newcomers wait at the door.
 - Asking uses up the seat's pause, even if the request is then withdrawn by leaving. A `pause` that's typed during a pause uses up nothing.

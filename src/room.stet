@@ -1,5 +1,6 @@
 // One classroom: the people who are connected to it, and their game.
 import random
+import rate_limit { Window, WindowLimit }
 import ./command { Command }
 import ./computer
 import ./game { Game }
@@ -13,6 +14,9 @@ import ./timetable { Timetable }
 
 const start_prompt = "> When everyone is here, type: start"
 const already_started = "The game has already started."
+
+// Each `set` is announced, so a flood of them would leave a slow reader too far behind to stay.
+const set_limit = WindowLimit { n: 20, per: 10s }
 
 pub const rules: Text = """
 
@@ -46,6 +50,7 @@ pub const rules: Text = """
 pub type Room {
   name: Text,
   timetable: Timetable = Timetable {},
+  recent_sets: Window = Window.new(),
   pub readonly members: List<Text> = [],  // everyone who is connected, in the order that they came
   // The members who came during this lesson. A name could be a hint, so nobody else is told of them
   // until it ends.
@@ -53,6 +58,7 @@ pub type Room {
   game: Game? = none,
 }
   claim can_share_a_class(@members)
+  claim @recent_sets.is_well_formed(set_limit)
 
   // A game has the timetable that the room had at `start`, and nobody can change it until it's
   // over.
@@ -159,7 +165,7 @@ pub fn Room.leave(edit self, edit post: Post, name: Str) {
   @end_game_if_over(edit post)
 }
 
-pub fn Room.obey(edit self, edit post: Post, name: Str, command: Command) {
+pub fn Room.obey(edit self, edit post: Post, name: Str, command: Command, now: MonotonicTime) {
   claim if (old @at_door).has(name) {
     identical(self, old self) and tells_only(name, old post, post)
   }
@@ -173,16 +179,26 @@ pub fn Room.obey(edit self, edit post: Post, name: Str, command: Command) {
     post.sent_to(name) == (old post).sent_to(name) + as_line(game.score_for(name))
   }
 
-  // Between games, `set` changes just what it names. Nothing else changes the timetable.
+  // Between games and within its limit, `set` changes just what it names. Nothing else changes the
+  // timetable.
+  spec may_set = (old @game) is none and (old @recent_sets).remaining(set_limit, now) > 0
   claim @timetable == match command {
-    :set(:turns(turns)) if old @game is none => Timetable { ..old @timetable, turns }
-    :set(:pace(pace)) if old @game is none => Timetable { ..old @timetable, pace }
+    :set(:turns(turns)) if may_set => Timetable { ..old @timetable, turns }
+    :set(:pace(pace)) if may_set => Timetable { ..old @timetable, pace }
     else => old @timetable
   }
+
+  claim if command is :set(_) and not may_set { tells_only(name, old post, post) }
 
   match command {
     :set(setting) => {
       if @game is not none { return post.tell(name, already_started) }
+      decision = @recent_sets.try_take(set_limit, now)
+      proof rate_limit.take_keeps_well_formed(old @recent_sets, @recent_sets, set_limit, now, 1)
+      if decision is :wait(_) {
+        return post.tell(name, "Not so fast. Try again in a few seconds.")
+      }
+
       @timetable.set(setting)
       post.tell_all(@members, @settings())
     }

@@ -1,3 +1,4 @@
+import tasks
 import ./timetable { Pace }
 
 type Person = Int where 0 <= it <= 5
@@ -16,17 +17,17 @@ test "whatever people do, letters go only to members, and a game always has an a
 ) {
   var room = Room.new("Attic"), post = Post {}
   room.join(edit post, "P0")
-  room.obey(edit post, "P0", :start)
+  room.obey(edit post, "P0", :start, Clock.monotonic())
   for event in events {
     post.letters.clear()
     match event {
       :join(person) => room.join(edit post, "P{person}") catch :name_taken {}
       :leave(person) => if room.members.has("P{person}") { room.leave(edit post, "P{person}") }
       :command(person, command) => if room.members.has("P{person}") {
-        room.obey(edit post, "P{person}", command)
+        room.obey(edit post, "P{person}", command, Clock.monotonic())
       }
       :call(caller, called) => if room.members.has("P{caller}") {
-        room.obey(edit post, "P{caller}", :move(:call(:named("P{called}"))))
+        room.obey(edit post, "P{caller}", :move(:call(:named("P{called}"))), Clock.monotonic())
       }
       :wait(alarms) => for _ in 0..alarms {
         if post.alarm.take() is not none { room.ring(edit post) }
@@ -44,7 +45,7 @@ test "the computer plays differently in each game" {
   games = List.filled_by(2, _ => {
     var room = Room.new("Attic"), post = Post {}
     room.join(edit post, "Ann")
-    room.obey(edit post, "Ann", :start)
+    room.obey(edit post, "Ann", :start, Clock.monotonic())
     while room.game is not none { room.ring(edit post) }
     post.letters
   })
@@ -54,7 +55,12 @@ test "the computer plays differently in each game" {
 
 fn Room.read_line(edit self, name: Str, line: Str) -> Post {
   var post = Post {}
-  @obey(edit post, name, command.parse(line) else panic("{line} isn't a command"))
+  @obey(
+    edit post,
+    name,
+    command.parse(line) else panic("{line} isn't a command"),
+    Clock.monotonic(),
+  )
   post
 }
 
@@ -82,7 +88,7 @@ test "the prompt has a way to call each pupil in ASCII, which is the same for th
   people = awkward_names(seed)[..each(2, 6, max_class_size)]
   var room = Room.new("Attic"), post = Post {}, ways = Map<Text, Text>()
   for name in people[1..] { room.join(edit post, name) }
-  room.obey(edit post, people[1], :start)
+  room.obey(edit post, people[1], :start, Clock.monotonic())
   room.join(edit post, people[0])  // This one has a seat from the second lesson on.
 
   // Each person's first prompt is tried. The computer's lessons have none.
@@ -149,11 +155,12 @@ fn Room.choose_step(self, edit dice: random.Rng) -> Step {
 }
 
 fn Room.take_step(edit self, step: Step) -> Post {
+  if step is :obey(_, :set(_)) { _ = tasks.sleep(1s) }  // src/school.tests has faster ones.
   var post = Post {}
   match step {
     :arrive(name) => @join(edit post, name)
     :leave(name) => @leave(edit post, name)
-    :obey(name, command) => @obey(edit post, name, command)
+    :obey(name, command) => @obey(edit post, name, command, Clock.monotonic())
     :ring => @ring(edit post)
     :abandon => @abandon_game(edit post)
   }

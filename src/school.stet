@@ -67,7 +67,7 @@ pub fn School.leave(edit self, edit tx: Tx, address: Address) {
 
 pub fn School.obey(edit self, edit tx: Tx, address: Address, command: Command) {
   var post = Post {}
-  @rooms.at_to_edit(address.room).obey(edit post, address.name, command)
+  @rooms.at_to_edit(address.room).obey(edit post, address.name, command, Clock.monotonic())
   @deliver(edit tx, address.room, post)
 }
 
