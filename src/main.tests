@@ -937,3 +937,20 @@ test "a flood of sets doesn't disconnect a slow reader" with scenarios {
     expect reply.count("Room Gym: ") == 20 and reply.ends_with("In the room: Ann and Mal.\n")
   })
 }
+
+test "a player may take any time over a line, but not over their name" with scenarios {
+  with_server(() => {
+    gather(["di"], "porch")
+    _ = send("di", "wh")
+    gather(["eve"], "porch")
+    expect receive("di") == "Eve has arrived.\n"
+    wait(5m)
+    expect send("di", "o\n") == "In the room: Di and Eve.\n"
+
+    _ = send("stranger", "wh")
+    wait(58s)
+    expect receive("stranger") == ""
+    reply = write_bytes("stranger", "", 3s)
+    expect reply.bytes().utf8_lossy() == "You took too long. Goodbye.\n" and reply.is_closed()
+  })
+}
