@@ -954,3 +954,38 @@ test "a player may take any time over a line, but not over their name" with scen
     expect reply.bytes().utf8_lossy() == "You took too long. Goodbye.\n" and reply.is_closed()
   })
 }
+
+test "wherever a player stops in a line, they still hear the room, and can finish it later"
+    with scenarios {
+  company = "In the room: Di and Eve.\n"
+  too_long = "That line is too long.\n"
+  (line, reply) = each<(Text, Text)>(
+    ("who\r\n", company),
+    ("Zoë\n", pardon),
+    ("  \n", ""),
+    ("who".pad_start(256) + "\r\n", company),
+    ("who".pad_start(257) + "\n", too_long),
+    ("quit".pad_start(600) + "\r\n", too_long),
+    ("x".repeat(50_000) + "\n", too_long),
+  )
+  stop = each(1, line.size / 2, line.size - 2, line.size - 1)
+  with_server(() => {
+    gather(["di"], "porch")
+    _ = write_bytes("di", line.bytes[..stop], 100ms)
+    gather(["eve"], "porch")
+    expect receive("di") == "Eve has arrived.\n"
+    wait(5m)
+    expect send("eve", "set turns 6\n") == receive("di")
+    rest = concat([line.bytes[stop..], "score\n"])
+    expect write_bytes("di", rest, 100ms).bytes().utf8_lossy() == reply + start_prompt
+  })
+}
+
+test "a shutdown says goodbye to a player who is partway through a line" with scenarios {
+  with_server(() => {
+    gather(["di"], "porch")
+    _ = send("di", "x".repeat(each(2, 300)))
+    send_sigterm()
+    expect receive("di") == "The school is closing. Goodbye.\n"
+  })
+}
