@@ -18,7 +18,7 @@
 12. A vote ends a game only in a break, with a majority of the people in the room who have a seat.
 13. Asking for the score changes no move, point or time, and nobody else can tell that I asked.
 14. In a break, `score` shows exactly the scoreboard that the bell did.
-15. Once I've joined, nobody's `set` gets me disconnected, and if my network drops in a game, my name is soon free.
+15. Once I've joined, neither my silence nor anyone's `set` gets me disconnected, and if my network drops in a game, my name is soon free.
 
 ## Other rules
 - A flight has to end by the bell, and its first turn is the one in which it's chosen. A pupil who lands may leave again at once.
@@ -52,6 +52,6 @@
 - A name is up to 20 letters or digits, in any script, and its case doesn't matter. An accent or a vowel sign that's a character of its own counts toward the 20. Each name has one spelling, in which ß is ss and İ is I, but a dotless ı after the first letter isn't I. Wattle, Mulga, Myrtle and Ash are the computer's.
 - Names may look alike, as Ann does beside Аnn with a Cyrillic А.
 - A first line that's a command, such as `help`, `score` or `call ann`, is never taken for a name. `score attic` isn't a command, so it joins the attic as Score.
-- A connection is closed if it's silent for a minute before giving a name, or falls 256 KB behind. A line over 256 bytes is refused.
+- A connection is closed if it's silent for a minute before giving a name, or falls 256 KB behind. A player may take any time over a line, and hears the room meanwhile. A line over 256 bytes is refused.
 - A client that has stopped reading can acknowledge no more once its own buffer is full, so it's then given up as one whose network has dropped is. Its connection is reset, with no goodbye.
 - Nothing is saved, so stopping the server ends its games.

@@ -49,13 +49,18 @@ fn wait_until_dead(socket: net.ConnId) {
 fn converse(edit connection: listener.Connection) {
   connection.send("ROLL CALL FOR BOOMERANGS\n{name_prompt}")
   member = enroll(edit connection) else return connection.send(farewell)
-  connection.idle_timeout = forever  // A player may only listen.
+
+  // A player may only listen, or take any time over a line, even when the server is full.
+  connection.idle_timeout = forever
+  connection.read_timeout = forever
+  connection.evict_when_full = :never
+  var is_too_long = false
   loop {
     outbox = shared_state.change(Shared, (state, _) => state.take_outbox(member.address))
     connection.send(outbox.text)
     if outbox.is_last { return }
 
-    line = next_line(edit connection, member.address) else continue
+    line = next_line(edit connection, member.address, edit is_too_long) else continue
     match command.parse(line) {
       none => connection.send("Pardon? For the commands, type: help\n")
       some(:quit) => return connection.send(farewell)
@@ -98,7 +103,12 @@ fn enroll(edit connection: listener.Connection) -> Member? {
 }
 
 // Returns none for a line that's blank or too long, or if there's something to send first.
-fn next_line(edit connection: listener.Connection, address: Address) -> Text? {
+// `is_too_long` is true of a line whose start has been dropped, and whose end is yet to be read.
+fn next_line(
+  edit connection: listener.Connection,
+  address: Address,
+  edit is_too_long: Bool,
+) -> Text? {
   // The read would flush too, but without saying when it had finished.
   if not connection.buffered().has('\n') {
     connection.flush()
@@ -111,12 +121,18 @@ fn next_line(edit connection: listener.Connection, address: Address) -> Text? {
     school.doorbell(address),
     () => shared_state.read(Shared, state => state.has_letters(address)),
   ) catch :too_long {
-    connection.skip_line()
-    connection.send("That line is too long.\n")
+    // `skip_line` would send nothing from the outbox until the line ended.
+    connection.skip(connection.buffered().find_or_end('\n'))
+    is_too_long = true
     none
   }
 
   text = (try line).utf8_lossy()
+  if replace(edit is_too_long, false) {
+    connection.send("That line is too long.\n")
+    return none
+  }
+
   if text.is_blank() { none } else { text }
 }
 
