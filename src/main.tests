@@ -989,3 +989,33 @@ test "a shutdown says goodbye to a player who is partway through a line" with sc
     expect receive("di") == "The school is closing. Goodbye.\n"
   })
 }
+
+const sarah = "\u{5e9}\u{5e8}\u{5d4}"
+const dan = "\u{5d3}\u{5df}"
+
+fn marked(name: Str) -> Text { "\u{200e}{name}\u{200e}" }
+
+test "right-to-left names keep their places in the prompt and the tables" with scenarios {
+  with_server(() => {
+    gather(["sub", sarah, dan, "bo"], "loft")
+    _ = send("sub", "set turns 6\nstart\n")
+    _ = send(sarah, "fly 3\n")
+    ways: List<Text> = [marked(dan), dan, "#3"]
+    for typed in ways + ways {
+      expect receive_until("sub", "call NAME")
+        .contains("(#2 {marked(sarah)}, #3 {marked(dan)}, #4 Bo, #5 Wattle)")
+      expect send("sub", "call {typed}\n") == "The substitute calls: \"{marked(dan)}?\"\n"
+    }
+
+    bell = receive_until("sub", "type: ready")
+    expect bell.contains("""
+
+      Turn    1   2   3   4   5   6
+      {marked(sarah)}     3   ~   ~   .   .   .
+      {marked(dan)}      .   .   .   .   .   .
+      Bo      .   .   .   .   .   .
+
+      """)
+    expect bell.contains("\n{marked(sarah)}          9          0         0             9\n")
+  })
+}
