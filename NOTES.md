@@ -19,6 +19,7 @@
 13. Asking for the score changes no move, point or time, and nobody else can tell that I asked.
 14. In a break, `score` shows exactly the scoreboard that the bell did.
 15. Once I've joined, neither my silence nor anyone's `set` gets me disconnected, and if my network drops in a game, my name is soon free.
+16. Names never change the order in which a line reads.
 
 ## Other rules
 - A flight has to end by the bell, and its first turn is the one in which it's chosen. A pupil who lands may leave again at once.
@@ -50,6 +51,7 @@
 - Someone who arrives during a game hears only what the substitute hears until they have a seat. They get the one that has their name as soon as there's a break, or else a new one at the next lesson, and the last lesson in charge. If the last lesson has begun, or the register has 30 names, they wait for the next game.
 - There's no chat, and there are no passwords. Anyone can enter a room, even during a game, or take a name that's free, along with its seat and score.
 - A name is up to 20 letters or digits, in any script, and its case doesn't matter. An accent or a vowel sign that's a character of its own counts toward the 20. Each name has one spelling, in which ß is ss and İ is I, but a dotless ı after the first letter isn't I. Wattle, Mulga, Myrtle and Ash are the computer's.
+- A player's or room's name with a right-to-left letter or an Arabic-Indic digit is sent with a left-to-right mark (U+200E) on each side, which takes no column. So is a name that's called and isn't in the register. The digits of other right-to-left scripts, such as N'Ko, count too, but not Persian ones, which are laid out as 0 to 9 are. The mark is ignored in a typed line, though it counts toward the 256 bytes.
 - Names may look alike, as Ann does beside Аnn with a Cyrillic А.
 - A first line that's a command, such as `help`, `score` or `call ann`, is never taken for a name. `score attic` isn't a command, so it joins the attic as Score.
 - A connection is closed if it's silent for a minute before giving a name, or falls 256 KB behind. A player may take any time over a line, and hears the room meanwhile. A line over 256 bytes is refused.

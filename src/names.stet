@@ -2,6 +2,7 @@
 import unicode
 
 pub const max_length = 20
+const left_to_right_mark = "\u{200e}"
 
 // Returns the name in its one spelling, so that "ann" and "ANN" are both Ann. Everyone sees a name,
 // so it has only letters, digits and their marks, and can't pass for a message or control a
@@ -57,3 +58,33 @@ pub fn listed(names: [Text]) -> Text {
 expect listed([]) == "nobody"
 expect listed(["Ann"]) == "Ann"
 expect listed(["Ann", "Bo", "Cy"]) == "Ann, Bo and Cy"
+
+// Puts a left-to-right mark on each side of any name in `text` that could make a terminal reorder
+// its line. The game's own words are ASCII, and never touch a name, so such a word is a whole name.
+pub fn with_direction_marks(take text: Text) -> Text {
+  if text.is_ascii() or not text.chars.any(can_reorder) { return text }
+
+  var marked = "", rest: Str = text
+  while rest != "" {
+    (gap, from_word) = unicode.split_prefix_where(rest, c => not is_allowed(c))
+    (word, after) = unicode.split_prefix_where(from_word, is_allowed)
+    edge: Str = if word.chars.any(can_reorder) { left_to_right_mark } else { "" }
+    marked.add("{gap}{edge}{word}{edge}")
+    rest = after
+  }
+
+  marked
+}
+
+// A name that's pasted brings its marks along.
+pub fn without_direction_marks(line: Str) -> Text { line.replace(left_to_right_mark, "") }
+
+// True of a letter or digit in the blocks that Unicode keeps for right-to-left scripts.
+fn can_reorder(c: Char) -> Bool {
+  match Int(c) {
+    0x6f0..=0x6f9 => false  // Persian digits are laid out as 0 to 9 are.
+    0x590..=0x8ff | 0xfb1d..=0xfdff | 0xfe70..=0xfeff | 0x10800..=0x10fff | 0x1e800..=0x1efff =>
+      unicode.is_letter(c) or unicode.is_digit(c)
+    else => false
+  }
+}

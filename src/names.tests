@@ -44,3 +44,23 @@ test "a letter can have any accent or vowel sign, and no name with one escapes b
     }
   }
 }
+
+const right_to_left_scripts = """
+  Adlm Arab Armi Avst Chrs Cprt Elym Gara Hatr Hebr Hung Khar Lydi Mand Mani Mend Merc Mero Narb
+  Nbat Nkoo Orkh Ougr Palm Phli Phlp Phnx Prti Rohg Samr Sarb Sidt Sogd Sogo Syrc Thaa Yezi
+  """
+
+test "a name gets marks just when it has a letter or digit of a right-to-left script" {
+  category = each(
+    unicode.Category.uppercase_letter, :lowercase_letter, :titlecase_letter, :modifier_letter,
+    :other_letter, :decimal_number, :nonspacing_mark, :spacing_mark,
+  )
+  for c in visible([category]) {
+    // Several of those scripts share the tatweel, so it belongs to none.
+    is_in_script = right_to_left_scripts.contains(unicode.script(c).label) or c == '\u{640}'
+    is_persian_digit = c is '\u{6f0}'..='\u{6f9}'
+    edge = if is_in_script and not is_mark(c) and not is_persian_digit { "\u{200e}" } else { "" }
+    expect with_direction_marks("(#2 A{c}1, #3 Zoë)") == "(#2 {edge}A{c}1{edge}, #3 Zoë)"
+    expect with_direction_marks("\u{5d3}{c}") == "\u{200e}\u{5d3}{c}\u{200e}"
+  }
+}

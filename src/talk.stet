@@ -57,7 +57,7 @@ fn converse(edit connection: listener.Connection) {
   var is_too_long = false
   loop {
     outbox = shared_state.change(Shared, (state, _) => state.take_outbox(member.address))
-    connection.send(outbox.text)
+    connection.send(names.with_direction_marks(take outbox.text))
     if outbox.is_last { return }
 
     line = next_line(edit connection, member.address, edit is_too_long) else continue
@@ -74,7 +74,7 @@ fn converse(edit connection: listener.Connection) {
 fn enroll(edit connection: listener.Connection) -> Member? {
   loop {
     connection.mark_idle()
-    line = connection.read_line(max_line_size).utf8_lossy()
+    line = names.without_direction_marks(connection.read_line(max_line_size).utf8_lossy())
     if command.parse(line) is some(typed) {
       if typed is :quit { return none }
       answer: Str = if typed is :help { room.rules } else { "You aren't in a room yet." }
@@ -127,7 +127,7 @@ fn next_line(
     none
   }
 
-  text = (try line).utf8_lossy()
+  text = names.without_direction_marks((try line).utf8_lossy())
   if replace(edit is_too_long, false) {
     connection.send("That line is too long.\n")
     return none
