@@ -1,7 +1,7 @@
 # Notes
 
 ## Open question
-- Should the substitute see the whole running score? The ticket for `score` gives it to anyone, but it would tell them who answered and who flew, against rule 3, which the ticket doesn't name. So the rule stands. In a lesson, their scoreboard has earlier lessons' totals and one catch for each pupil who has been found out, with 0 for flying and answering. From turn 2, a line below it says so. A second catch of one pupil waits for the bell, since it would show that the whooshes in between were that pupil's. A listener gets the same, since they could be the substitute on a second connection.
+- Should there be a limit on joining a room, as there is on `set`? Outside a lesson, every arrival and departure is announced, so a program that comes and goes thousands of times a second can still leave a slow reader 256 KB behind, and get them disconnected. No ticket gives such a limit, so there's none.
 
 ## What must always hold
 1. I come back exactly when I said I would. Nothing brings me back early or keeps me out, not even being caught.
@@ -23,14 +23,15 @@
 
 ## Other rules
 - A flight has to end by the bell, and its first turn is the one in which it's chosen. A pupil who lands may leave again at once.
-- Pupils see whose seats are empty once the window closes, but never for how long. Seated pupils hear who answered when the time is up. Those in the air aren't told, though their `score` shows the same points as any pupil's.
+- Pupils see whose seats are empty once the window closes, but never for how long. Seated pupils hear who answered when the time is up. Those in the air aren't told, though their `score` shows the same points as any pupil's, so they may learn from it who covered.
 - The secret lasts until the bell. Then everyone reads the notebook, including the substitute.
-- Working out a voice by elimination is fair play. Rule 3 means that the substitute would receive the same if someone else had answered.
+- Working out a voice by elimination is fair play. Rule 3 means that the substitute would receive the same if someone else had answered. Signalling by having a prepared name leave isn't prevented.
 - Silence or a chorus for a seated pupil is a false alarm, and no flight is lost.
 - The substitute can turn around only before calling a name, and once in a turn. They may call any pupil, any number of times. If they call nobody in time, a name is picked for them.
 - `call #3` does just what calling the third name in the register does, with the same refusals. The `#` is followed directly by one or two of the digits 0 to 9, and any other form gets "Pardon?". A number with no seat is refused without its leading zero, as in "#6 isn't in the register." `call 2` means the pupil whose name is 2.
 - A flight is caught only once, but covering for a pupil who has been caught still earns points.
 - In a lesson, `score` counts an answer or a catch once its turn's time for answering is up, and a flight once its last turn's is. After the last bell there's no game on, so it gets the prompt to start.
+- In a lesson, the substitute's `score` has earlier lessons' totals and one catch for each pupil who has been found out, with 0 for flying and answering. From turn 2, a line below it says so. A second catch of one pupil waits for the bell, since it would show that the whooshes in between were that pupil's. A listener gets the same, since they could be the substitute on a second connection.
 - Scores can be negative. A tie has several winners.
 - The break lasts its time at the room's pace, unless every player who's still there is ready sooner, or a vote ends the game. If only listeners are left, it runs its full time.
 - Each `set` that's accepted is announced to the whole room, even if it changes nothing, and the greeting's second line gives the settings too. A `set` in any other form gets "Pardon?", even during a game. A room keeps its settings from game to game, until it's empty.
