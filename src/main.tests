@@ -3,6 +3,15 @@ import random
 import tasks
 import server/scenarios { checkpoint, close, send_sigterm, wait, write_bytes, write_bytes_until }
 
+const five: List<Text> = ["sub", "ann", "bo", "cy", "di"]
+
+const pardon = "Pardon? For the commands, type: help\n"
+const start_prompt = "> When everyone is here, type: start\n"
+const only_listening = "You're only listening for now.\n"
+const paused = "The class is paused.\n"
+const ready_prompt = "> When you've read enough, type: ready\n"
+const closing = "School closes early, with no winner.\n> To play again, type: start\n"
+
 fn with_server(scenario: fn()) {
   scenarios.run(main, settings: ["--listen", "127.0.0.1:8090"], scenario)
 }
@@ -22,10 +31,83 @@ fn receive_until(connection: Str, marker: Str) -> Text {
   text
 }
 
+// Sends text, expects the server to close the connection within `time`, and returns what it sent.
+fn last_words(connection: Str, text: Str, time: Duration) -> Text {
+  reply = write_bytes(connection, text, time)
+  expect reply.is_closed()
+  reply.bytes().utf8_lossy()
+}
+
+// Reads and drops whatever these connections have been sent.
+fn catch_up(connections: [Text]) {
+  for connection in connections { _ = receive(connection) }
+}
+
+// Expects that each of these connections has been sent just `text` since it last read.
+fn expect_all_read(connections: [Text], text: Str) {
+  for connection in connections { expect receive(connection) == text }
+}
+
+// Types a line, and expects that all of `connections`, including the typist, read just `text`.
+fn expect_announced(typist: Str, line: Str, connections: [Text], text: Str) {
+  expect send(typist, "{line}\n") == text
+  expect_all_read(connections.filter(connection => connection != typist), text)
+}
+
+// Expects that `marker` arrives this long after `since`, and returns all that does. A reply is
+// returned 100 ms after it arrives, so `since` should be taken just after one.
+fn expect_after(connection: Str, since: Int, time: Duration, marker: Str) -> Text {
+  reply = write_bytes_until(connection, "", time + 1s, so_far => so_far.bytes().contains(marker))
+  expect reply.bytes().contains(marker) and (checkpoint().at - since - time.ms()).abs() <= 100
+  reply.bytes().utf8_lossy()
+}
+
+// Types a line at the name prompt, and returns the reply.
+fn greeting(connection: Str, line: Str) -> Text {
+  _ = receive(connection)
+  send(connection, "{line}\n")
+}
+
+// Each of `people` joins the room on a connection of that name, and reads all that they're sent.
+fn gather(people: [Text], room: Str = "1a") {
+  for name in people { _ = greeting(name, "{name} {room}") }
+  catch_up(people)
+}
+
+// The connection's name can then be used for a new one.
+fn quit(connection: Str) {
+  _ = last_words(connection, "quit\n", 1s)
+  close(connection)
+}
+
 // Starts a game in which Sub is in charge, and no seat is the computer's.
 fn start_class() {
-  for name in ["sub", "ann", "bo", "cy", "di"] { _ = send(name, "{name}\n") }
+  gather(five)
   _ = send("sub", "start\n")
+}
+
+// Waits for the substitute's prompt, and has them call a name, to which `voices` answer.
+fn take_the_roll(substitute: Str, called: Str, voices: [Text]) {
+  _ = receive_until(substitute, "call NAME")
+  _ = send(substitute, "call {called}\n")
+  for voice in voices { _ = send(voice, "here\n") }
+}
+
+// Plays on until the substitute is asked to call in `turn`. Returns all that they and `others`
+// were sent.
+fn play_until_call(substitute: Str, turn: Int, others: [Text] = []) -> Text {
+  var text = receive_until(substitute, "--- Turn {turn} ")
+  text.add(receive_until(substitute, "call NAME"))
+  for connection in others { text.add(receive(connection)) }
+  text
+}
+
+// Lets the rest of a lesson go by, and returns what a player reads at the bell.
+fn play_until_bell(connection: Str, last_turn: Int, next_turn: Int = 2) -> Text {
+  for turn in next_turn..=last_turn { _ = receive_until(connection, "--- Turn {turn} ") }
+  bell = receive_until(connection, "type: ready")
+  expect bell.contains("After the break")
+  bell
 }
 
 test "players meet in a room, and other rooms don't hear them" with scenarios {
@@ -40,7 +122,7 @@ test "players meet in a room, and other rooms don't hear them" with scenarios {
     expect receive("ann") == "Bo has gone home.\n"
     expect send("ann", "who\n") == "In the room: Ann.\n"
     expect receive("other") == ""
-    expect write_bytes("ann", "quit\n", 1s).is_closed()
+    quit("ann")
   })
 }
 
@@ -60,8 +142,7 @@ test "a connection that gives no name is closed after a minute" with scenarios {
     _ = receive("ann")
     wait(58s)
     expect receive("ann") == ""
-    reply = write_bytes("ann", "", 3s)
-    expect reply.bytes().utf8_lossy() == "You took too long. Goodbye.\n" and reply.is_closed()
+    expect last_words("ann", "", 3s) == "You took too long. Goodbye.\n"
   })
 }
 
@@ -161,7 +242,7 @@ test "each phase lasts its time, and a call replaces the substitute's deadline" 
 
 test "of players who start at once, one does" with scenarios {
   with_server(() => {
-    for name in ["ann", "bo"] { _ = send(name, "{name}\n") }
+    gather(["ann", "bo"])
     replies = simulate(only: [], () => tasks.map(["ann", "bo"], name => send(name, "start\n")))
     expect replies.all(reply => reply.count("LESSON 1 OF 5") == 1)
     expect replies.count(reply => reply.contains("already")) == 1
@@ -182,7 +263,7 @@ test "a substitute who comes back under a pupil's name can't see the empty seats
     _ = send("ann", "fly 1\n")
     close("bo")
     expect send("spy", "bo\n").ends_with("Listen at the door until there's a seat for you.\n")
-    expect send("spy", "fly 1\n") == "You're only listening for now.\n"
+    expect send("spy", "fly 1\n") == only_listening
 
     // The computer may have sent Bo's seat flying too.
     expect receive_until("spy", "Whoosh") is "Whoosh. (1)\n" | "Whoosh, whoosh. (2)\n"
@@ -192,10 +273,9 @@ test "a substitute who comes back under a pupil's name can't see the empty seats
 
 test "the break ends when the last player who was still reading leaves" with scenarios {
   with_server(() => {
-    for name in ["ann", "bo"] { _ = send(name, "{name}\n") }
+    gather(["ann", "bo"])
     _ = send("ann", "start\n")
-    for turn in 2..=10 { _ = receive_until("ann", "--- Turn {turn} ") }
-    _ = receive_until("ann", "type: ready")
+    _ = play_until_bell("ann", last_turn: 10)
     expect send("ann", "ready\n") == "Still reading: Bo.\n"
     close("bo")
     expect receive("ann").starts_with("Bo has gone home.\n\n===== LESSON 2 OF 5")
@@ -241,8 +321,7 @@ test "a player whose name was refused can quit, and doesn't join as Quit" with s
   with_server(() => {
     _ = send("ann", "ann\n")
     expect send("second", "ann\n").ends_with("That name is taken. Try another.\n")
-    reply = write_bytes("second", "quit\n", 1s)
-    expect reply.bytes().utf8_lossy() == "Goodbye. You'll be back.\n" and reply.is_closed()
+    expect last_words("second", "quit\n", 1s) == "Goodbye. You'll be back.\n"
     expect receive("ann") == ""
   })
 }
@@ -280,20 +359,14 @@ test "no command is taken for a name, and who, help and quit work without one" w
   })
 }
 
-// The connection `cyrillic` has a name that looks just like Ann's, but begins with U+0410.
-const look_alikes: List<(Text, Text)> = [
-  ("sub", "Sub"),
-  ("zoe", "Zoë"),
-  ("cyrillic", "\u{410}nn"),
-  ("ann", "Ann"),
-  ("two", "2"),
-]
+const cyrillic_ann = "\u{410}nn"  // This looks just like Ann.
+const look_alikes: List<Text> = ["sub", "zoë", cyrillic_ann, "ann", "2"]
 
 // Starts a game of `look_alikes`, and plays it as far as the second turn's call.
 fn call_the_look_alikes() {
-  for (connection, name) in look_alikes { _ = send(connection, "{name}\n") }
+  gather(look_alikes)
   _ = send("sub", "start\n")
-  _ = send("cyrillic", "fly 3\n")
+  _ = send(cyrillic_ann, "fly 3\n")
   expect receive_until("sub", "call NAME").ends_with(
     "\n> Type: call NAME or call #NUMBER (#2 Zoë, #3 \u{410}nn, #4 Ann, #5 2)."
       + " Or first: turn (2 left)\n"
@@ -303,18 +376,16 @@ fn call_the_look_alikes() {
   verdict = "Silence. \u{410}nn is EXPOSED!\n"
   expect send("sub", "call #3\n") == call
   expect receive_until("sub", "call NAME").starts_with(verdict)
-  for (connection, _) in look_alikes[1..] {
+  for connection in look_alikes[1..] {
     expect receive(connection).cut_text(call).1 is some(rest) and rest.contains(verdict)
   }
 
   expect send("sub", "call #1\n") == "The substitute isn't a pupil.\n"
   expect send("sub", "call #0\n") == "#0 isn't in the register.\n"
   expect send("sub", "call #6\n") == "#6 isn't in the register.\n"
-  for line in ["call #", "call # 3", "call #100"] {
-    expect send("sub", "{line}\n") == "Pardon? For the commands, type: help\n"
-  }
+  for line in ["call #", "call # 3", "call #100"] { expect send("sub", "{line}\n") == pardon }
 
-  expect send("zoe", "call #4\n") == "Only the substitute can do that.\n"
+  expect send("zoë", "call #4\n") == "Only the substitute can do that.\n"
   expect send("sub", "call 2\n") == "The substitute calls: \"2?\"\n"
 }
 
@@ -325,70 +396,49 @@ test "the substitute can call a pupil whose name they can't type" with scenarios
   })
 }
 
-// Joins the usual room on a new connection, and returns what follows the name prompt.
-fn greeting(connection: Str, name: Str) -> Text {
-  _ = receive(connection)
-  send(connection, "{name}\n")
-}
-
-// Expects that none of these connections has been sent anything since it last read.
-fn expect_silence(connections: [Text]) {
-  for connection in connections { expect receive(connection) == "" }
-}
-
-// Plays on until the substitute is asked to call in `turn`. Returns all that `connections` were
-// sent.
-fn play_until_call(turn: Int, connections: [Text]) -> Text {
-  var text = receive_until("sub", "--- Turn {turn} ")
-  text.add(receive_until("sub", "call NAME"))
-  for connection in connections { text.add(receive(connection)) }
-  text
-}
-
 test "a name can't carry a message into a lesson, since its owner waits at the door"
     with scenarios {
   with_server(() => {
     call_the_look_alikes()
-    players = look_alikes.map(player => player.0)
-    _ = play_until_call(3, [])
+    _ = play_until_call("sub", 3)
     expect send("sub", "call #04\n") == "The substitute calls: \"Ann?\"\n"
     _ = send("ann", "here\n")
-    for connection in players { _ = receive(connection) }
+    catch_up(look_alikes)
     expect greeting("hint", "AnnAnswered").starts_with(
       "Hello, Annanswered. In the room: Sub, Zoë, \u{410}nn, Ann, 2 and Annanswered.\n"
     )
-    expect_silence(players)
+    expect_all_read(look_alikes, "")
     expect send("sub", "who\n") == "In the room: Sub, Zoë, \u{410}nn, Ann and 2.\n"
 
-    everyone = players + ["hint"]
-    _ = play_until_call(4, everyone)
+    everyone = look_alikes + ["hint"]
+    _ = play_until_call("sub", 4, everyone)
     expect greeting("flo", "Flo")
       .starts_with("Hello, Flo. In the room: Sub, Zoë, \u{410}nn, Ann, 2 and Flo.\n")
-    expect not play_until_call(5, everyone).contains("Flo")
-    expect write_bytes("flo", "quit\n", 1s).is_closed()
-    expect not play_until_call(6, everyone).contains("Flo")
+    expect not play_until_call("sub", 5, everyone).contains("Flo")
+    quit("flo")
+    expect not play_until_call("sub", 6, everyone).contains("Flo")
 
-    others = everyone.filter(connection => connection != "zoe")
-    expect write_bytes("zoe", "quit\n", 1s).is_closed()
-    for connection in others { expect receive(connection) == "Zoë has gone home.\n" }
-    _ = play_until_call(7, others)
-    expect greeting("zoe again", "Zoë").starts_with("Hello, Zoë.")
-    expect_silence(others)
+    others = everyone.filter(connection => connection != "zoë")
+    quit("zoë")
+    expect_all_read(others, "Zoë has gone home.\n")
+    _ = play_until_call("sub", 7, others)
+    expect greeting("zoë again", "Zoë").starts_with("Hello, Zoë.")
+    expect_all_read(others, "")
     expect send("sub", "who\n") == "In the room: Sub, \u{410}nn, Ann and 2.\n"
 
     for turn in 8..=10 {
-      expect not play_until_call(turn, others).contains("has arrived")
+      expect not play_until_call("sub", turn, others).contains("has arrived")
     }
 
     bell = receive_until("sub", "Zoë has arrived.\n")
     expect bell.contains("total so far") and bell.count("has arrived") == 2
     expect bell.ends_with("\nAnnanswered has arrived.\nZoë has arrived.\n")
-    present = others + ["zoe again"]
+    present = others + ["zoë again"]
     for connection in present { expect not (bell + receive(connection)).contains("Flo") }
 
     _ = greeting("gus", "Gus")
-    for connection in present { expect receive(connection) == "Gus has arrived.\n" }
-    lesson = receive_until("zoe again", "call NAME")
+    expect_all_read(present, "Gus has arrived.\n")
+    lesson = receive_until("zoë again", "call NAME")
     expect lesson.starts_with("\n===== LESSON 2 OF 7 =====\nZoë is in charge of ")
     expect lesson.contains("(#1 Sub, #3 \u{410}nn, #4 Ann, #5 2, #6 Annanswered, #7 Gus).")
   })
@@ -419,54 +469,30 @@ test "people who crowd the door at once go unheard, and can still fill the room"
     expect greeting("late", "p{newcomers[0]}") == "That name is taken. Try another.\n"
     expect send("sub", "who\n") == "In the room: Sub, Ann, Bo, Cy and Di.\n"
 
-    for turn in 2..=10 { expect not play_until_call(turn, []).contains("has arrived") }
+    for turn in 2..=10 {
+      expect not play_until_call("sub", turn).contains("has arrived")
+    }
+
     bell = receive_until("sub", "type: ready") + receive("sub")
     expect bell.count("has arrived") == 25
     expect newcomers.all(i => bell.contains("\nP{i} has arrived.\n"))
   })
 }
 
-const in_attic: List<Text> = ["sub", "ann", "bo", "cy", "di"]
-const pardon = "Pardon? For the commands, type: help\n"
-
-// Expects that each of these connections has been sent just `text` since it last read.
-fn expect_all_read(connections: [Text], text: Str) {
-  for connection in connections { expect receive(connection) == text }
-}
-
-// Types a line, and expects that all of `connections`, including the typist, read just `text`.
-fn expect_announced(typist: Str, line: Str, connections: [Text], text: Str) {
-  expect send(typist, "{line}\n") == text
-  expect_all_read(connections.filter(connection => connection != typist), text)
-}
-
 // Five people meet in the attic, and choose six slow turns.
 fn set_up_the_attic() {
   expect greeting("sub", "sub attic")
     .starts_with("Hello, Sub. In the room: Sub.\nRoom Attic: 10 turns a lesson, at normal pace.\n")
-  for name in in_attic[1..] { _ = greeting(name, "{name} attic") }
-  for name in in_attic { _ = receive(name) }
-  expect_announced(
-    "ann",
-    "set turns 6",
-    in_attic,
-    "Room Attic: 6 turns a lesson, at normal pace.\n",
-  )
-  expect_announced("bo", "SET pace Slow", in_attic, "Room Attic: 6 turns a lesson, at slow pace.\n")
+  gather(five[1..], "attic")
+  catch_up(["sub"])
+  expect_announced("ann", "set turns 6", five, "Room Attic: 6 turns a lesson, at normal pace.\n")
+  expect_announced("bo", "SET pace Slow", five, "Room Attic: 6 turns a lesson, at slow pace.\n")
   for line in ["set turns 5", "set turns 21", "set pace quick"] {
     expect send("bo", "{line}\n") == pardon
   }
 
-  expect send("cy", "pause\n") == "> When everyone is here, type: start\n"
+  expect send("cy", "pause\n") == start_prompt
   expect greeting("ed", "ed").lines()[1] == "Room 1a: 10 turns a lesson, at normal pace."
-}
-
-// Expects that `marker` reaches Sub this long after `since`, and returns what Sub read. A reply is
-// returned 100 ms after it arrives, so `since` should be taken just after one.
-fn expect_after(since: Int, time: Duration, marker: Str) -> Text {
-  reply = write_bytes_until("sub", "", time + 1s, so_far => so_far.bytes().contains(marker))
-  expect reply.bytes().contains(marker) and (checkpoint().at - since - time.ms()).abs() <= 100
-  reply.bytes().utf8_lossy()
 }
 
 // Starts the attic's game, and plays it as far as the first call, with Ann out for three turns.
@@ -487,14 +513,14 @@ fn open_the_slow_window() {
     expect send("cy", line) == "This isn't the moment for that.\n"
   }
 
-  _ = expect_after(since, 14s, "call NAME")
+  _ = expect_after("sub", since, 14s, "call NAME")
 }
 
 test "a room chooses its own turns and pace, and keeps them until it's empty" with scenarios {
   with_server(() => {
     set_up_the_attic()
     open_the_slow_window()
-    for name in in_attic { expect write_bytes(name, "quit\n", 1s).is_closed() }
+    for name in five { quit(name) }
     expect greeting("hal", "hal attic").lines()[1]
       == "Room Attic: 10 turns a lesson, at normal pace."
   })
@@ -502,7 +528,7 @@ test "a room chooses its own turns and pace, and keeps them until it's empty" wi
 
 test "of a set and a start at once, the game has what was last announced" with scenarios {
   with_server(() => {
-    for name in ["ann", "bo", "cy"] { _ = send(name, "{name}\n") }
+    gather(["ann", "bo", "cy"])
     lines: List<(Text, Text)> = [("ann", "set turns 6\n"), ("bo", "start\n")]
     replies = simulate(only: [], () => tasks.map(lines, ((name, line)) => send(name, line)))
     text = receive_until("cy", "--- Turn 1 ")
@@ -518,7 +544,7 @@ test "of a set and a start at once, the game has what was last announced" with s
 fn start_a_pause() {
   start_class()
   for name in ["ann", "bo", "cy"] { _ = send(name, "pause\n") }
-  _ = receive_until("sub", "The class is paused.\n")
+  _ = receive_until("sub", paused)
 }
 
 test "when people resume and leave at the same moment, the turn begins once" with scenarios {
@@ -541,13 +567,10 @@ test "the last one back can fly at once, without waiting for the heading" with s
   })
 }
 
-const closing = "School closes early, with no winner.\n> To play again, type: start\n"
-
 test "when everyone votes or leaves at the same moment, the game stops once" with scenarios {
   with_server(() => {
     start_class()
-    for turn in 2..=10 { _ = receive_until("sub", "--- Turn {turn} ") }
-    _ = receive_until("sub", "type: ready")
+    _ = play_until_bell("sub", last_turn: 10)
     _ = simulate(only: [], () => tasks.map(["ann", "bo", "cy", "di"], name => {
       send(name, if name == "di" { "quit\n" } else { "stop\nstop\nready\n" })
     }))
@@ -560,20 +583,18 @@ test "when everyone votes or leaves at the same moment, the game stops once" wit
 }
 
 const promised = "You'll get your pause before the next turn.\n"
-const paused = "The class is paused.\n"
 const resume_prompt = "> When you're back, type: resume\n"
-const only_listening = "You're only listening for now.\n"
 
 // Ann and Bo ask for a pause while Cy covers for Ann, and it begins once the roll is over.
 fn pause_after_the_first_roll() {
   _ = send("sub", "call ann\n")
   since = checkpoint().at
-  for name in in_attic[1..] { _ = receive(name) }
+  catch_up(five[1..])
   for name in ["ann", "bo"] { expect send(name, "pause\n") == promised }
   _ = send("cy", "here\n")
 
   roll = "\"Here!\" One voice. Ann is marked present.\n"
-  expect expect_after(since, 8s, paused) == roll + paused
+  expect expect_after("sub", since, 8s, paused) == roll + paused
   expect receive("ann") == "{roll}You owe somebody a favor.\n{paused}{resume_prompt}"
   expect receive("bo") == "{roll}That was Cy.\n{paused}{resume_prompt}"
   expect receive("cy") == "{roll}That was you.\n{paused}"
@@ -587,13 +608,13 @@ fn sit_out_the_pause() {
   _ = greeting("flo", "flo attic")
   expect send("flo", "pause\n") == only_listening
   expect send("ann", "resume\n") == "Someone else is still away.\n"
-  expect_silence(in_attic)
+  expect_all_read(five, "")
 
   expect send("bo", "resume\n").starts_with("\n--- Turn 2 of 6.")
   since = checkpoint().at
   expect receive("ann").ends_with("You're in the air, with 9 points at stake. 2 turns to go.\n")
   expect send("ann", "pause\n") == "You've had your pause for this game.\n"
-  _ = expect_after(since, 14s, "call NAME")
+  _ = expect_after("sub", since, 14s, "call NAME")
 }
 
 // Returns a pupil's total, from the scoreboard in `bell`.
@@ -606,7 +627,7 @@ fn total_in(bell: Str, name: Str) -> Int? {
 // Di asks for a pause in the last turn, gets it after the break, and never resumes.
 fn pause_across_the_bell() {
   for turn in 2..=6 {
-    if turn > 2 { _ = play_until_call(turn, []) }
+    if turn > 2 { _ = play_until_call("sub", turn) }
     _ = send("sub", "call bo\n")
     _ = send("bo", "here\n")
   }
@@ -617,24 +638,23 @@ fn pause_across_the_bell() {
   expect bell.contains("\nTurn  1   2   3   4   5   6\n")
   expect ["Sub", "Ann", "Bo", "Cy", "Di"].map(name => total_in(bell, name)) == [0, 9, 0, 2, 0]
 
-  everyone = in_attic + ["flo"]
-  for name in everyone { _ = receive(name) }
+  everyone = five + ["flo"]
+  catch_up(everyone)
   expect_announced("cy", "stop", everyone, "Cy votes to stop (1 of 5 players).\n")
 
   opening = "\n===== LESSON 2 OF 6 =====\nAnn is in charge of Sub, Bo, Cy, Di and Flo.\n{paused}"
-  expect expect_after(since, 80s, paused) == opening
+  expect expect_after("sub", since, 80s, paused) == opening
   since = checkpoint().at
   expect_all_read(["ann", "bo", "cy", "flo"], opening)
   expect receive("di") == opening + resume_prompt
-  expect expect_after(since, 120s, "--- Turn").starts_with("\n--- Turn 1 of 6.")
+  expect expect_after("sub", since, 120s, "--- Turn").starts_with("\n--- Turn 1 of 6.")
 }
 
 // Half of the players vote in the second break, and Flo's leaving makes that a majority.
 fn stop_after_the_second_lesson() {
-  for turn in 2..=6 { _ = receive_until("sub", "--- Turn {turn} ") }
-  _ = receive_until("sub", "type: ready")
-  players = in_attic + ["flo"]
-  for name in players { _ = receive(name) }
+  _ = play_until_bell("sub", last_turn: 6)
+  players = five + ["flo"]
+  catch_up(players)
   expect_announced("sub", "stop", players, "Sub votes to stop (1 of 6 players).\n")
   expect send("sub", "stop\n") == "You've already voted.\n"
   expect_announced("ann", "stop", players, "Ann votes to stop (2 of 6 players).\n")
@@ -643,25 +663,25 @@ fn stop_after_the_second_lesson() {
   expect send("gus", "stop\n") == only_listening
   expect_all_read(players, "Gus has arrived.\n")
 
-  expect write_bytes("flo", "quit\n", 1s).is_closed()
-  expect_all_read(in_attic + ["gus"], "Flo has gone home.\n{closing}")
+  quit("flo")
+  expect_all_read(five + ["gus"], "Flo has gone home.\n{closing}")
   wait(2m)
-  expect_silence(in_attic + ["gus"])
+  expect_all_read(five + ["gus"], "")
 }
 
 // In a new game, Ann flies for all twenty turns, asks for a pause and quits.
 fn fly_the_longest_flight() {
   news = "Room Attic: 20 turns a lesson, at slow pace.\n"
-  expect_announced("ann", "set turns 20", in_attic + ["gus"], news)
+  expect_announced("ann", "set turns 20", five + ["gus"], news)
   expect send("ann", "set pace fast\nstart\n").contains("LESSON 1 OF 6 =====\nSub is in charge of ")
   since = checkpoint().at
   expect send("ann", "fly 20\n") == "Out you go, for 20 turns and 400 points.\n"
   expect send("ann", "pause\n") == promised
-  expect write_bytes("ann", "quit\n", 1s).is_closed()
+  quit("ann")
 
-  var text = expect_after(since, 4s, "call NAME")
+  var text = expect_after("sub", since, 4s, "call NAME")
   for turn in 1..=20 {
-    if turn > 1 { text.add(play_until_call(turn, [])) }
+    if turn > 1 { text.add(play_until_call("sub", turn)) }
     text.add(send("sub", "call bo\n"))
   }
 
@@ -671,17 +691,12 @@ fn fly_the_longest_flight() {
 
 // The room empties, and the next person to come plays one lesson alone.
 fn stop_alone() {
-  for name in ["sub", "bo", "cy", "di", "gus"] {
-    expect write_bytes(name, "quit\n", 1s).is_closed()
-    close(name)
-  }
-
-  expect greeting("sub", "hal attic").lines()[1] == "Room Attic: 10 turns a lesson, at normal pace."
-  expect send("sub", "set pace fast\nstart\n")
+  for name in ["sub", "bo", "cy", "di", "gus"] { quit(name) }
+  expect greeting("hal", "hal attic").lines()[1] == "Room Attic: 10 turns a lesson, at normal pace."
+  expect send("hal", "set pace fast\nstart\n")
     .contains("\n--- Turn 1 of 10. The substitute has 2 looks left. ---\n")
-  for turn in 2..=10 { _ = receive_until("sub", "--- Turn {turn} ") }
-  _ = receive_until("sub", "type: ready")
-  expect send("sub", "stop\n") == "Hal votes to stop (1 of 1 player).\n{closing}"
+  _ = play_until_bell("hal", last_turn: 10)
+  expect send("hal", "stop\n") == "Hal votes to stop (1 of 1 player).\n{closing}"
 }
 
 test "a room sets its timetable, pauses, stops and plays again" with scenarios {
@@ -706,8 +721,6 @@ test "help explains how to set, pause, stop and see the score" with scenarios {
   })
 }
 
-const start_prompt = "> When everyone is here, type: start\n"
-
 // Reads the scoreboard in `text`, as in "Cy 0 2 0 2, Sub 0 0 0 0".
 fn rows_in(text: Str) -> Text {
   rest = text.cut_text("flying  answering  catching  total so far\n").1
@@ -717,17 +730,9 @@ fn rows_in(text: Str) -> Text {
 
 fn score_of(connection: Str) -> Text { rows_in(send(connection, "score\n")) }
 
-// Waits for the substitute's prompt, and has them call a name, to which `voices` answer.
-fn take_the_roll(substitute: Str, called: Str, voices: [Text]) {
-  _ = receive_until(substitute, "call NAME")
-  _ = send(substitute, "call {called}\n")
-  for voice in voices { _ = send(voice, "here\n") }
-}
-
 fn ask_before_the_game() {
   expect greeting("sub", "score").starts_with("You aren't in a room yet.\nWhat's your name?")
-  for name in in_attic { _ = greeting(name, "{name} attic") }
-  _ = receive("ann")
+  gather(five, "attic")
   expect send("ann", "score\n") == start_prompt
   expect send("ann", "score bo\n") == pardon
 }
@@ -740,11 +745,11 @@ fn ask_around_the_first_answer() {
 
   _ = receive_until("sub", "--- Turn 2 ")
   since = checkpoint().at
-  for name in in_attic { _ = receive(name) }
+  catch_up(five)
   expect rows_in(send("di", "SCORE\n"))
     == "Cy 0 2 0 2, Sub 0 0 0 0, Ann 0 0 0 0, Bo 0 0 0 0, Di 0 0 0 0"
-  expect_silence(in_attic)
-  expect expect_after(since, 7s, "call NAME").starts_with("Not a sound")
+  expect_all_read(five, "")
+  expect expect_after("sub", since, 7s, "call NAME").starts_with("Not a sound")
 }
 
 const after_turn_2 = "Ann 4 0 0 4, Sub 0 0 2 2, Cy 0 1 0 1, Bo 0 0 0 0, Di 0 -1 0 -1"
@@ -769,7 +774,7 @@ fn ask_after_a_look_and_in_a_pause() {
   _ = receive_until("sub", paused)
   expect score_of("cy") == after_turn_3
   wait(1m)
-  expect_silence(["sub", "cy"])
+  expect_all_read(["sub", "cy"], "")
   expect send("cy", "resume\n").starts_with("\n--- Turn 4 ")
 }
 
@@ -802,8 +807,7 @@ fn ask_in_the_second_lesson() {
 }
 
 fn ask_after_a_vote_to_stop() {
-  for turn in 3..=6 { _ = receive_until("bo", "--- Turn {turn} ") }
-  _ = receive_until("bo", "type: ready")
+  _ = play_until_bell("bo", last_turn: 6, next_turn: 3)
   for name in ["sub", "ann", "cy", "di"] { _ = send(name, "stop\n") }
   expect receive("bo").ends_with(closing)
   expect send("bo", "score\n") == start_prompt
@@ -843,25 +847,10 @@ test "of those who ask for the score at once, only a pupil sees who flew and ans
   })
 }
 
-const ready_prompt = "> When you've read enough, type: ready\n"
-
-// Each of `people` joins the room on a connection of that name, and reads all that they're sent.
-fn gather(people: [Text], room: Str) {
-  for name in people { _ = greeting(name, "{name} {room}") }
-  for name in people { _ = receive(name) }
-}
-
 // Quits, joins again, and returns the greeting.
 fn rejoin(name: Str, room: Str) -> Text {
-  expect write_bytes(name, "quit\n", 1s).is_closed()
-  close(name)
+  quit(name)
   greeting(name, "{name} {room}")
-}
-
-// Plays a lesson of six turns from its first, and returns what's read at the bell.
-fn play_until_bell(connection: Str) -> Text {
-  for turn in 2..=6 { _ = receive_until(connection, "--- Turn {turn} ") }
-  receive_until(connection, "After the break")
 }
 
 const in_cellar: List<Text> = ["ann", "bo", "cy", "flo"]
@@ -869,14 +858,14 @@ const in_cellar: List<Text> = ["ann", "bo", "cy", "flo"]
 fn return_in_the_break() {
   gather(in_cellar[..3], "cellar")
   _ = send("ann", "set turns 6\nstart\n")
-  _ = play_until_bell("ann")
+  _ = play_until_bell("ann", last_turn: 6)
   for name in ["bo", "cy"] {
     expect rejoin(name, "cellar").ends_with("quit\n\n{ready_prompt}")
   }
 
   gather(["flo"], "cellar")
   expect send("flo", "stop\n") == only_listening
-  for name in in_cellar { _ = receive(name) }
+  catch_up(in_cellar)
   expect_announced("ann", "stop", in_cellar, "Ann votes to stop (1 of 3 players).\n")
   expect send("ann", "ready\n") == "Still reading: Bo and Cy.\n"
   expect_announced("bo", "stop", in_cellar, "Bo votes to stop (2 of 3 players).\n{closing}")
@@ -887,7 +876,7 @@ fn return_in_the_lesson() {
   _ = send("bo", "pause\n")
   _ = rejoin("bo", "cellar")
   expect send("bo", "here\n") == only_listening
-  expect play_until_bell("bo").ends_with(ready_prompt)
+  expect play_until_bell("bo", last_turn: 6).ends_with(ready_prompt)
   bell = checkpoint().at
   expect send("bo", "pause\n") == "You've had your pause for this game.\n"
   expect send("bo", "stop\n") == "Bo votes to stop (1 of 4 players).\n"
@@ -951,8 +940,7 @@ test "a player may take any time over a line, but not over their name" with scen
     _ = send("stranger", "wh")
     wait(58s)
     expect receive("stranger") == ""
-    reply = write_bytes("stranger", "", 3s)
-    expect reply.bytes().utf8_lossy() == "You took too long. Goodbye.\n" and reply.is_closed()
+    expect last_words("stranger", "", 3s) == "You took too long. Goodbye.\n"
   })
 }
 
