@@ -1,5 +1,7 @@
+import ./helpers { scoreboard_in }
 import ./lesson { Length, Phase, Sound, Turn }
 import ./post { Letter }
+import ./scoreboard { Row }
 import ./timetable { Pace }
 
 const five: List<Text> = ["Sub", "Ann", "Bo", "Cy", "Di"]
@@ -357,13 +359,8 @@ fn plain_points(lesson: Lesson, seat: Seat, turns: Int) -> [Int; 3] {
   [flying, answering, catching]
 }
 
-// Reads a scoreboard, as a name and four numbers for each row.
-fn scoreboard_in(text: Str) -> List<(Text, List<Int>)> {
-  rest = text.cut_text("total so far\n").1 else panic("there's no scoreboard")
-  rest.cut_text("\n\n").0.lines().map(row => {
-    cells = row.words().list()
-    (Text(cells[0]), cells[1..].map(cell => cell.to_int() else panic("a score is a number")))
-  })
+fn row_for(name: Str, points: [Int; 3], total: Int) -> Row {
+  Row { name, flying: points[0], answering: points[1], catching: points[2], total }
 }
 
 test "each scoreboard adds up all that has been earned, and the highest total wins" (
@@ -377,14 +374,14 @@ test "each scoreboard adds up all that has been earned, and the highest total wi
     rabble.take_step(rabble.choose_step())
     if was_over or rabble.game.lesson.phase is not :over { continue }
 
-    var rows = List<(Text, List<Int>)>()
+    var rows = List<Row>()
     for seat, name in rabble.game.register.names {
       points = plain_points(rabble.game.lesson, seat, chosen.turns)
       totals.get_or_insert(name, 0) += points.sum()
-      rows.push((name, [points[0], points[1], points[2], totals[name]]))
+      rows.push(row_for(name, points, totals[name]))
     }
 
-    rows.sort_by(row => -row.1[3])
+    rows.sort_by(row => -row.total)
     for name in rabble.audience { expect scoreboard_in(rabble.post.text_for(name)) == rows }
   }
 
@@ -897,7 +894,7 @@ test "the substitute's points for catching don't show whose whooshes they heard"
 
   expect post.text_for("Sub").contains("Whoosh, whoosh. (2)")
   caught = if is_new_flight { 4 } else { 2 }
-  expect scoreboard_in(game.score_for("Di"))[0] == ("Sub", [0, 0, caught, caught])
+  expect scoreboard_in(game.score_for("Di"))[0] == row_for("Sub", [0, 0, caught], caught)
   expect game.score_for(each("Sub", "Late")) == """
          flying  answering  catching  total so far
     Sub       0          0         2             2
@@ -933,13 +930,13 @@ fn ScoreModel.follow(edit self, text: Str, names: [Text]) {
 
   if text.contains("THE BELL RINGS") {
     @bell = text
-    for (name, points) in scoreboard_in(text) { @totals[name] = points[3] }
+    for row in scoreboard_in(text) { @totals[row.name] = row.total }
   }
 }
 
-fn ScoreModel.rows_for(self, game: Game, reader: Str) -> List<(Text, List<Int>)> {
+fn ScoreModel.rows_for(self, game: Game, reader: Str) -> List<Row> {
   substitute = game.register.names[game.register.in_charge]
-  var rows = List<(Text, List<Int>)>()
+  var rows = List<Row>()
   for seat, name in game.register.names {
     points = if game.players.has(reader) and reader != substitute {
       plain_points(game.lesson, seat, @turns)
@@ -947,10 +944,10 @@ fn ScoreModel.rows_for(self, game: Game, reader: Str) -> List<(Text, List<Int>)>
       [0, 0, if name == substitute { 2 * @found_out.size } else { 0 }]
     }
 
-    rows.push((name, [points[0], points[1], points[2], points.sum() + (@totals.get(name) else 0)]))
+    rows.push(row_for(name, points, points.sum() + (@totals.get(name) else 0)))
   }
 
-  rows.sorted_by(row => -row.1[3])
+  rows.sorted_by(row => -row.total)
 }
 
 test "score shows pupils the finished turns, others what they heard, and all the last bell" (

@@ -1,4 +1,5 @@
 import ./lesson { Lesson, Seat }
+import ./scoreboard { Row }
 
 // Plays the rest of a turn.
 pub fn play_roll(edit lesson: Lesson, called: Seat, voices: [Seat]) {
@@ -6,4 +7,16 @@ pub fn play_roll(edit lesson: Lesson, called: Seat, voices: [Seat]) {
   lesson.call(called)
   for voice in voices { lesson.answer(voice) }
   lesson.close_roll()
+}
+
+// Reads the scoreboard in `text`, from its top row down.
+pub fn scoreboard_in(text: Str) -> List<Row> {
+  rest = text.cut_text("flying  answering  catching  total so far\n").1
+    else panic("there's no scoreboard")
+  rest.cut_text("\n\n").0.lines().map(line => {
+    cells = line.words().list()
+    numbers = cells[1..].map(cell => cell.to_int() else panic("a score is a number"))
+    [flying, answering, catching, total] = numbers else panic("a row has four numbers")
+    Row { name: cells[0], flying, answering, catching, total }
+  })
 }

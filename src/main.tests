@@ -2,6 +2,8 @@
 import random
 import tasks
 import server/scenarios { checkpoint, close, send_sigterm, wait, write_bytes, write_bytes_until }
+import ./helpers { scoreboard_in }
+import ./scoreboard { Row }
 
 const five: List<Text> = ["sub", "ann", "bo", "cy", "di"]
 
@@ -109,6 +111,13 @@ fn play_until_bell(connection: Str, last_turn: Int, next_turn: Int = 2) -> Text 
   expect bell.contains("After the break")
   bell
 }
+
+// Puts a scoreboard on one line, as in "Cy 0 2 0 2, Sub 0 0 0 0".
+fn in_brief(rows: [Row]) -> Text {
+  rows.map(row => "{row.name} {row.flying} {row.answering} {row.catching} {row.total}").join(", ")
+}
+
+fn score_of(connection: Str) -> Text { in_brief(scoreboard_in(send(connection, "score\n"))) }
 
 test "players meet in a room, and other rooms don't hear them" with scenarios {
   with_server(() => {
@@ -617,13 +626,6 @@ fn sit_out_the_pause() {
   _ = expect_after("sub", since, 14s, "call NAME")
 }
 
-// Returns a pupil's total, from the scoreboard in `bell`.
-fn total_in(bell: Str, name: Str) -> Int? {
-  rows = try bell.cut_text("total so far\n").1
-  row = try rows.lines().first_where(row => row.starts_with("{name} "))
-  (try row.words().last()).to_int()
-}
-
 // Di asks for a pause in the last turn, gets it after the break, and never resumes.
 fn pause_across_the_bell() {
   for turn in 2..=6 {
@@ -636,7 +638,8 @@ fn pause_across_the_bell() {
   bell = receive_until("sub", "type: ready")
   var since = checkpoint().at
   expect bell.contains("\nTurn  1   2   3   4   5   6\n")
-  expect ["Sub", "Ann", "Bo", "Cy", "Di"].map(name => total_in(bell, name)) == [0, 9, 0, 2, 0]
+  expect in_brief(scoreboard_in(bell))
+    == "Ann 9 0 0 9, Cy 0 2 0 2, Sub 0 0 0 0, Bo 0 0 0 0, Di 0 0 0 0"
 
   everyone = five + ["flo"]
   catch_up(everyone)
@@ -686,7 +689,8 @@ fn fly_the_longest_flight() {
   }
 
   expect not text.contains(paused) and not text.contains("THE BELL RINGS")
-  expect total_in(receive_until("sub", "type: ready"), "Ann") == 400
+  winner = scoreboard_in(receive_until("sub", "type: ready"))[0]
+  expect winner.name == "Ann" and winner.total == 400
 }
 
 // The room empties, and the next person to come plays one lesson alone.
@@ -721,15 +725,6 @@ test "help explains how to set, pause, stop and see the score" with scenarios {
   })
 }
 
-// Reads the scoreboard in `text`, as in "Cy 0 2 0 2, Sub 0 0 0 0".
-fn rows_in(text: Str) -> Text {
-  rest = text.cut_text("flying  answering  catching  total so far\n").1
-    else panic("there's no scoreboard")
-  rest.cut_text("\n\n").0.lines().map(row => row.words().list().join(" ")).join(", ")
-}
-
-fn score_of(connection: Str) -> Text { rows_in(send(connection, "score\n")) }
-
 fn ask_before_the_game() {
   expect greeting("sub", "score").starts_with("You aren't in a room yet.\nWhat's your name?")
   gather(five, "attic")
@@ -746,7 +741,7 @@ fn ask_around_the_first_answer() {
   _ = receive_until("sub", "--- Turn 2 ")
   since = checkpoint().at
   catch_up(five)
-  expect rows_in(send("di", "SCORE\n"))
+  expect in_brief(scoreboard_in(send("di", "SCORE\n")))
     == "Cy 0 2 0 2, Sub 0 0 0 0, Ann 0 0 0 0, Bo 0 0 0 0, Di 0 0 0 0"
   expect_all_read(five, "")
   expect expect_after("sub", since, 7s, "call NAME").starts_with("Not a sound")
@@ -786,12 +781,14 @@ fn ask_around_the_bell() {
 
   take_the_roll("sub", "cy", ["cy"])
   bell = receive_until("sub", "type: ready")
-  expect rows_in(bell) == "Bo 9 0 0 9, Sub 0 0 4 4, Ann 4 0 0 4, Cy 0 1 0 1, Di 0 -1 0 -1"
+  expect in_brief(scoreboard_in(bell))
+    == "Bo 9 0 0 9, Sub 0 0 4 4, Ann 4 0 0 4, Cy 0 1 0 1, Di 0 -1 0 -1"
   _ = greeting("flo", "flo attic")
   _ = receive("sub")
   for name in ["sub", "flo"] {
     reply = send(name, "score\n")
-    expect rows_in(reply) == rows_in(bell) and bell.contains("\n\n{reply}After the break")
+    expect scoreboard_in(reply) == scoreboard_in(bell)
+      and bell.contains("\n\n{reply}After the break")
   }
 }
 
