@@ -1,32 +1,32 @@
-// These tests run the real main on a simulated network and clock.
-import random
+// A scene runs the real main on a simulated network and clock. This file has the helpers that all
+// scenes share, and those about starting and stopping the server. The rest are in src/scenes.
 import tasks
 import server/scenarios { checkpoint, close, send_sigterm, wait, write_bytes, write_bytes_until }
 import ./helpers { scoreboard_in }
 import ./scoreboard { Row }
 
-const five: List<Text> = ["sub", "ann", "bo", "cy", "di"]
+pub const five: List<Text> = ["sub", "ann", "bo", "cy", "di"]
 
-const pardon = "Pardon? For the commands, type: help\n"
-const start_prompt = "> When everyone is here, type: start\n"
-const only_listening = "You're only listening for now.\n"
-const paused = "The class is paused.\n"
-const ready_prompt = "> When you've read enough, type: ready\n"
-const closing = "School closes early, with no winner.\n> To play again, type: start\n"
+pub const pardon = "Pardon? For the commands, type: help\n"
+pub const start_prompt = "> When everyone is here, type: start\n"
+pub const only_listening = "You're only listening for now.\n"
+pub const paused = "The class is paused.\n"
+pub const ready_prompt = "> When you've read enough, type: ready\n"
+pub const closing = "School closes early, with no winner.\n> To play again, type: start\n"
 
-fn with_server(scenario: fn()) {
+pub fn with_server(scenario: fn()) {
   scenarios.run(main, settings: ["--listen", "127.0.0.1:8090"], scenario)
 }
 
 // Sends text on the named connection, which stays open, and returns what arrives at once.
-fn send(connection: Str, text: Str) -> Text {
+pub fn send(connection: Str, text: Str) -> Text {
   write_bytes(connection, text, 100ms).bytes().utf8_lossy()
 }
 
-fn receive(connection: Str) -> Text { send(connection, "") }
+pub fn receive(connection: Str) -> Text { send(connection, "") }
 
 // Returns all that arrives until `marker` has.
-fn receive_until(connection: Str, marker: Str) -> Text {
+pub fn receive_until(connection: Str, marker: Str) -> Text {
   reply = write_bytes_until(connection, "", 1m, so_far => so_far.bytes().contains(marker))
   text = reply.bytes().utf8_lossy()
   expect text.contains(marker)
@@ -34,62 +34,62 @@ fn receive_until(connection: Str, marker: Str) -> Text {
 }
 
 // Sends text, expects the server to close the connection within `time`, and returns what it sent.
-fn last_words(connection: Str, text: Str, time: Duration) -> Text {
+pub fn last_words(connection: Str, text: Str, time: Duration) -> Text {
   reply = write_bytes(connection, text, time)
   expect reply.is_closed()
   reply.bytes().utf8_lossy()
 }
 
 // Reads and drops whatever these connections have been sent.
-fn catch_up(connections: [Text]) {
+pub fn catch_up(connections: [Text]) {
   for connection in connections { _ = receive(connection) }
 }
 
 // Expects that each of these connections has been sent just `text` since it last read.
-fn expect_all_read(connections: [Text], text: Str) {
+pub fn expect_all_read(connections: [Text], text: Str) {
   for connection in connections { expect receive(connection) == text }
 }
 
 // Types a line, and expects that all of `connections`, including the typist, read just `text`.
-fn expect_announced(typist: Str, line: Str, connections: [Text], text: Str) {
+pub fn expect_announced(typist: Str, line: Str, connections: [Text], text: Str) {
   expect send(typist, "{line}\n") == text
   expect_all_read(connections.filter(connection => connection != typist), text)
 }
 
 // Expects that `marker` arrives this long after `since`, and returns all that does. A reply is
 // returned 100 ms after it arrives, so `since` should be taken just after one.
-fn expect_after(connection: Str, since: Int, time: Duration, marker: Str) -> Text {
+pub fn expect_after(connection: Str, since: Int, time: Duration, marker: Str) -> Text {
   reply = write_bytes_until(connection, "", time + 1s, so_far => so_far.bytes().contains(marker))
   expect reply.bytes().contains(marker) and (checkpoint().at - since - time.ms()).abs() <= 100
   reply.bytes().utf8_lossy()
 }
 
 // Types a line at the name prompt, and returns the reply.
-fn greeting(connection: Str, line: Str) -> Text {
+pub fn greeting(connection: Str, line: Str) -> Text {
   _ = receive(connection)
   send(connection, "{line}\n")
 }
 
 // Each of `people` joins the room on a connection of that name, and reads all that they're sent.
-fn gather(people: [Text], room: Str = "1a") {
+pub fn gather(people: [Text], room: Str = "1a") {
   for name in people { _ = greeting(name, "{name} {room}") }
   catch_up(people)
 }
 
 // The connection's name can then be used for a new one.
-fn quit(connection: Str) {
+pub fn quit(connection: Str) {
   _ = last_words(connection, "quit\n", 1s)
   close(connection)
 }
 
 // Starts a game in which Sub is in charge, and no seat is the computer's.
-fn start_class() {
+pub fn start_class() {
   gather(five)
   _ = send("sub", "start\n")
 }
 
 // Waits for the substitute's prompt, and has them call a name, to which `voices` answer.
-fn take_the_roll(substitute: Str, called: Str, voices: [Text]) {
+pub fn take_the_roll(substitute: Str, called: Str, voices: [Text]) {
   _ = receive_until(substitute, "call NAME")
   _ = send(substitute, "call {called}\n")
   for voice in voices { _ = send(voice, "here\n") }
@@ -97,7 +97,7 @@ fn take_the_roll(substitute: Str, called: Str, voices: [Text]) {
 
 // Plays on until the substitute is asked to call in `turn`. Returns all that they and `others`
 // were sent.
-fn play_until_call(substitute: Str, turn: Int, others: [Text] = []) -> Text {
+pub fn play_until_call(substitute: Str, turn: Int, others: [Text] = []) -> Text {
   var text = receive_until(substitute, "--- Turn {turn} ")
   text.add(receive_until(substitute, "call NAME"))
   for connection in others { text.add(receive(connection)) }
@@ -105,7 +105,7 @@ fn play_until_call(substitute: Str, turn: Int, others: [Text] = []) -> Text {
 }
 
 // Lets the rest of a lesson go by, and returns what a player reads at the bell.
-fn play_until_bell(connection: Str, last_turn: Int, next_turn: Int = 2) -> Text {
+pub fn play_until_bell(connection: Str, last_turn: Int, next_turn: Int = 2) -> Text {
   for turn in next_turn..=last_turn { _ = receive_until(connection, "--- Turn {turn} ") }
   bell = receive_until(connection, "type: ready")
   expect bell.contains("After the break")
@@ -113,63 +113,11 @@ fn play_until_bell(connection: Str, last_turn: Int, next_turn: Int = 2) -> Text 
 }
 
 // Puts a scoreboard on one line, as in "Cy 0 2 0 2, Sub 0 0 0 0".
-fn in_brief(rows: [Row]) -> Text {
+pub fn in_brief(rows: [Row]) -> Text {
   rows.map(row => "{row.name} {row.flying} {row.answering} {row.catching} {row.total}").join(", ")
 }
 
-fn score_of(connection: Str) -> Text { in_brief(scoreboard_in(send(connection, "score\n"))) }
-
-test "players meet in a room, and other rooms don't hear them" with scenarios {
-  with_server(() => {
-    expect receive("ann").starts_with("ROLL CALL FOR BOOMERANGS\n")
-    expect send("ann", "ann\r\n").starts_with("Hello, Ann. In the room: Ann.\n")
-    expect send("other", "ann attic\n").contains("In the room: Ann.\n")
-    expect send("bo", "bo\n").contains("In the room: Ann and Bo.\n")
-    expect receive("ann") == "Bo has arrived.\n"
-
-    close("bo")
-    expect receive("ann") == "Bo has gone home.\n"
-    expect send("ann", "who\n") == "In the room: Ann.\n"
-    expect receive("other") == ""
-    quit("ann")
-  })
-}
-
-test "a slip of the fingers or a long silence doesn't cost a player their place" with scenarios {
-  with_server(() => {
-    expect send("ann", "?!\n").ends_with("Try again.\n")
-    expect send("ann", "ann\n").starts_with("Hello, Ann.")
-    expect send("ann", "hree\n").starts_with("Pardon?")
-    expect send("ann", "x".repeat(5000) + "\n") == "That line is too long.\n"
-    wait(5m)
-    expect send("ann", "\nwho\n") == "In the room: Ann.\n"
-  })
-}
-
-test "a connection that gives no name is closed after a minute" with scenarios {
-  with_server(() => {
-    _ = receive("ann")
-    wait(58s)
-    expect receive("ann") == ""
-    expect last_words("ann", "", 3s) == "You took too long. Goodbye.\n"
-  })
-}
-
-test "of players who ask for the same name at once, one gets it" with scenarios {
-  with_server(() => {
-    replies = simulate(only: [], () => tasks.map_index(3, i => send("client-{i}", "ann\n")))
-    expect replies.count(reply => reply.contains("Hello, Ann.")) == 1
-    expect replies.count(reply => reply.contains("That name is taken.")) == 2
-  })
-}
-
-test "a room holds thirty" with scenarios {
-  with_server(() => {
-    for i in 0..30 { expect send("p{i}", "p{i}\n").contains("Hello") }
-    expect send("late", "late\n").contains("That room is full.")
-    expect send("late", "late attic\n").starts_with("Hello, Late.")
-  })
-}
+pub fn score_of(connection: Str) -> Text { in_brief(scoreboard_in(send(connection, "score\n"))) }
 
 test "a shutdown says goodbye, and doesn't wait for an idle player" with scenarios {
   with_server(() => {
@@ -180,11 +128,6 @@ test "a shutdown says goodbye, and doesn't wait for an idle player" with scenari
     expect checkpoint().at - since.at < 1000
     expect receive("ann") == "The school is closing. Goodbye.\n"
   })
-}
-
-test "a computer pupil's name can't be taken" with scenarios {
-  name = each("wattle", "MULGA", "Myrtle", "ash")
-  with_server(() => { expect send("a", "{name}\n").contains("That name is taken.") })
 }
 
 test "pupils who answer at the same moment expose the absentee" with scenarios {
@@ -288,83 +231,6 @@ test "the break ends when the last player who was still reading leaves" with sce
     expect send("ann", "ready\n") == "Still reading: Bo.\n"
     close("bo")
     expect receive("ann").starts_with("Bo has gone home.\n\n===== LESSON 2 OF 5")
-  })
-}
-
-test "a game ends when its room empties" with scenarios {
-  with_server(() => {
-    _ = send("ann", "ann\nstart\n")
-    close("ann")
-    expect send("bo", "bo\n").contains("type: start")
-    wait(1m)
-    expect receive("bo") == ""
-  })
-}
-
-test "a player who falls too far behind is told so, and leaves the room" with scenarios {
-  with_server(() => {
-    _ = send("ann", "ann\n")
-
-    // Each visit sends Ann over 150 bytes, which she doesn't read.
-    for _ in 0..2500 {
-      _ = send("visitor", "{"𠀀".repeat(20)}\nquit\n")
-      close("visitor")
-    }
-
-    reply = write_bytes_until("ann", "", 1m, so_far => so_far.is_closed())
-    expect reply.is_closed()
-      and reply.bytes().ends_with("You have fallen too far behind. Goodbye.\n")
-    expect send("bo", "bo\n").contains("In the room: Bo.\n")
-  })
-}
-
-test "a player who stops reading doesn't hold up the class" with scenarios {
-  with_server(() => {
-    start_class()
-    _ = write_bytes_until("bo", "help\n".repeat(1000), 0s, _ => true)
-    expect receive_until("ann", "Turn 3").count("The substitute calls") == 2
-  })
-}
-
-test "a player whose name was refused can quit, and doesn't join as Quit" with scenarios {
-  with_server(() => {
-    _ = send("ann", "ann\n")
-    expect send("second", "ann\n").ends_with("That name is taken. Try another.\n")
-    expect last_words("second", "quit\n", 1s) == "Goodbye. You'll be back.\n"
-    expect receive("ann") == ""
-  })
-}
-
-test "no command is taken for a name, and who, help and quit work without one" with scenarios {
-  (line, answer) = each(
-    ("quit", "Goodbye."),
-    (" QUIT\r", "Goodbye."),
-    ("help", "At any time: who, help, quit"),
-    ("who", "You aren't in a room yet."),
-    ("score", "You aren't in a room yet."),
-    ("set turns 6", "You aren't in a room yet."),
-    ("start", "You aren't in a room yet."),
-    ("fly 3", "You aren't in a room yet."),
-    ("here", "You aren't in a room yet."),
-    ("call ann", "You aren't in a room yet."),
-    ("call #3", "You aren't in a room yet."),
-    ("turn", "You aren't in a room yet."),
-    ("turn around", "You aren't in a room yet."),
-    ("ready", "You aren't in a room yet."),
-    ("pause", "You aren't in a room yet."),
-    ("resume", "You aren't in a room yet."),
-    ("stop", "You aren't in a room yet."),
-  )
-  earlier = each("", "ann\n", "?!\n")
-  with_server(() => {
-    _ = send("ann", "ann\n")
-    _ = send("bo", earlier)
-    reply = send("bo", "{line}\n")
-    expect reply.contains(answer) and not reply.contains("Hello")
-    expect receive("ann") == ""
-    if answer != "Goodbye." {
-      expect send("bo", "bo\n").starts_with("Hello, Bo. In the room: Ann and Bo.\n")
-    }
   })
 }
 
@@ -716,15 +582,6 @@ test "a room sets its timetable, pauses, stops and plays again" with scenarios {
   })
 }
 
-test "help explains how to set, pause, stop and see the score" with scenarios {
-  with_server(() => {
-    help = send("ann", "help\n")
-    for typed in ["set turns", "set pace", "pause", "resume", "stop", "score"] {
-      expect help.contains("\n  {typed} ")
-    }
-  })
-}
-
 fn ask_before_the_game() {
   expect greeting("sub", "score").starts_with("You aren't in a room yet.\nWhat's your name?")
   gather(five, "attic")
@@ -925,153 +782,11 @@ test "a flood of sets doesn't disconnect a slow reader" with scenarios {
   })
 }
 
-test "a player may take any time over a line, but not over their name" with scenarios {
-  with_server(() => {
-    gather(["di"], "porch")
-    _ = send("di", "wh")
-    gather(["eve"], "porch")
-    expect receive("di") == "Eve has arrived.\n"
-    wait(5m)
-    expect send("di", "o\n") == "In the room: Di and Eve.\n"
-
-    _ = send("stranger", "wh")
-    wait(58s)
-    expect receive("stranger") == ""
-    expect last_words("stranger", "", 3s) == "You took too long. Goodbye.\n"
-  })
-}
-
-test "wherever a player stops in a line, they still hear the room, and can finish it later"
-    with scenarios {
-  company = "In the room: Di and Eve.\n"
-  too_long = "That line is too long.\n"
-  (line, reply) = each<(Text, Text)>(
-    ("who\r\n", company),
-    ("Zoë\n", pardon),
-    ("  \n", ""),
-    ("who".pad_start(256) + "\r\n", company),
-    ("who".pad_start(257) + "\n", too_long),
-    ("quit".pad_start(600) + "\r\n", too_long),
-    ("x".repeat(50_000) + "\n", too_long),
-  )
-  stop = each(1, line.size / 2, line.size - 2, line.size - 1)
-  with_server(() => {
-    gather(["di"], "porch")
-    _ = write_bytes("di", line.bytes[..stop], 100ms)
-    gather(["eve"], "porch")
-    expect receive("di") == "Eve has arrived.\n"
-    wait(5m)
-    expect send("eve", "set turns 6\n") == receive("di")
-    rest = concat([line.bytes[stop..], "score\n"])
-    expect write_bytes("di", rest, 100ms).bytes().utf8_lossy() == reply + start_prompt
-  })
-}
-
 test "a shutdown says goodbye to a player who is partway through a line" with scenarios {
   with_server(() => {
     gather(["di"], "porch")
     _ = send("di", "x".repeat(each(2, 300)))
     send_sigterm()
     expect receive("di") == "The school is closing. Goodbye.\n"
-  })
-}
-
-const sarah = "\u{5e9}\u{5e8}\u{5d4}"
-const dan = "\u{5d3}\u{5df}"
-
-fn marked(name: Str) -> Text { "\u{200e}{name}\u{200e}" }
-
-test "right-to-left names keep their places in the prompt and the tables" with scenarios {
-  with_server(() => {
-    gather(["sub", sarah, dan, "bo"], "loft")
-    _ = send("sub", "set turns 6\nstart\n")
-    _ = send(sarah, "fly 3\n")
-    ways: List<Text> = [marked(dan), dan, "#3"]
-    for typed in ways + ways {
-      expect receive_until("sub", "call NAME")
-        .contains("(#2 {marked(sarah)}, #3 {marked(dan)}, #4 Bo, #5 Wattle)")
-      expect send("sub", "call {typed}\n") == "The substitute calls: \"{marked(dan)}?\"\n"
-    }
-
-    bell = receive_until("sub", "type: ready")
-    expect bell.contains("""
-
-      Turn    1   2   3   4   5   6
-      {marked(sarah)}     3   ~   ~   .   .   .
-      {marked(dan)}      .   .   .   .   .   .
-      Bo      .   .   .   .   .   .
-
-      """)
-    expect bell.contains("\n{marked(sarah)}          9          0         0             9\n")
-  })
-}
-
-// Five people, and all that each of them has read.
-type Class { names: List<Text>, transcripts: List<Text> = List.filled(5, "") }
-
-fn Class.enter(edit self, seat: Int, line: Str) {
-  @transcripts[seat].add(send(@names[seat], "{line}\n"))
-}
-
-fn Class.wait_for(edit self, seat: Int, marker: Str) {
-  @transcripts[seat].add(receive_until(@names[seat], marker))
-}
-
-// Plays a whole game in which the computer has no part, so that only the seed decides how it goes.
-// Returns all that everyone was sent.
-fn play_at_random(names: [Text], room: Str, seed: u64) -> Text {
-  var class = Class { names }, dice = random.new(seed)
-  for seat, name in names { class.enter(seat, "{name} {room}\nwho") }
-  class.enter(0, "set turns 6\nset pace fast\nstart")
-  for substitute in 0..5 {
-    pupils = List.filled_by(4, at => (substitute + 1 + at) % 5)
-    for _ in 0..6 {
-      for pupil in pupils {
-        if dice.chance(0.4) { class.enter(pupil, "fly {dice.between(1, 3)}") }
-      }
-
-      class.wait_for(substitute, "call NAME")
-      if dice.chance(0.2) { class.enter(substitute, "turn\nscore\ncall {room}") }
-      class.enter(substitute, "call {names[pupils[dice.below(4)]]}")
-      for pupil in pupils {
-        if dice.chance(0.6) { class.enter(pupil, "here\nscore") }
-      }
-
-      class.wait_for(substitute, "\n\n")
-    }
-
-    if substitute == 4 { break }
-    class.enter(substitute, "stop\nquit")
-    close(names[substitute])
-    class.enter(substitute, "{names[substitute]} {room}")
-    for seat in 0..5 { class.enter(seat, "ready") }
-  }
-
-  for seat in 0..5 { class.enter(seat, "quit") }
-  class.transcripts.join("")
-}
-
-// Names that could reorder a line, each with a Latin one that's as wide. The last is the room's.
-const right_to_left: List<(Text, Text)> = [
-  (sarah, "Q11"),
-  ("\u{645}\u{64f}\u{62d}\u{645}\u{62f}\u{64c}", "Q222"),  // Arabic, ending in a vowel sign
-  ("\u{661}\u{662}", "Q3"),                                // Arabic-Indic digits
-  ("A{dan}7", "Q444"),
-  ("\u{10900}\u{10901}", "Q5"),  // Phoenician
-  ("4{dan}", "Q66"),
-]
-
-test "wherever a right-to-left name is shown, it has its two marks, and nothing else differs"
-    with scenarios {
-  seed = u64(each(0..3))
-  is_pasted = each(false, true)
-  with_server(() => {
-    latin = right_to_left.map(pair => pair.1)
-    var expected = play_at_random(latin[..5], latin[5], seed)
-    expect expected.is_ascii() and expected.count("SCHOOL'S OUT") == 5
-    for (name, stand_in) in right_to_left { expected = expected.replace(stand_in, marked(name)) }
-
-    typed: List<Text> = right_to_left.map(pair => if is_pasted { marked(pair.0) } else { pair.0 })
-    expect play_at_random(typed[..5], typed[5], seed) == expected
   })
 }
