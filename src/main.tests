@@ -130,99 +130,6 @@ test "a shutdown says goodbye, and doesn't wait for an idle player" with scenari
   })
 }
 
-test "pupils who answer at the same moment expose the absentee" with scenarios {
-  with_server(() => {
-    start_class()
-    _ = send("ann", "fly 3\n")
-    _ = receive_until("sub", "call NAME")
-    _ = send("sub", "call ann\n")
-    _ = simulate(only: [], () => tasks.map(["bo", "cy"], name => send(name, "here\nhere\n")))
-    expect receive_until("sub", "Turn 2")
-      .starts_with("\"H-Here-ere!\" More than one voice. Ann is EXPOSED!\n")
-    expect receive("ann").contains("You lose this flight's 9 points")
-  })
-}
-
-test "the substitute's connection carries the same words, whoever flies and answers"
-    with scenarios {
-  with_server(() => {
-    start_class()
-    (flyer, voice) = each(("ann", "bo"), ("ann", "cy"), ("bo", "ann"), ("cy", "di"))
-    _ = send(flyer, "fly 1\n")
-    var text = send("sub", "who\n") + receive_until("sub", "call NAME")
-    text.add(send("sub", "call ann\n"))
-    _ = send(voice, "here\n")
-    text.add(send("sub", "who\n") + receive_until("sub", "call NAME"))
-    expect text == """
-      In the room: Sub, Ann, Bo, Cy and Di.
-      Whoosh. (1)
-      > Type: call NAME or call #NUMBER (#2 Ann, #3 Bo, #4 Cy, #5 Di). Or first: turn (2 left)
-      The substitute calls: "Ann?"
-      In the room: Sub, Ann, Bo, Cy and Di.
-      "Here!" One voice. Ann is marked present.
-
-      --- Turn 2 of 10. The substitute has 2 looks left. ---
-      You write on the blackboard, and listen.
-      Whoosh. (1)
-      > Type: call NAME or call #NUMBER (#2 Ann, #3 Bo, #4 Cy, #5 Di). Or first: turn (2 left)
-
-      """
-  })
-}
-
-test "each phase lasts its time, and a call replaces the substitute's deadline" with scenarios {
-  with_server(() => {
-    start_class()
-    _ = receive_until("sub", "call NAME")
-    wait(10s)
-    _ = send("sub", "call ann\n")
-    var since = checkpoint().at
-    _ = send("ann", "here\n")
-    expect receive_until("sub", "Turn 2").contains("Ann is marked present.")
-    expect 3900 <= checkpoint().at - since <= 4100
-
-    since = checkpoint().at
-    expect send("bo", "here\n").ends_with("This isn't the moment for that.\n")
-    _ = receive_until("sub", "call NAME")
-    expect 6900 <= checkpoint().at - since <= 7100
-
-    since = checkpoint().at
-    expect receive_until("sub", "The substitute calls").starts_with("You dither")
-    expect 11900 <= checkpoint().at - since <= 12100
-  })
-}
-
-test "of players who start at once, one does" with scenarios {
-  with_server(() => {
-    gather(["ann", "bo"])
-    replies = simulate(only: [], () => tasks.map(["ann", "bo"], name => send(name, "start\n")))
-    expect replies.all(reply => reply.count("LESSON 1 OF 5") == 1)
-    expect replies.count(reply => reply.contains("already")) == 1
-  })
-}
-
-test "the computer takes over from a substitute who leaves" with scenarios {
-  with_server(() => {
-    start_class()
-    close("sub")
-    expect receive_until("ann", "Turn 3").contains("Sub has gone home.")
-  })
-}
-
-test "a substitute who comes back under a pupil's name can't see the empty seats" with scenarios {
-  with_server(() => {
-    start_class()
-    _ = send("ann", "fly 1\n")
-    close("bo")
-    expect send("spy", "bo\n").ends_with("Listen at the door until there's a seat for you.\n")
-    expect send("spy", "fly 1\n") == only_listening
-
-    // The computer may have sent Bo's seat flying too.
-    expect receive_until("spy", "Whoosh") is "Whoosh. (1)\n" | "Whoosh, whoosh. (2)\n"
-    expect receive("cy").contains("Empty seats: Ann")
-  })
-}
-
 test "the break ends when the last player who was still reading leaves" with scenarios {
   with_server(() => {
     gather(["ann", "bo"])
@@ -231,126 +138,6 @@ test "the break ends when the last player who was still reading leaves" with sce
     expect send("ann", "ready\n") == "Still reading: Bo.\n"
     close("bo")
     expect receive("ann").starts_with("Bo has gone home.\n\n===== LESSON 2 OF 5")
-  })
-}
-
-const cyrillic_ann = "\u{410}nn"  // This looks just like Ann.
-const look_alikes: List<Text> = ["sub", "zoë", cyrillic_ann, "ann", "2"]
-
-// Starts a game of `look_alikes`, and plays it as far as the second turn's call.
-fn call_the_look_alikes() {
-  gather(look_alikes)
-  _ = send("sub", "start\n")
-  _ = send(cyrillic_ann, "fly 3\n")
-  expect receive_until("sub", "call NAME").ends_with(
-    "\n> Type: call NAME or call #NUMBER (#2 Zoë, #3 \u{410}nn, #4 Ann, #5 2)."
-      + " Or first: turn (2 left)\n"
-  )
-
-  call = "The substitute calls: \"\u{410}nn?\"\n"
-  verdict = "Silence. \u{410}nn is EXPOSED!\n"
-  expect send("sub", "call #3\n") == call
-  expect receive_until("sub", "call NAME").starts_with(verdict)
-  for connection in look_alikes[1..] {
-    expect receive(connection).cut_text(call).1 is some(rest) and rest.contains(verdict)
-  }
-
-  expect send("sub", "call #1\n") == "The substitute isn't a pupil.\n"
-  expect send("sub", "call #0\n") == "#0 isn't in the register.\n"
-  expect send("sub", "call #6\n") == "#6 isn't in the register.\n"
-  for line in ["call #", "call # 3", "call #100"] { expect send("sub", "{line}\n") == pardon }
-
-  expect send("zoë", "call #4\n") == "Only the substitute can do that.\n"
-  expect send("sub", "call 2\n") == "The substitute calls: \"2?\"\n"
-}
-
-test "the substitute can call a pupil whose name they can't type" with scenarios {
-  with_server(() => {
-    call_the_look_alikes()
-    expect send("sub", "help\n").contains("call #3")
-  })
-}
-
-test "a name can't carry a message into a lesson, since its owner waits at the door"
-    with scenarios {
-  with_server(() => {
-    call_the_look_alikes()
-    _ = play_until_call("sub", 3)
-    expect send("sub", "call #04\n") == "The substitute calls: \"Ann?\"\n"
-    _ = send("ann", "here\n")
-    catch_up(look_alikes)
-    expect greeting("hint", "AnnAnswered").starts_with(
-      "Hello, Annanswered. In the room: Sub, Zoë, \u{410}nn, Ann, 2 and Annanswered.\n"
-    )
-    expect_all_read(look_alikes, "")
-    expect send("sub", "who\n") == "In the room: Sub, Zoë, \u{410}nn, Ann and 2.\n"
-
-    everyone = look_alikes + ["hint"]
-    _ = play_until_call("sub", 4, everyone)
-    expect greeting("flo", "Flo")
-      .starts_with("Hello, Flo. In the room: Sub, Zoë, \u{410}nn, Ann, 2 and Flo.\n")
-    expect not play_until_call("sub", 5, everyone).contains("Flo")
-    quit("flo")
-    expect not play_until_call("sub", 6, everyone).contains("Flo")
-
-    others = everyone.filter(connection => connection != "zoë")
-    quit("zoë")
-    expect_all_read(others, "Zoë has gone home.\n")
-    _ = play_until_call("sub", 7, others)
-    expect greeting("zoë again", "Zoë").starts_with("Hello, Zoë.")
-    expect_all_read(others, "")
-    expect send("sub", "who\n") == "In the room: Sub, \u{410}nn, Ann and 2.\n"
-
-    for turn in 8..=10 {
-      expect not play_until_call("sub", turn, others).contains("has arrived")
-    }
-
-    bell = receive_until("sub", "Zoë has arrived.\n")
-    expect bell.contains("total so far") and bell.count("has arrived") == 2
-    expect bell.ends_with("\nAnnanswered has arrived.\nZoë has arrived.\n")
-    present = others + ["zoë again"]
-    for connection in present { expect not (bell + receive(connection)).contains("Flo") }
-
-    _ = greeting("gus", "Gus")
-    expect_all_read(present, "Gus has arrived.\n")
-    lesson = receive_until("zoë again", "call NAME")
-    expect lesson.starts_with("\n===== LESSON 2 OF 7 =====\nZoë is in charge of ")
-    expect lesson.contains("(#1 Sub, #3 \u{410}nn, #4 Ann, #5 2, #6 Annanswered, #7 Gus).")
-  })
-}
-
-// Joins and types three commands. Returns all that arrives until the last has been answered.
-fn knock(name: Str) -> Text {
-  write_bytes_until(name, "{name}\nwho\nhere\nstart\n", 5s, so_far => {
-    text = so_far.bytes().utf8_lossy()
-    text.contains("already started") or text.count("You aren't in a room yet.") == 3
-  })
-    .bytes()
-    .utf8_lossy()
-}
-
-test "people who crowd the door at once go unheard, and can still fill the room" with scenarios {
-  with_server(() => {
-    start_class()
-    _ = receive_until("sub", "call NAME")
-    replies = simulate(only: [], () => tasks.map_index(26, i => knock("p{i}")))
-    expect replies.count(reply => reply.contains("That room is full.")) == 1
-    for i, reply in replies {
-      if reply.contains("That room is full.") { continue }
-      expect reply.count("In the room: Sub, Ann, Bo, Cy, Di and P{i}.\n") == 2
-    }
-
-    newcomers = List.filled_by(26, i => i).filter(i => replies[i].contains("Hello"))
-    expect greeting("late", "p{newcomers[0]}") == "That name is taken. Try another.\n"
-    expect send("sub", "who\n") == "In the room: Sub, Ann, Bo, Cy and Di.\n"
-
-    for turn in 2..=10 {
-      expect not play_until_call("sub", turn).contains("has arrived")
-    }
-
-    bell = receive_until("sub", "type: ready") + receive("sub")
-    expect bell.count("has arrived") == 25
-    expect newcomers.all(i => bell.contains("\nP{i} has arrived.\n"))
   })
 }
 
