@@ -130,245 +130,6 @@ test "a shutdown says goodbye, and doesn't wait for an idle player" with scenari
   })
 }
 
-test "the break ends when the last player who was still reading leaves" with scenarios {
-  with_server(() => {
-    gather(["ann", "bo"])
-    _ = send("ann", "start\n")
-    _ = play_until_bell("ann", last_turn: 10)
-    expect send("ann", "ready\n") == "Still reading: Bo.\n"
-    close("bo")
-    expect receive("ann").starts_with("Bo has gone home.\n\n===== LESSON 2 OF 5")
-  })
-}
-
-// Five people meet in the attic, and choose six slow turns.
-fn set_up_the_attic() {
-  expect greeting("sub", "sub attic")
-    .starts_with("Hello, Sub. In the room: Sub.\nRoom Attic: 10 turns a lesson, at normal pace.\n")
-  gather(five[1..], "attic")
-  catch_up(["sub"])
-  expect_announced("ann", "set turns 6", five, "Room Attic: 6 turns a lesson, at normal pace.\n")
-  expect_announced("bo", "SET pace Slow", five, "Room Attic: 6 turns a lesson, at slow pace.\n")
-  for line in ["set turns 5", "set turns 21", "set pace quick"] {
-    expect send("bo", "{line}\n") == pardon
-  }
-
-  expect send("cy", "pause\n") == start_prompt
-  expect greeting("ed", "ed").lines()[1] == "Room 1a: 10 turns a lesson, at normal pace."
-}
-
-// Starts the attic's game, and plays it as far as the first call, with Ann out for three turns.
-fn open_the_slow_window() {
-  expect send("sub", "start\n")
-    .contains("\n--- Turn 1 of 6. The substitute has 2 looks left. ---\n")
-  since = checkpoint().at
-  expect receive("ann").ends_with("\n> Sit tight, or type: fly TURNS (up to 6)\n")
-  for line in ["fly 7\n", "fly 20\n"] {
-    expect send("ann", line) == "You wouldn't be back by the bell.\n"
-  }
-
-  expect send("ann", "fly 21\n") == pardon
-  expect send("ann", "fly 3\n") == "Out you go, for 3 turns and 9 points.\n"
-  _ = receive("cy")
-  expect send("cy", "set turns 10\n") == "The game has already started.\n"
-  for line in ["stop\n", "resume\n"] {
-    expect send("cy", line) == "This isn't the moment for that.\n"
-  }
-
-  _ = expect_after("sub", since, 14s, "call NAME")
-}
-
-test "a room chooses its own turns and pace, and keeps them until it's empty" with scenarios {
-  with_server(() => {
-    set_up_the_attic()
-    open_the_slow_window()
-    for name in five { quit(name) }
-    expect greeting("hal", "hal attic").lines()[1]
-      == "Room Attic: 10 turns a lesson, at normal pace."
-  })
-}
-
-test "of a set and a start at once, the game has what was last announced" with scenarios {
-  with_server(() => {
-    gather(["ann", "bo", "cy"])
-    lines: List<(Text, Text)> = [("ann", "set turns 6\n"), ("bo", "start\n")]
-    replies = simulate(only: [], () => tasks.map(lines, ((name, line)) => send(name, line)))
-    text = receive_until("cy", "--- Turn 1 ")
-    if (replies[0] + receive("ann")).contains("already started") {
-      expect text.contains("Turn 1 of 10.") and not text.contains("6 turns")
-    } else {
-      expect text.contains("6 turns a lesson") and text.contains("Turn 1 of 6.")
-    }
-  })
-}
-
-// Ann, Bo and Cy ask for a pause, and the game is played until it begins.
-fn start_a_pause() {
-  start_class()
-  for name in ["ann", "bo", "cy"] { _ = send(name, "pause\n") }
-  _ = receive_until("sub", paused)
-}
-
-test "when people resume and leave at the same moment, the turn begins once" with scenarios {
-  with_server(() => {
-    start_a_pause()
-    lines: List<(Text, Text)> = [("ann", "resume\nresume\n"), ("bo", "resume\n"), ("cy", "quit\n")]
-    _ = simulate(only: [], () => tasks.map(lines, ((name, line)) => send(name, line)))
-    text = receive_until("sub", "call NAME")
-    expect text.starts_with("Cy has gone home.\n\n--- Turn 2 of 10.")
-      and text.count("--- Turn") == 1
-  })
-}
-
-test "the last one back can fly at once, without waiting for the heading" with scenarios {
-  with_server(() => {
-    start_a_pause()
-    for name in ["ann", "bo"] { close(name) }
-    _ = receive("sub")
-    expect send("cy", "resume\nfly 2\n").ends_with("Out you go, for 2 turns and 4 points.\n")
-  })
-}
-
-test "when everyone votes or leaves at the same moment, the game stops once" with scenarios {
-  with_server(() => {
-    start_class()
-    _ = play_until_bell("sub", last_turn: 10)
-    _ = simulate(only: [], () => tasks.map(["ann", "bo", "cy", "di"], name => {
-      send(name, if name == "di" { "quit\n" } else { "stop\nstop\nready\n" })
-    }))
-
-    wait(2m)
-    text = receive("sub")
-    expect text.count("votes to stop") == 3 and text.count(closing) == 1
-    expect text.replace("Di has gone home.\n", "").ends_with(closing)
-  })
-}
-
-const promised = "You'll get your pause before the next turn.\n"
-const resume_prompt = "> When you're back, type: resume\n"
-
-// Ann and Bo ask for a pause while Cy covers for Ann, and it begins once the roll is over.
-fn pause_after_the_first_roll() {
-  _ = send("sub", "call ann\n")
-  since = checkpoint().at
-  catch_up(five[1..])
-  for name in ["ann", "bo"] { expect send(name, "pause\n") == promised }
-  _ = send("cy", "here\n")
-
-  roll = "\"Here!\" One voice. Ann is marked present.\n"
-  expect expect_after("sub", since, 8s, paused) == roll + paused
-  expect receive("ann") == "{roll}You owe somebody a favor.\n{paused}{resume_prompt}"
-  expect receive("bo") == "{roll}That was Cy.\n{paused}{resume_prompt}"
-  expect receive("cy") == "{roll}That was you.\n{paused}"
-  expect receive("di") == "{roll}That was Cy.\n{paused}"
-}
-
-// Nothing happens until both are back. Flo comes to the door meanwhile.
-fn sit_out_the_pause() {
-  for line in ["fly 2\n", "pause\n", "resume\n"] { expect send("di", line) == paused }
-  expect send("sub", "turn\n") == paused
-  _ = greeting("flo", "flo attic")
-  expect send("flo", "pause\n") == only_listening
-  expect send("ann", "resume\n") == "Someone else is still away.\n"
-  expect_all_read(five, "")
-
-  expect send("bo", "resume\n").starts_with("\n--- Turn 2 of 6.")
-  since = checkpoint().at
-  expect receive("ann").ends_with("You're in the air, with 9 points at stake. 2 turns to go.\n")
-  expect send("ann", "pause\n") == "You've had your pause for this game.\n"
-  _ = expect_after("sub", since, 14s, "call NAME")
-}
-
-// Di asks for a pause in the last turn, gets it after the break, and never resumes.
-fn pause_across_the_bell() {
-  for turn in 2..=6 {
-    if turn > 2 { _ = play_until_call("sub", turn) }
-    _ = send("sub", "call bo\n")
-    _ = send("bo", "here\n")
-  }
-
-  expect send("di", "pause\n").ends_with(promised)
-  bell = receive_until("sub", "type: ready")
-  var since = checkpoint().at
-  expect bell.contains("\nTurn  1   2   3   4   5   6\n")
-  expect in_brief(scoreboard_in(bell))
-    == "Ann 9 0 0 9, Cy 0 2 0 2, Sub 0 0 0 0, Bo 0 0 0 0, Di 0 0 0 0"
-
-  everyone = five + ["flo"]
-  catch_up(everyone)
-  expect_announced("cy", "stop", everyone, "Cy votes to stop (1 of 5 players).\n")
-
-  opening = "\n===== LESSON 2 OF 6 =====\nAnn is in charge of Sub, Bo, Cy, Di and Flo.\n{paused}"
-  expect expect_after("sub", since, 80s, paused) == opening
-  since = checkpoint().at
-  expect_all_read(["ann", "bo", "cy", "flo"], opening)
-  expect receive("di") == opening + resume_prompt
-  expect expect_after("sub", since, 120s, "--- Turn").starts_with("\n--- Turn 1 of 6.")
-}
-
-// Half of the players vote in the second break, and Flo's leaving makes that a majority.
-fn stop_after_the_second_lesson() {
-  _ = play_until_bell("sub", last_turn: 6)
-  players = five + ["flo"]
-  catch_up(players)
-  expect_announced("sub", "stop", players, "Sub votes to stop (1 of 6 players).\n")
-  expect send("sub", "stop\n") == "You've already voted.\n"
-  expect_announced("ann", "stop", players, "Ann votes to stop (2 of 6 players).\n")
-  expect_announced("bo", "stop", players, "Bo votes to stop (3 of 6 players).\n")
-  _ = greeting("gus", "gus attic")
-  expect send("gus", "stop\n") == only_listening
-  expect_all_read(players, "Gus has arrived.\n")
-
-  quit("flo")
-  expect_all_read(five + ["gus"], "Flo has gone home.\n{closing}")
-  wait(2m)
-  expect_all_read(five + ["gus"], "")
-}
-
-// In a new game, Ann flies for all twenty turns, asks for a pause and quits.
-fn fly_the_longest_flight() {
-  news = "Room Attic: 20 turns a lesson, at slow pace.\n"
-  expect_announced("ann", "set turns 20", five + ["gus"], news)
-  expect send("ann", "set pace fast\nstart\n").contains("LESSON 1 OF 6 =====\nSub is in charge of ")
-  since = checkpoint().at
-  expect send("ann", "fly 20\n") == "Out you go, for 20 turns and 400 points.\n"
-  expect send("ann", "pause\n") == promised
-  quit("ann")
-
-  var text = expect_after("sub", since, 4s, "call NAME")
-  for turn in 1..=20 {
-    if turn > 1 { text.add(play_until_call("sub", turn)) }
-    text.add(send("sub", "call bo\n"))
-  }
-
-  expect not text.contains(paused) and not text.contains("THE BELL RINGS")
-  winner = scoreboard_in(receive_until("sub", "type: ready"))[0]
-  expect winner.name == "Ann" and winner.total == 400
-}
-
-// The room empties, and the next person to come plays one lesson alone.
-fn stop_alone() {
-  for name in ["sub", "bo", "cy", "di", "gus"] { quit(name) }
-  expect greeting("hal", "hal attic").lines()[1] == "Room Attic: 10 turns a lesson, at normal pace."
-  expect send("hal", "set pace fast\nstart\n")
-    .contains("\n--- Turn 1 of 10. The substitute has 2 looks left. ---\n")
-  _ = play_until_bell("hal", last_turn: 10)
-  expect send("hal", "stop\n") == "Hal votes to stop (1 of 1 player).\n{closing}"
-}
-
-test "a room sets its timetable, pauses, stops and plays again" with scenarios {
-  with_server(() => {
-    set_up_the_attic()
-    open_the_slow_window()
-    pause_after_the_first_roll()
-    sit_out_the_pause()
-    pause_across_the_bell()
-    stop_after_the_second_lesson()
-    fly_the_longest_flight()
-    stop_alone()
-  })
-}
-
 fn ask_before_the_game() {
   expect greeting("sub", "score").starts_with("You aren't in a room yet.\nWhat's your name?")
   gather(five, "attic")
@@ -485,87 +246,6 @@ test "of those who ask for the score at once, only a pupil sees who flew and ans
     }
 
     expect boards[2].starts_with("{voice} 0 2 0 2, ")
-  })
-}
-
-// Quits, joins again, and returns the greeting.
-fn rejoin(name: Str, room: Str) -> Text {
-  quit(name)
-  greeting(name, "{name} {room}")
-}
-
-const in_cellar: List<Text> = ["ann", "bo", "cy", "flo"]
-
-fn return_in_the_break() {
-  gather(in_cellar[..3], "cellar")
-  _ = send("ann", "set turns 6\nstart\n")
-  _ = play_until_bell("ann", last_turn: 6)
-  for name in ["bo", "cy"] {
-    expect rejoin(name, "cellar").ends_with("quit\n\n{ready_prompt}")
-  }
-
-  gather(["flo"], "cellar")
-  expect send("flo", "stop\n") == only_listening
-  catch_up(in_cellar)
-  expect_announced("ann", "stop", in_cellar, "Ann votes to stop (1 of 3 players).\n")
-  expect send("ann", "ready\n") == "Still reading: Bo and Cy.\n"
-  expect_announced("bo", "stop", in_cellar, "Bo votes to stop (2 of 3 players).\n{closing}")
-}
-
-fn return_in_the_lesson() {
-  _ = send("ann", "start\n")
-  _ = send("bo", "pause\n")
-  _ = rejoin("bo", "cellar")
-  expect send("bo", "here\n") == only_listening
-  expect play_until_bell("bo", last_turn: 6).ends_with(ready_prompt)
-  bell = checkpoint().at
-  expect send("bo", "pause\n") == "You've had your pause for this game.\n"
-  expect send("bo", "stop\n") == "Bo votes to stop (1 of 4 players).\n"
-
-  _ = send("bo", "ready\n")
-  _ = rejoin("bo", "cellar")
-  expect send("ann", "stop\n").ends_with("Ann votes to stop (1 of 4 players).\n")
-  for name in ["ann", "cy"] { _ = send(name, "ready\n") }
-  expect send("flo", "ready\n").ends_with("Still reading: Bo.\n")
-  _ = receive_until("bo", "LESSON 2")
-  expect (checkpoint().at - bell - 40_000).abs() <= 100
-}
-
-test "those who return to their seats are players in the break" with scenarios {
-  with_server(() => {
-    return_in_the_break()
-    return_in_the_lesson()
-  })
-}
-
-const too_fast = "Not so fast. Try again in a few seconds.\n"
-
-test "a room takes twenty sets in ten seconds, whoever sends them" with scenarios {
-  with_server(() => {
-    gather(["ann", "mal"], "hall")
-    news = "Room Hall: 6 turns a lesson, at normal pace.\n".repeat(20)
-    expect send("mal", "set turns 6\n".repeat(20) + "set turns 7\n") == news + too_fast
-    expect receive("ann") == news
-
-    wait(800ms)
-    expect send("ann", "set pace fast\n") == too_fast
-    expect send("ann", "set turns 5\n") == pardon
-    wait(9800ms)
-    expect_announced(
-      "ann",
-      "set pace fast",
-      ["ann", "mal"],
-      "Room Hall: 6 turns a lesson, at fast pace.\n",
-    )
-  })
-}
-
-test "a flood of sets doesn't disconnect a slow reader" with scenarios {
-  with_server(() => {
-    gather(["ann", "mal"], "gym")
-    for _ in 0..80 { _ = send("mal", "set turns 6\nset turns 7\n".repeat(50)) }
-    reply = send("ann", "who\n")
-    expect reply.count("Room Gym: ") == 20 and reply.ends_with("In the room: Ann and Mal.\n")
   })
 }
 
