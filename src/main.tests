@@ -1,6 +1,8 @@
 // A scene runs the real main on a simulated network and clock. This file has the helpers that all
 // scenes share, and those about starting and stopping the server. The rest are in src/scenes.
-import server/scenarios { checkpoint, close, send_sigterm, write_bytes, write_bytes_until }
+import server/scenarios {
+  checkpoint, close, run_command, send_sigterm, write_bytes, write_bytes_until,
+}
 import ./helpers { scoreboard_in }
 import ./scoreboard { Row }
 
@@ -117,6 +119,15 @@ pub fn in_brief(rows: [Row]) -> Text {
 }
 
 pub fn score_of(connection: Str) -> Text { in_brief(scoreboard_in(send(connection, "score\n"))) }
+
+test "a beat that's out of range is refused" with scenarios {
+  beat = each("0s", "61s")
+  scenarios.run(main, autostart: false, () => {
+    outcome = run_command("--listen 127.0.0.1:8090 --beat {beat}")
+    expect outcome.exit_code == 2 and outcome.stdout == ""
+    expect outcome.stderr.contains("has to be from 1ms to 1m")
+  })
+}
 
 test "a shutdown says goodbye, and doesn't wait for an idle player" with scenarios {
   with_server(() => {

@@ -1,7 +1,8 @@
 // Long lines, slow typists and slow readers.
 import server/scenarios { close, wait, write_bytes, write_bytes_until }
 import ../main {
-  gather, last_words, pardon, receive, receive_until, send, start_class, start_prompt, with_server,
+  gather, greeting, last_words, pardon, receive, receive_until, send, start_class, start_prompt,
+  with_server,
 }
 
 test "a slip of the fingers or a long silence doesn't cost a player their place" with scenarios {
@@ -21,6 +22,26 @@ test "a connection that gives no name is closed after a minute" with scenarios {
     wait(58s)
     expect receive("ann") == ""
     expect last_words("ann", "", 3s) == "You took too long. Goodbye.\n"
+  })
+}
+
+test "a line over 256 bytes ends a connection that has no name yet" with scenarios {
+  with_server(() => {
+    expect greeting("stranger", "x".repeat(256))
+      == "A name is one word of up to 20 letters or digits. Try again.\n"
+    expect last_words("stranger", "x".repeat(257) + "\n", 1s) == "That line is too long. Goodbye.\n"
+  })
+}
+
+test "direction marks count toward a line's length, and are otherwise ignored" with scenarios {
+  mark = "\u{200e}"
+  company = "In the room: Score and Strasse.\n"
+  with_server(() => {
+    gather(["score", "Straße"], "attic")
+    expect send("score", "who{mark.repeat(84)}\n") == company
+    expect send("score", "who{mark.repeat(85)}\n") == "That line is too long.\n"
+    expect send("score", "{mark}\n") == ""
+    expect send("score", "who\n") == company
   })
 }
 

@@ -1,7 +1,7 @@
 // Giving a name, and entering and leaving a room.
 import tasks
 import server/scenarios { close, wait }
-import ../main { last_words, quit, receive, send, with_server }
+import ../main { greeting, last_words, quit, receive, send, with_server }
 
 test "players meet in a room, and other rooms don't hear them" with scenarios {
   with_server(() => {
@@ -32,6 +32,17 @@ test "of players who ask for the same name at once, one gets it" with scenarios 
     replies = simulate(only: [], () => tasks.map_index(3, i => send("client-{i}", "ann\n")))
     expect replies.count(reply => reply.contains("Hello, Ann.")) == 1
     expect replies.count(reply => reply.contains("That name is taken.")) == 2
+  })
+}
+
+test "a name has one spelling, and may be a command's word if a room follows it" with scenarios {
+  with_server(() => {
+    expect greeting("score", "score attic").starts_with(
+      "Hello, Score. In the room: Score.\nRoom Attic: 10 turns a lesson, at normal pace.\n"
+    )
+    expect greeting("second", "Straße attic")
+      .starts_with("Hello, Strasse. In the room: Score and Strasse.\n")
+    expect greeting("third", "STRASSE attic") == "That name is taken. Try another.\n"
   })
 }
 

@@ -1,7 +1,9 @@
 // Starting a game, and playing a turn.
 import tasks
 import server/scenarios { checkpoint, close, wait }
-import ../main { gather, receive, receive_until, send, start_class, with_server }
+import ../main {
+  five, gather, receive, receive_until, score_of, send, start_class, take_the_roll, with_server,
+}
 
 test "of players who start at once, one does" with scenarios {
   with_server(() => {
@@ -79,5 +81,46 @@ test "the computer takes over from a substitute who leaves" with scenarios {
     start_class()
     close("sub")
     expect receive_until("ann", "Turn 3").contains("Sub has gone home.")
+  })
+}
+
+// Ann, Bo and Cy leave for two turns, and Di answers for Ann.
+fn cover_as_the_entire_class() {
+  for name in ["ann", "bo", "cy"] { _ = send(name, "fly 2\n") }
+  _ = receive_until("sub", "call NAME")
+  expect send("sub", "call #06\n") == "#6 isn't in the register.\n"
+  _ = send("sub", "call ann\n")
+  expect receive("ann").ends_with("\nThat's you, and you're somewhere over the bike sheds.\n")
+  expect send("ann", "here\n") == "You're in the air, and nothing can bring you back early.\n"
+  expect receive("di").ends_with("\n> You are the ENTIRE CLASS. Quick, type: here\n")
+  _ = send("di", "here\n")
+  expect send("di", "here\n") == "You've already answered.\n"
+  expect receive_until("sub", "--- Turn 2 ")
+    .starts_with("\"Here!\" One voice. Ann is marked present.\n")
+}
+
+// All three land, and Ann leaves again just as the substitute turns around.
+fn catch_the_second_flight() {
+  expect receive_until("ann", "--- Turn 3 ").contains("\nYou drop into your seat with 4 points.\n")
+  _ = send("ann", "fly 2\n")
+  expect receive_until("sub", "call NAME").contains("\nWhoosh, whoosh, whoosh, whoosh. (4)\n")
+  expect send("sub", "turn\n").starts_with("The substitute TURNS AROUND! Caught outside: Ann.\n")
+  _ = send("sub", "call bo\n")
+  for name in ["cy", "di"] {
+    expect receive(name).ends_with("\nBo is seated, and can answer.\n")
+  }
+
+  expect receive_until("ann", "--- Turn 4 ")
+    .ends_with("\nYou're in the air, in disgrace. 1 turn to go.\n")
+}
+
+test "pupils are told how they stand as they fly, cover, land and are caught" with scenarios {
+  with_server(() => {
+    gather(five, "loft")
+    _ = send("sub", "start\n")
+    cover_as_the_entire_class()
+    take_the_roll("sub", "di", ["di"])
+    catch_the_second_flight()
+    expect score_of("di") == "Di 0 5 0 5, Ann 4 0 0 4, Bo 4 0 0 4, Cy 4 0 0 4, Sub 0 0 2 2"
   })
 }

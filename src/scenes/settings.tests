@@ -89,6 +89,18 @@ test "a room takes twenty sets in ten seconds, whoever sends them" with scenario
   })
 }
 
+test "a room that empties forgets its sets" with scenarios {
+  with_server(() => {
+    since = checkpoint().at
+    gather(["mal"], "hall")
+    expect send("mal", "set turns 6\n".repeat(20)).count("6 turns a lesson") == 20
+    quit("mal")
+    gather(["mal"], "hall")
+    expect send("mal", "set pace fast\n") == "Room Hall: 10 turns a lesson, at fast pace.\n"
+    expect checkpoint().at - since < 5000
+  })
+}
+
 test "a flood of sets doesn't disconnect a slow reader" with scenarios {
   with_server(() => {
     gather(["ann", "mal"], "gym")
