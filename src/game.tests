@@ -1,4 +1,4 @@
-import ./helpers { scoreboard_in }
+import ./helpers { says, scoreboard_in }
 import ./lesson { Length, Phase, Sound, Turn }
 import ./post { Letter }
 import ./scoreboard { Row }
@@ -132,6 +132,20 @@ test "the break lasts its time at each pace" (pace: Pace) {
   expect post.alarm == at_pace(pace, 40, 20)
 }
 
+// What the substitute and a listener are sent before the bell, and the alarm that comes with it.
+data Overheard { substitute: Text, listener: Text, alarm: Size? }
+
+// Has both of them ask for the score, and empties the post.
+fn Game.overhear(self, edit post: Post) -> Overheard {
+  var sent = replace(edit post, Post {})
+  for name in ["Sub", "Late"] { sent.tell(name, @score_for(name)) }
+  Overheard {
+    substitute: sent.text_for("Sub").cut_text("THE BELL RINGS").0,
+    listener: sent.text_for("Late").cut_text("THE BELL RINGS").0,
+    alarm: sent.alarm,
+  }
+}
+
 type Pupil = Int where 1 <= it <= 4
 
 // What happens in one turn. Those who are seated answer in the order of their seats, starting from
@@ -145,11 +159,10 @@ data Plan {
   other_first_voice: Pupil,
 }
 
-// Plays a lesson, and returns what the substitute and a listener are sent up to the bell, with the
-// alarm that follows each step. Both ask for the score in every turn.
-fn overheard(plans: [Plan], use_other_voices: Bool) -> List<(Text, Text, Size?)> {
+// Plays a lesson, and returns what's overheard in each turn and at the bell.
+fn overheard_answers(plans: [Plan], use_other_voices: Bool) -> List<Overheard> {
   audience = five + ["Late"]
-  var log = List<(Text, Text, Size?)>(), post = Post {}
+  var log = List<Overheard>(), post = Post {}
   var game = Game.start(edit post, five, random.new(1))
   for plan in plans {
     for at, flight in plan.flights {
@@ -165,33 +178,30 @@ fn overheard(plans: [Plan], use_other_voices: Bool) -> List<(Text, Text, Size?)>
       game.play(edit post, audience, five[1 + (first + offset) % 4], :here)
     }
 
-    for name in ["Sub", "Late"] { post.tell(name, game.score_for(name)) }
-    log.push((post.text_for("Sub"), post.text_for("Late"), post.alarm))
-    post = Post {}
+    log.push(game.overhear(edit post))
     game.ring(edit post, audience)
   }
 
   expect game.lesson.phase is :over
-  until_bell = post.text_for("Sub").cut_text("THE BELL RINGS").0
-  log.push((until_bell, post.text_for("Late").cut_text("THE BELL RINGS").0, post.alarm))
+  log.push(game.overhear(edit post))
   log
 }
 
 test "the substitute is sent the same words at the same times, whoever answers" (
   plans: [Plan; 10],
 ) {
-  expect overheard(plans, false) == overheard(plans, true)
+  expect overheard_answers(plans, false) == overheard_answers(plans, true)
 }
 
 // One turn of a lesson in which nobody is found out, since Di stays behind and answers to every
 // name. If `called` is none, the substitute dithers.
 data QuietTurn { flights: [Length?; 3], called: Pupil? }
 
-// Returns what the substitute and a listener are sent at each step before the bell, and the alarm.
-// Both ask for the score after every step. `flyers` says who takes each of a turn's three flights.
-fn overheard_flights(turns: [QuietTurn], flyers: [Text]) -> List<(Text, Text, Size?)> {
+// Plays a lesson, and returns what's overheard at each step. `flyers` says who takes each of a
+// turn's three flights.
+fn overheard_flights(turns: [QuietTurn], flyers: [Text]) -> List<Overheard> {
   audience = five + ["Late"]
-  var log = List<(Text, Text, Size?)>(), post = Post {}
+  var log = List<Overheard>(), post = Post {}
   var game = Game.start(edit post, five, random.new(1))
   for turn in turns {
     var steps = List<Step>()
@@ -206,16 +216,13 @@ fn overheard_flights(turns: [QuietTurn], flyers: [Text]) -> List<(Text, Text, Si
     }
 
     for step in steps + [:ring, call, :move("Di", :here), :ring] {
-      post = Post {}
       if step is :move(name, move) {
         game.play(edit post, audience, name, move)
       } else {
         game.ring(edit post, audience)
       }
 
-      for name in ["Sub", "Late"] { post.tell(name, game.score_for(name)) }
-      until_bell = post.text_for("Sub").cut_text("THE BELL RINGS").0
-      log.push((until_bell, post.text_for("Late").cut_text("THE BELL RINGS").0, post.alarm))
+      log.push(game.overhear(edit post))
     }
   }
 
@@ -684,8 +691,6 @@ test "a computer substitute goes by what it hears, and not by who is out" (seed:
   expect heard_by_computer(seed, true) == heard_by_computer(seed, false)
 }
 
-fn Post.says(self, words: Str) -> Bool { @letters.any(letter => letter.text.contains(words)) }
-
 // Everyone's letters, in order, without those about a pause.
 fn without_pauses(letters: [Letter]) -> List<Letter> {
   letters.filter(letter => not letter.text.contains("pause") and not letter.text.contains("resume"))
@@ -772,9 +777,9 @@ test "a pause comes before a turn, waits for those who asked, and no seat gets t
       continue
     }
 
-    is_roll_over = ["is marked present", "EXPOSED", "seated after all"].any(end => post.says(end))
-    is_due = post.says("===== LESSON") or (is_roll_over and not post.says("THE BELL RINGS"))
-    expect post.says("--- Turn") == ((is_due or model.is_on) and model.waiting.is_empty())
+    is_roll_over = ["is marked present", "EXPOSED", "seated after all"].any(end => says(post, end))
+    is_due = says(post, "===== LESSON") or (is_roll_over and not says(post, "THE BELL RINGS"))
+    expect says(post, "--- Turn") == ((is_due or model.is_on) and model.waiting.is_empty())
     expect (post.alarm == 120) == (is_due and not model.waiting.is_empty())
     model.is_on = (is_due or model.is_on) and not model.waiting.is_empty()
     if not (is_due and model.is_on) { continue }
@@ -794,7 +799,7 @@ test "leaving withdraws a request, and returning doesn't earn another pause" {
   while game.register.in_charge == 0 { game.ring(edit post, five) }
   game.play(edit post, five, "Ann", :pause)
   expect post.text_for("Ann").ends_with("You've had your pause for this game.\n")
-  expect not post.says("The class is paused.")
+  expect not says(post, "The class is paused.")
 }
 
 test "a pause that's asked for in the game's last turn never comes" {
@@ -803,7 +808,7 @@ test "a pause that's asked for in the game's last turn never comes" {
   while game.register.in_charge < 4 or game.lesson.turn < 10 { game.ring(edit post, five) }
   game.play(edit post, five, "Ann", :pause)
   while not game.is_over() { game.ring(edit post, five) }
-  expect post.says("You'll get your pause") and not post.says("The class is paused.")
+  expect says(post, "You'll get your pause") and not says(post, "The class is paused.")
 }
 
 test "a game stops just when more than half of those still playing have voted in one break" (
@@ -826,9 +831,9 @@ test "a game stops just when more than half of those still playing have voted in
     post = rabble.post
     match step {
       :ring => {
-        is_break = post.says("After the break")
+        is_break = says(post, "After the break")
         voters = Set()
-        if post.says("===== LESSON") { seated.extend(rabble.audience) }
+        if says(post, "===== LESSON") { seated.extend(rabble.audience) }
         if is_break { playing = rabble.audience.filter(name => seated.has(name)) }
       }
       :arrive(name) if is_break and seated.has(name) => playing.push(name)
@@ -846,12 +851,12 @@ test "a game stops just when more than half of those still playing have voted in
         expect rabble.audience.all(reader => post.text_for(reader).starts_with(news))
         expect post.alarm is none
       }
-      :move(_, _) | :arrive(_) => expect not post.says("votes to stop")
+      :move(_, _) | :arrive(_) => expect not says(post, "votes to stop")
     }
 
     is_carried = voters.size > playing.size / 2
     expect post.cancels_alarm == is_carried
-    expect rabble.game.is_over() == (is_carried or post.says("SCHOOL'S OUT"))
+    expect rabble.game.is_over() == (is_carried or says(post, "SCHOOL'S OUT"))
     for reader in rabble.audience {
       expect post.text_for(reader).ends_with("School closes early, with no winner.\n") == is_carried
     }

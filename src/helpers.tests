@@ -1,4 +1,5 @@
 import ./lesson { Lesson, Seat }
+import ./post { Post }
 import ./scoreboard { Row }
 
 // Plays the rest of a turn.
@@ -7,6 +8,11 @@ pub fn play_roll(edit lesson: Lesson, called: Seat, voices: [Seat]) {
   lesson.call(called)
   for voice in voices { lesson.answer(voice) }
   lesson.close_roll()
+}
+
+// True if anyone is sent these words.
+pub fn says(post: Post, words: Str) -> Bool {
+  post.letters.any(letter => letter.text.contains(words))
 }
 
 // Reads the scoreboard in `text`, from its top row down.

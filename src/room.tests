@@ -1,4 +1,5 @@
 import tasks
+import ./helpers { says }
 import ./timetable { Pace }
 
 type Person = Int where 0 <= it <= 5
@@ -168,14 +169,12 @@ fn Room.take_step(edit self, step: Step) -> Post {
   post
 }
 
-fn Post.says(self, words: Str) -> Bool { @letters.any(letter => letter.text.contains(words)) }
-
 // Who is where, worked out from the steps and from what the players read.
 type Model { inside: List<Text>, outside: List<Text> = [], is_lesson: Bool = false }
 
 // Returns the lines about comings, goings and company that the step should send, and to whom.
 fn Model.follow(edit self, step: Step, post: Post) -> List<(Text, Text)> {
-  if post.says("===== LESSON") { @is_lesson = true }
+  if says(post, "===== LESSON") { @is_lesson = true }
   match step {
     :arrive(name) => {
       told = if @is_lesson { [] } else { copy @inside }
@@ -196,7 +195,7 @@ fn Model.follow(edit self, step: Step, post: Post) -> List<(Text, Text)> {
     :obey(name, :who) => [(name, @company(name))]
     :obey(_, _) => []
     :ring | :abandon => {
-      if step is :ring and not post.says("THE BELL RINGS") { return [] }
+      if step is :ring and not says(post, "THE BELL RINGS") { return [] }
       newcomers = replace(edit @outside, [])
       @inside += newcomers
       @is_lesson = false
@@ -242,13 +241,13 @@ test "until the bell, a lesson's words and times are the same whoever comes to t
 ) {
   var room = room_with("Sub"), dice = random.new(seed)
   for _ in 0..8 {
-    while not room.take_step(room.choose_step(edit dice)).says("===== LESSON") {}
+    while not says(room.take_step(room.choose_step(edit dice)), "===== LESSON") {}
 
     var undisturbed = copy room
     loop {
       step = room.choose_step(edit dice)
       post = room.take_step(step)
-      if step is :abandon or post.says("THE BELL RINGS") { break }
+      if step is :abandon or says(post, "THE BELL RINGS") { break }
 
       is_at_door = step.actor() is some(name) and not undisturbed.members.has(name)
       expected = if is_at_door { Post {} } else { undisturbed.take_step(step) }
@@ -280,9 +279,9 @@ test "each lesson has the turns and pace that were last set before its game" (se
       }
     }
 
-    if post.says("--- Turn") { expect post.says(" of {turns}. ") and post.alarm == window }
-    if post.says("THE BELL RINGS") {
-      expect post.says("{turns}. Called") and not post.says("{turns + 1}. Called")
+    if says(post, "--- Turn") { expect says(post, " of {turns}. ") and post.alarm == window }
+    if says(post, "THE BELL RINGS") {
+      expect says(post, "{turns}. Called") and not says(post, "{turns + 1}. Called")
     }
   }
 }
@@ -296,7 +295,7 @@ test "a game's words and times are the same whoever asks for the score" (seed: u
   while room.game is not none {
     asker = copy room.members[dice.below(room.members.size)]
     reply = room.read_line(asker, "score")
-    expect reply.letters.map(letter => letter.to) == [asker] and reply.says("total so far")
+    expect reply.letters.map(letter => letter.to) == [asker] and says(reply, "total so far")
     expect reply.alarm is none and not reply.cancels_alarm
 
     step = room.choose_step(edit dice)
@@ -339,26 +338,26 @@ fn BreakModel.check(edit self, step: Step, post: Post, members: [Text]) {
   match step {
     :arrive(name) => {
       expect prompted_to_read(post) == seated.filter(other => other == name)
-      expect post.says("A game is under way") == not seated.has(name)
+      expect says(post, "A game is under way") == not seated.has(name)
     }
     :leave(name) => {
       _ = @voters.swap_remove(name)
       _ = @ready.swap_remove(name)
     }
-    :obey(name, :move(_)) if not seated.has(name) => expect post.says("You're only listening")
+    :obey(name, :move(_)) if not seated.has(name) => expect says(post, "You're only listening")
     :obey(name, :move(:stop)) => if @voters.add(name) {
-      expect post.says("{name} votes to stop ({@voters.size} of {seated.size} player")
+      expect says(post, "{name} votes to stop ({@voters.size} of {seated.size} player")
     }
     :obey(name, :move(:ready)) => {
       _ = @ready.add(name)
       readers = seated.filter(other => not @ready.has(other))
-      expect readers.is_empty() or post.says("Still reading: {names.listed(readers)}.")
+      expect readers.is_empty() or says(post, "Still reading: {names.listed(readers)}.")
     }
-    else => expect not post.says("You're only listening")
+    else => expect not says(post, "You're only listening")
   }
 
   is_carried = 2 * @voters.size > seated.size
-  expect post.says("School closes early") == is_carried
+  expect says(post, "School closes early") == is_carried
   @is_on = not is_carried
 
   // An alarm replaces the one before it, so a second would put off the end of the break.
@@ -377,9 +376,9 @@ test "a break counts everyone in the room who has a seat, however they come and 
       continue
     }
 
-    if post.says("===== LESSON 1 ") { model.register = Set() }
-    if post.says("===== LESSON") { model.register.extend(room.members) }
-    model = BreakModel { register: model.register, is_on: post.says("After the break") }
+    if says(post, "===== LESSON 1 ") { model.register = Set() }
+    if says(post, "===== LESSON") { model.register.extend(room.members) }
+    model = BreakModel { register: model.register, is_on: says(post, "After the break") }
     expect prompted_to_read(post) == if model.is_on { model.seated(room.members) } else { [] }
   }
 }

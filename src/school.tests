@@ -18,6 +18,10 @@ fn join(address: Address) {
   shared_state.change(Shared, (school, tx) => school.join(edit tx, address))
 }
 
+fn leave(address: Address) {
+  shared_state.change(Shared, (school, tx) => school.leave(edit tx, address))
+}
+
 fn obey(address: Address, command: Command) {
   shared_state.change(Shared, (school, tx) => school.obey(edit tx, address, command))
 }
@@ -50,7 +54,7 @@ test "a game that fails is abandoned, and the other rooms play on" {
     elsewhere = mail(cy)
     expect elsewhere.count("THE BELL RINGS") == 5 and not elsewhere.contains("Sorry")
 
-    shared_state.change(Shared, (school, tx) => school.leave(edit tx, bo))
+    leave(bo)
     start(ann)
     _ = tasks.sleep(1h)
     expect mail(ann).count("THE BELL RINGS") == 5
@@ -81,27 +85,23 @@ fn ring_next(meanwhile: fn()) {
   shared_state.change(Shared, (school, tx) => school.ring(edit tx, alarm))
 }
 
-fn say_ready(address: Address) {
-  shared_state.change(Shared, (school, tx) => school.obey(edit tx, address, :move(:ready)))
+fn ring_until_ann_reads(words: Str) {
+  while not mail(ann).contains(words) {
+    ring_next(() => {})
+  }
 }
 
 test "the break ends on time, though someone types ready again or leaves just as it does" {
   for address in [ann, bo] { join(address) }
   start(ann)
-  while not mail(ann).contains("type: ready") {
-    ring_next(() => {})
-  }
+  ring_until_ann_reads("type: ready")
 
-  for address in [ann, bo] { say_ready(address) }
+  for address in [ann, bo] { obey(address, :move(:ready)) }
 
   leaves = each(false, true)
   ring_next(() => {
     _ = tasks.sleep(1ms)
-    if leaves {
-      shared_state.change(Shared, (school, tx) => school.leave(edit tx, bo))
-    } else {
-      say_ready(bo)
-    }
+    if leaves { leave(bo) } else { obey(bo, :move(:ready)) }
   })
 
   expect mail(ann).contains("LESSON 2")
@@ -110,12 +110,10 @@ test "the break ends on time, though someone types ready again or leaves just as
 test "a room that empties during a pause leaves no alarm for the next people in it" {
   join(ann)
   start(ann)
-  shared_state.change(Shared, (school, tx) => school.obey(edit tx, ann, :move(:pause)))
-  while not mail(ann).contains("The class is paused.") {
-    ring_next(() => {})
-  }
+  obey(ann, :move(:pause))
+  ring_until_ann_reads("The class is paused.")
 
-  shared_state.change(Shared, (school, tx) => school.leave(edit tx, ann))
+  leave(ann)
   join(bo)
   _ = mail(bo)
   tasks.cancel_when(() => { _ = tasks.sleep(1h) }, keep_time)
@@ -128,9 +126,7 @@ test "however long someone floods a room with commands, the others are soon sent
   for address in [ann, bo] { join(address) }
   if each<Text?>(none, "--- Turn 1", "call NAME", "type: ready") is some(moment) {
     start(ann)
-    while not mail(ann).contains(moment) {
-      ring_next(() => {})
-    }
+    ring_until_ann_reads(moment)
   }
 
   for round in 0..50 {
@@ -184,9 +180,7 @@ test "a set during a game is refused for that, and doesn't count" with Shared = 
   obey(ann, :set(:turns(7)))
   expect mail(ann) == "The game has already started.\n"
 
-  while not mail(ann).contains("To play again") {
-    ring_next(() => {})
-  }
+  ring_until_ann_reads("To play again")
 
   obey(ann, :set(:turns(7)))
   expect mail(ann).starts_with(if earlier == 19 { "Room Attic: 7 turns" } else { "Not so fast." })
