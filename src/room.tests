@@ -2,42 +2,110 @@ import tasks
 import ./helpers { says }
 import ./timetable { Pace }
 
-type Person = Int where 0 <= it <= 5
-type Wait = Int where 1 <= it <= 40
+const visitors: List<Text> = ["Sub", "Ann", "Bo", "Cy", "Di", "Hint", "Tip"]
 
-type Event =
-  | join(Person)
-  | leave(Person)
-  | command(Person, Command)
-  | call(caller: Person, called: Person)
-  | wait(alarms: Wait)
+fn any_visitor(edit dice: random.Rng) -> Text { visitors[dice.below(visitors.size)] }
+
+type Step = arrive(Text) | leave(Text) | obey(Text, Command) | ring | abandon
+
+fn Step.actor(self) -> Text? {
+  match self {
+    :arrive(name) | :leave(name) | :obey(name, _) => name
+    :ring | :abandon => none
+  }
+}
+
+fn Room.choose_step(self, edit dice: random.Rng) -> Step {
+  if @game is not none and dice.chance(0.4) {
+    return if dice.chance(0.003) { :abandon } else { :ring }
+  }
+
+  name = any_visitor(edit dice)
+  if not @members.has(name) {
+    return if dice.chance(0.3) { :arrive(name) } else { :obey(@members[0], :who) }
+  }
+
+  if @members.size > 1 and dice.chance(0.15) { return :leave(name) }
+  command: Command = match dice.below(15) {
+    0 => :start
+    1 => :who
+    2 => :help
+    3 => :move(:fly(dice.between(1, 3)))
+    4 => :move(:here)
+    5 => :move(:call(:named(any_visitor(edit dice))))
+    6 => :move(:call(:numbered(dice.below(10))))
+    7 => :move(:turn)
+    8 => :set(:turns(dice.between(6, 20)))
+    9 => :set(:pace(Pace.all[dice.below(3)]))
+    10 => :move(:pause)
+    11 => :move(:resume)
+    12 => :move(:stop)
+    13 => :score
+    else => :move(:ready)
+  }
+
+  // This keeps within the limit on `set`. src/school.tests has faster ones.
+  if command is :set(_) { _ = tasks.sleep(1s) }
+  :obey(name, command)
+}
+
+fn Room.take_step(edit self, step: Step) -> Post {
+  var post = Post {}
+  match step {
+    :arrive(name) => @join(edit post, name)
+    :leave(name) => @leave(edit post, name)
+    :obey(name, command) => @obey(edit post, name, command, Clock.monotonic())
+    :ring => @ring(edit post)
+    :abandon => @abandon_game(edit post)
+  }
+
+  post
+}
+
+fn room_with(name: Str) -> Room {
+  var room = Room.new("Attic")
+  _ = room.take_step(:arrive(name))
+  room
+}
+
+fn Room.read_line(edit self, name: Str, line: Str) -> Post {
+  @take_step(:obey(name, command.parse(line) else panic("{line} isn't a command")))
+}
+
+// Unlike `choose_step`, this may ask for a name that's taken, empty the room, send any command at
+// any rate, or let the class go on for a long time with nobody typing.
+fn choose_wild_steps(edit dice: random.Rng, command: Command) -> List<Step> {
+  name = any_visitor(edit dice)
+  match dice.below(5) {
+    0 => [:arrive(name)]
+    1 => [:leave(name)]
+    2 => [:obey(name, command)]
+    3 => [:obey(name, :move(:call(:named(any_visitor(edit dice)))))]
+    else => List.filled(dice.between(1, 40), Step.ring)
+  }
+}
 
 // The school relies on both: it has an outbox only for a member, and rings only when it's asked to.
 test "whatever people do, letters go only to members, and a game always has an alarm" (
-  events: List<Event>,
+  seed: u64,
+  commands: List<Command>,
 ) {
-  var room = Room.new("Attic"), post = Post {}
-  room.join(edit post, "P0")
-  room.obey(edit post, "P0", :start, Clock.monotonic())
-  for event in events {
-    post.letters.clear()
-    match event {
-      :join(person) => room.join(edit post, "P{person}") catch :name_taken {}
-      :leave(person) => if room.members.has("P{person}") { room.leave(edit post, "P{person}") }
-      :command(person, command) => if room.members.has("P{person}") {
-        room.obey(edit post, "P{person}", command, Clock.monotonic())
+  var room = room_with("Sub"), dice = random.new(seed)
+  var has_alarm = room.take_step(:obey("Sub", :start)).alarm is not none
+  for command in commands {
+    for step in choose_wild_steps(edit dice, command) {
+      match step {
+        :arrive(_) | :abandon => {}
+        :leave(name) | :obey(name, _) => if not room.members.has(name) { continue }
+        :ring => if not replace(edit has_alarm, false) { continue }
       }
-      :call(caller, called) => if room.members.has("P{caller}") {
-        room.obey(edit post, "P{caller}", :move(:call(:named("P{called}"))), Clock.monotonic())
-      }
-      :wait(alarms) => for _ in 0..alarms {
-        if post.alarm.take() is not none { room.ring(edit post) }
-      }
-    }
 
-    expect post.letters.all(letter => room.members.has(letter.to))
-    expect (room.game is none) == (post.alarm is none)
-    if room.members.is_empty() { return }
+      post = room.take_step(step) catch :name_taken { Post {} }
+      has_alarm = post.alarm is not none or (has_alarm and not post.cancels_alarm)
+      expect post.letters.all(letter => room.members.has(letter.to))
+      expect (room.game is not none) == has_alarm
+      if room.members.is_empty() { return }
+    }
   }
 }
 
@@ -52,17 +120,6 @@ test "the computer plays differently in each game" {
   })
 
   expect games[0] != games[1]
-}
-
-fn Room.read_line(edit self, name: Str, line: Str) -> Post {
-  var post = Post {}
-  @obey(
-    edit post,
-    name,
-    command.parse(line) else panic("{line} isn't a command"),
-    Clock.monotonic(),
-  )
-  post
 }
 
 // Reads "(#2 Ann, #3 Bo)" in the substitute's prompt, as what to type and whom that should call.
@@ -114,66 +171,11 @@ test "the prompt has a way to call each pupil in ASCII, which is the same for th
   expect taught == Set.of(people)
 }
 
-const visitors: List<Text> = ["Sub", "Ann", "Bo", "Cy", "Di", "Hint", "Tip"]
-
-type Step = arrive(Text) | leave(Text) | obey(Text, Command) | ring | abandon
-
-fn Step.actor(self) -> Text? {
-  match self {
-    :arrive(name) | :leave(name) | :obey(name, _) => name
-    :ring | :abandon => none
-  }
-}
-
-fn Room.choose_step(self, edit dice: random.Rng) -> Step {
-  if @game is not none and dice.chance(0.4) {
-    return if dice.chance(0.003) { :abandon } else { :ring }
-  }
-
-  name = visitors[dice.below(visitors.size)]
-  if not @members.has(name) {
-    return if dice.chance(0.3) { :arrive(name) } else { :obey(@members[0], :who) }
-  }
-
-  if @members.size > 1 and dice.chance(0.15) { return :leave(name) }
-  :obey(name, match dice.below(15) {
-    0 => :start
-    1 => :who
-    2 => :help
-    3 => :move(:fly(dice.between(1, 3)))
-    4 => :move(:here)
-    5 => :move(:call(:named(visitors[dice.below(visitors.size)])))
-    6 => :move(:call(:numbered(dice.below(10))))
-    7 => :move(:turn)
-    8 => :set(:turns(dice.between(6, 20)))
-    9 => :set(:pace(Pace.all[dice.below(3)]))
-    10 => :move(:pause)
-    11 => :move(:resume)
-    12 => :move(:stop)
-    13 => :score
-    else => :move(:ready)
-  })
-}
-
-fn Room.take_step(edit self, step: Step) -> Post {
-  if step is :obey(_, :set(_)) { _ = tasks.sleep(1s) }  // src/school.tests has faster ones.
-  var post = Post {}
-  match step {
-    :arrive(name) => @join(edit post, name)
-    :leave(name) => @leave(edit post, name)
-    :obey(name, command) => @obey(edit post, name, command, Clock.monotonic())
-    :ring => @ring(edit post)
-    :abandon => @abandon_game(edit post)
-  }
-
-  post
-}
-
-// Who is where, worked out from the steps and from what the players read.
-type Model { inside: List<Text>, outside: List<Text> = [], is_lesson: Bool = false }
+// Who is inside and who is at the door, worked out from the steps and from what the players read.
+type CompanyModel { inside: List<Text>, outside: List<Text> = [], is_lesson: Bool = false }
 
 // Returns the lines about comings, goings and company that the step should send, and to whom.
-fn Model.follow(edit self, step: Step, post: Post) -> List<(Text, Text)> {
+fn CompanyModel.follow(edit self, step: Step, post: Post) -> List<(Text, Text)> {
   if says(post, "===== LESSON") { @is_lesson = true }
   match step {
     :arrive(name) => {
@@ -206,7 +208,7 @@ fn Model.follow(edit self, step: Step, post: Post) -> List<(Text, Text)> {
   }
 }
 
-fn Model.company(self, reader: Str) -> Text {
+fn CompanyModel.company(self, reader: Str) -> Text {
   "In the room: {names.listed(@inside + @outside.filter(name => name == reader))}."
 }
 
@@ -216,16 +218,10 @@ fn lines_about_company(post: Post) -> List<(Text, Text)> {
   })
 }
 
-fn room_with(name: Str) -> Room {
-  var room = Room.new("Attic")
-  _ = room.take_step(:arrive(name))
-  room
-}
-
 test "everyone is told of each coming and going at the right time, and of nobody at the door" (
   seed: u64,
 ) {
-  var room = room_with("Sub"), model = Model { inside: ["Sub"] }, dice = random.new(seed)
+  var room = room_with("Sub"), model = CompanyModel { inside: ["Sub"] }, dice = random.new(seed)
   for _ in 0..1000 {
     step = room.choose_step(edit dice)
     is_at_door = step.actor() is some(name) and model.is_lesson and not model.inside.has(name)
@@ -307,7 +303,7 @@ test "a game's words and times are the same whoever asks for the score" (seed: u
 fn Room.choose_break_step(self, edit dice: random.Rng) -> Step {
   if dice.chance(0.1) { return @choose_step(edit dice) }
 
-  name = visitors[dice.below(visitors.size)]
+  name = any_visitor(edit dice)
   if not @members.has(name) { return :arrive(name) }
   if @members.size > 1 and dice.chance(0.3) { return :leave(name) }
   :obey(name, :move(if dice.chance(0.25) { :stop } else { :ready }))
