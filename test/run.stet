@@ -1,23 +1,24 @@
 // Plays whole games against the built server, at a thousand times the usual pace: the largest class
 // with the longest names and lessons, and beside it two hundred rooms with one person in each.
-import exec
 import net
-import settings
 import tasks
 import unix
+import ./built_server { join }
 
 const class_size = 30
 const small_rooms = 200
 const last_line = "To play again, type: start"
 
 fn main() {
-  program = Env.get("PROGRAM") else panic("PROGRAM isn't set")
-  port = settings.port("PORT") else panic("PORT isn't set")
-  command = exec.any_program(program, ["--listen", "127.0.0.1:{port}", "--beat", "1ms"])
-  :started(server) = exec.start(command, exec.Start { output: :pipe, error: :inherit })
-    else panic("the server didn't start")
-  if Exec.stream(server, :output)?.next() is none { panic("the server didn't start") }
+  stopped = built_server.run(play_every_game)
 
+  // On Windows, :term is a kill.
+  if stopped is not :exited(0) and Process.system() is not :windows {
+    panic("the server didn't stop cleanly")
+  }
+}
+
+fn play_every_game(port: net.Port) {
   var clients = List<net.Conn>()
   for i in 0..class_size {
     clients.push(join(port, "{"𠀀".repeat(18)}{i.zero_pad(2)} hall"))
@@ -38,23 +39,6 @@ fn main() {
     if not game.contains("The class is paused.") { panic("the class never paused") }
     if game.count("total so far") <= class_size { panic("score got no scoreboard") }
   }
-
-  // On Windows, :term is a kill.
-  stopped = exec.stop(server, :term, 10s)
-  if stopped is not :exited(0) and Process.system() is not :windows {
-    panic("the server didn't stop cleanly")
-  }
-}
-
-fn join(port: net.Port, name_and_room: Str) -> net.Conn {
-  client = net.connect("127.0.0.1", port)
-  client.add("{name_and_room}\n".bytes)
-  var received = List<u8>()
-  while not received.contains("type: start") {
-    received.extend(client.next() else panic("a player was turned away"))
-  }
-
-  client
 }
 
 // Flies and answers at every chance, which makes for the longest notebooks, asks for the score in
