@@ -31,7 +31,8 @@ test "a peer is dead just when it has acknowledged none of its waiting text for 
 
     if dice.chance(busyness) { socket.write(edit receipts, dice.between(1, 200)) }
     if now > dies_at and dice.chance(0.03) { socket.write(edit receipts, 2 * capacity) }
-    expect receipts.check(socket.waiting(), now) == (now - kept_up_at < 30s)
+    receipts.note_waiting(socket.waiting(), now)
+    expect receipts.is_peer_alive(now) == (now - kept_up_at < 30s)
   }
 }
 
@@ -39,6 +40,8 @@ test "a peer that's slowly making room for a stuck write is alive" {
   start = Clock.monotonic()
   var receipts = Receipts.new(start)
   for seconds in 1..100 {
-    expect receipts.check(capacity - seconds / 20, start + 1s * seconds)
+    now = start + 1s * seconds
+    receipts.note_waiting(capacity - seconds / 20, now)
+    expect receipts.is_peer_alive(now)
   }
 }

@@ -28,12 +28,12 @@ fn leave(address: Address) {
   shared_state.change(Shared, (state, tx) => state.leave(edit tx, address))
 }
 
-// Each connection has its own.
-shared port Delivery = Receipts { note_flushed, check }
+// Each connection has its own, which its two tasks share.
+shared port PeerReceipts = Receipts { note_flushed, note_waiting, is_peer_alive }
 
 pub fn handle_connection(edit connection: listener.Connection) {
   socket = connection.socket
-  with Delivery = Receipts.new(Clock.monotonic()) {
+  with PeerReceipts = Receipts.new(Clock.monotonic()) {
     tasks.cancel_when(() => converse(edit connection), () => wait_until_dead(socket))
   }
 }
@@ -41,8 +41,9 @@ pub fn handle_connection(edit connection: listener.Connection) {
 // This has a task of its own, since the conversation may be stuck in a write.
 fn wait_until_dead(socket: net.ConnId) {
   while tasks.sleep(1s) is :woke {
-    is_alive = Delivery.check(Net.unacked_bytes(socket), Clock.monotonic())
-    if not is_alive { return Net.reset_on_close(socket) }
+    now = Clock.monotonic()
+    PeerReceipts.note_waiting(Net.unacked_bytes(socket), now)
+    if not PeerReceipts.is_peer_alive(now) { return Net.reset_on_close(socket) }
   }
 }
 
@@ -54,18 +55,17 @@ fn converse(edit connection: listener.Connection) {
   connection.idle_timeout = forever
   connection.read_timeout = forever
   connection.evict_when_full = :never
-  var is_too_long = false
   loop {
-    outbox = shared_state.change(Shared, (state, _) => state.take_outbox(member.address))
-    connection.send(names.with_direction_marks(take outbox.text))
-    if outbox.is_last { return }
-
-    line = next_line(edit connection, member.address, edit is_too_long) else continue
-    match command.parse(line) {
-      none => connection.send("Pardon? For the commands, type: help\n")
-      some(:quit) => return connection.send(farewell)
-      some(typed) =>
-        shared_state.change(Shared, (state, tx) => state.obey(edit tx, member.address, typed))
+    match next_input(edit connection, member.address) {
+      :dismissed => return
+      :too_long => connection.send("That line is too long.\n")
+      :line(line) if line.is_blank() => {}
+      :line(line) => match command.parse(line) {
+        none => connection.send("Pardon? For the commands, type: help\n")
+        some(:quit) => return connection.send(farewell)
+        some(typed) =>
+          shared_state.change(Shared, (state, tx) => state.obey(edit tx, member.address, typed))
+      }
     }
   }
 }
@@ -74,7 +74,7 @@ fn converse(edit connection: listener.Connection) {
 fn enroll(edit connection: listener.Connection) -> Member? {
   loop {
     connection.mark_idle()
-    line = names.without_direction_marks(connection.read_line(max_line_size).utf8_lossy())
+    line = decode(connection.read_line(max_line_size))
     if command.parse(line) is some(typed) {
       if typed is :quit { return none }
       answer: Str = if typed is :help { room.rules } else { "You aren't in a room yet." }
@@ -102,39 +102,52 @@ fn enroll(edit connection: listener.Connection) -> Member? {
   }
 }
 
-// Returns none for a line that's blank or too long, or if there's something to send first.
-// `is_too_long` is true of a line whose start has been dropped, and whose end is yet to be read.
-fn next_line(
-  edit connection: listener.Connection,
-  address: Address,
-  edit is_too_long: Bool,
-) -> Text? {
-  // The read would flush too, but without saying when it had finished.
-  if not connection.buffered().has('\n') {
-    connection.flush()
-    Delivery.note_flushed(Net.bytes_written(connection.socket))
-  }
+type Input =
+  | line(Text)
+  | too_long
+  | dismissed  // The player has been sent their last letter, so there's no more to read.
 
+// Waits for the end of the player's next line, and sends them their letters meanwhile.
+fn next_input(edit connection: listener.Connection, address: Address) -> Input {
+  var is_too_long = false
+  loop {
+    outbox = shared_state.change(Shared, (state, _) => state.take_outbox(address))
+    connection.send(names.with_direction_marks(take outbox.text))
+    if outbox.is_last { return :dismissed }
+
+    arrived = read_line_unless_letters(edit connection, address) catch :too_long {
+      // `skip_line` would send nothing from the outbox until the line ended.
+      connection.skip(connection.buffered().find_or_end('\n'))
+      is_too_long = true
+      continue
+    }
+
+    if arrived is some(line) {
+      return if is_too_long { :too_long } else { :line(decode(line)) }
+    }
+  }
+}
+
+// Returns none if there are letters to send before a whole line has arrived.
+fn read_line_unless_letters(edit connection: listener.Connection, address: Address) -> List<u8>? {
+  flush_before_waiting(edit connection)
   connection.mark_idle()
-  line = connection.read_line_or(
+  connection.read_line_or(
     max_line_size,
     school.doorbell(address),
     () => shared_state.read(Shared, state => state.has_letters(address)),
-  ) catch :too_long {
-    // `skip_line` would send nothing from the outbox until the line ended.
-    connection.skip(connection.buffered().find_or_end('\n'))
-    is_too_long = true
-    none
-  }
-
-  text = names.without_direction_marks((try line).utf8_lossy())
-  if replace(edit is_too_long, false) {
-    connection.send("That line is too long.\n")
-    return none
-  }
-
-  if text.is_blank() { none } else { text }
+  )
 }
+
+// A read that has to wait would flush too, but without saying when it had finished.
+fn flush_before_waiting(edit connection: listener.Connection) {
+  if connection.buffered().has('\n') { return }
+
+  connection.flush()
+  PeerReceipts.note_flushed(Net.bytes_written(connection.socket))
+}
+
+fn decode(line: [u8]) -> Text { names.without_direction_marks(line.utf8_lossy()) }
 
 // The listener calls this whenever a connection ends, unless handle_connection returned normally.
 pub fn send_goodbye(socket: net.Conn, reason: listener.EndReason) {
