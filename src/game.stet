@@ -5,7 +5,6 @@ import ./blackboard { blackboard_of }
 import ./command { Callee, Move }
 import ./computer
 import ./lesson { Lesson, Refusal, Seat, keeps_catches, keeps_schedule }
-import ./names { listed }
 import ./narration
 import ./notebook
 import ./post { Post, as_line }
@@ -395,19 +394,18 @@ pub fn Game.play(edit self, edit post: Post, audience: [Text], name: Str, move: 
   }
 
   if move is :call(_) | :turn and seat != @lesson.substitute {
-    return post.tell(name, "Only the substitute can do that.")
+    return post.tell(name, narration.only_the_substitute)
   }
 
   {
     match move {
       :fly(length) => {
         @lesson.fly(seat, length)
-        stake = narration.points(scoring.worth(length))
-        post.tell(name, "Out you go, for {narration.turns(length)} and {stake}.")
+        post.tell(name, narration.take_off(length))
       }
       :here => {
         @lesson.answer(seat)
-        post.tell(name, "You say \"here\", and hope.")
+        post.tell(name, narration.answered)
       }
       :call(called) => {
         pupil =
@@ -432,7 +430,7 @@ fn Game.finish_reading(edit self, edit post: Post, name: Str) fails Refusal {
   was_reading = @ready.add(name)
   if not @is_everyone_ready() {
     readers = @players.filter(player => not @ready.has(player))
-    post.tell(name, "Still reading: {listed(readers)}.")
+    post.tell(name, narration.still_reading(readers))
   } else if was_reading {
     @cut_break_short(edit post)
   }
@@ -440,15 +438,14 @@ fn Game.finish_reading(edit self, edit post: Post, name: Str) fails Refusal {
 
 fn Game.vote_to_stop(edit self, edit post: Post, audience: [Text], name: Str) fails Refusal {
   if @lesson.phase is not :over { fail Refusal.not_now }
-  if not @votes.add(name) { return post.tell(name, "You've already voted.") }
+  if not @votes.add(name) { return post.tell(name, narration.already_voted) }
 
-  players = @players.size.with_noun("player", "players")
-  post.tell_all(audience, "{name} votes to stop ({@vote_count()} of {players}).")
+  post.tell_all(audience, narration.vote(name, @vote_count(), @players.size))
   if @has_majority() { close_early(edit post, audience) }
 }
 
 fn close_early(edit post: Post, audience: [Text]) {
-  post.tell_all(audience, "School closes early, with no winner.")
+  post.tell_all(audience, narration.closing_early)
   post.cancel_alarm()
 }
 
@@ -581,10 +578,8 @@ spec fn is_paid(before: [Int], after: [Int], lesson: Lesson) -> Bool {
 fn Game.begin_lesson(edit self, edit post: Post, audience: [Text]) {
   proved require @lesson.phase is :window and not @is_paused
 
-  number = "{@lesson.substitute + 1} OF {@lesson.class_size}"
-  substitute = @register.names[@lesson.substitute]
-  pupils = narration.named(@register.names, @lesson.pupils())
-  post.tell_all(audience, "\n===== LESSON {number} =====\n{substitute} is in charge of {pupils}.")
+  opening = narration.lesson_opening(@register.names, @lesson.substitute, @lesson.pupils())
+  post.tell_all(audience, opening)
   @begin_turn_or_pause(edit post, audience)
 }
 
@@ -793,14 +788,11 @@ fn Game.end_lesson(edit self, edit post: Post, audience: [Text]) {
   page = notebook.write(@lesson, @register.names)
   for seat in 0..@lesson.class_size { @register.award(seat, scoring.points(@lesson, seat)) }
   @players = @register.seated_among(audience)
-  post.tell_all(audience, "\nTHE BELL RINGS.\n\n{page}\n{@scoreboard()}")
+  post.tell_all(audience, narration.bell(page, @scoreboard()))
   if @register.has_everyone_taught() {
-    post.tell_all(audience, "SCHOOL'S OUT. Top of the class: {listed(@register.leaders())}.")
+    post.tell_all(audience, narration.winners(@register.leaders()))
   } else {
-    post.tell_all(
-      audience,
-      "After the break, {@register.names[@register.in_charge + 1]} is in charge.",
-    )
+    post.tell_all(audience, narration.next_in_charge(@register.names[@register.in_charge + 1]))
     post.tell_all(@players, narration.ready_prompt)
     post.alarm = @timetable.pace.break_time
   }

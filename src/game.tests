@@ -1,5 +1,6 @@
 import ./helpers { says, scoreboard_in }
 import ./lesson { Length, Phase, Sound, Turn }
+import ./names { listed }
 import ./post { Letter }
 import ./scoreboard { Row }
 import ./timetable { Pace }

@@ -1,14 +1,27 @@
-// The words of a lesson. In each function, `names` is the class register.
+// Every line of a game, apart from the notebook and the scoreboard, which have their own modules.
+// What a room or a connection says is in src/notices.stet. `names` is always the class register.
 import ./command { Callee }
-import ./lesson { Lesson, Mistake, Refusal, Seat, Sound, Turn, TurnCount }
+import ./lesson { Length, Lesson, Mistake, Refusal, Seat, Sound, Turn, TurnCount }
 import ./names { listed }
 import ./scoring { worth }
 
 pub fn named(names: [Text], seats: [Seat]) -> Text { listed(seats.map(seat => names[seat])) }
 
-pub fn points(count: Int) -> Text { count.with_noun("point", "points") }
+fn points(count: Int) -> Text { count.with_noun("point", "points") }
 
-pub fn turns(count: Int) -> Text { count.with_noun("turn", "turns") }
+fn turns(count: Int) -> Text { count.with_noun("turn", "turns") }
+
+// ---- A lesson ----
+
+pub fn lesson_opening(names: [Text], substitute: Seat, pupils: [Seat]) -> Text {
+  heading = "===== LESSON {substitute + 1} OF {names.size} ====="
+  "\n{heading}\n{names[substitute]} is in charge of {named(names, pupils)}."
+}
+
+pub fn turn_heading(turn: Turn, last_turn: TurnCount, looks_left: Int) -> Text {
+  looks = looks_left.with_noun("look", "looks")
+  "\n--- Turn {turn} of {last_turn}. The substitute has {looks} left. ---"
+}
 
 // Everyone is sent this, including the substitute, so it mustn't be given the lesson.
 pub fn describe(sound: Sound, names: [Text]) -> Text {
@@ -32,25 +45,6 @@ table noise(mistake: Mistake) -> Str {
 
 pub const listening = "You write on the blackboard, and listen."
 pub const dithering = "You dither, and read out the first name you see."
-pub const only_listening = "You're only listening for now."
-pub const pause_promised = "You'll get your pause before the next turn."
-pub const pause_used = "You've had your pause for this game."
-pub const paused = "The class is paused."
-pub const resume_prompt = "> When you're back, type: resume"
-pub const ready_prompt = "> When you've read enough, type: ready"
-pub const still_away = "Someone else is still away."
-
-pub fn unknown(callee: Callee) -> Text {
-  match callee {
-    :named(name) => "{name} isn't in the register."
-    :numbered(number) => "#{number} isn't in the register."
-  }
-}
-
-pub fn turn_heading(turn: Turn, last_turn: TurnCount, looks_left: Int) -> Text {
-  looks = looks_left.with_noun("look", "looks")
-  "\n--- Turn {turn} of {last_turn}. The substitute has {looks} left. ---"
-}
 
 pub fn substitute_prompt(names: [Text], substitute: Seat, may_look: Bool, looks_left: Int) -> Text {
   entries = List.filled_by(names.size, seat => "#{seat + 1} {names[seat]}")
@@ -128,6 +122,23 @@ fn loss(lesson: Lesson, pupil: Seat, turn: Turn, by_look: Bool) -> Text? {
   "You lose this flight's {points(worth(flight.length))}, and there's no turning back."
 }
 
+// ---- Replies to a move ----
+
+pub const answered = "You say \"here\", and hope."
+pub const only_listening = "You're only listening for now."
+pub const only_the_substitute = "Only the substitute can do that."
+
+pub fn take_off(length: Length) -> Text {
+  "Out you go, for {turns(length)} and {points(worth(length))}."
+}
+
+pub fn unknown(callee: Callee) -> Text {
+  match callee {
+    :named(name) => "{name} isn't in the register."
+    :numbered(number) => "#{number} isn't in the register."
+  }
+}
+
 pub table explain(refusal: Refusal) -> Str {
   :not_now          => "This isn't the moment for that."
   :not_a_pupil      => "The substitute isn't a pupil."
@@ -136,4 +147,32 @@ pub table explain(refusal: Refusal) -> Str {
   :already_answered => "You've already answered."
   :already_looked   => "You've only just looked."
   :no_looks_left    => "You've already turned around twice."
+}
+
+// ---- A pause ----
+
+pub const pause_promised = "You'll get your pause before the next turn."
+pub const pause_used = "You've had your pause for this game."
+pub const paused = "The class is paused."
+pub const resume_prompt = "> When you're back, type: resume"
+pub const still_away = "Someone else is still away."
+
+// ---- The bell and the break ----
+
+pub const ready_prompt = "> When you've read enough, type: ready"
+pub const already_voted = "You've already voted."
+pub const closing_early = "School closes early, with no winner."
+
+pub fn bell(notebook: Str, scoreboard: Str) -> Text {
+  "\nTHE BELL RINGS.\n\n{notebook}\n{scoreboard}"
+}
+
+pub fn winners(leaders: [Text]) -> Text { "SCHOOL'S OUT. Top of the class: {listed(leaders)}." }
+
+pub fn next_in_charge(name: Str) -> Text { "After the break, {name} is in charge." }
+
+pub fn still_reading(readers: [Text]) -> Text { "Still reading: {listed(readers)}." }
+
+pub fn vote(voter: Str, votes: Size, players: Size) -> Text {
+  "{voter} votes to stop ({votes} of {players.with_noun("player", "players")})."
 }
