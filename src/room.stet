@@ -4,48 +4,15 @@ import rate_limit { Window, WindowLimit }
 import ./command { Command }
 import ./computer
 import ./game { Game }
-import ./lesson { max_turns, min_turns }
-import ./names
+import ./help
 import ./narration
+import ./notices
 import ./post { Post, as_line }
 import ./register { can_share_a_class, max_class_size }
-import ./scoring { catch_points, chorus_penalty, cover_points, whole_class_points }
 import ./timetable { Timetable }
-
-const start_prompt = "> When everyone is here, type: start"
-const already_started = "The game has already started."
 
 // Each `set` is announced, so a flood of them would leave a slow reader too far behind to stay.
 const set_limit = WindowLimit { n: 20, per: 10s }
-
-pub const rules: Text = """
-
-  Everyone takes a lesson as the substitute. The rest are boomerangs.
-  As a boomerang:
-    fly 3     Slip out for 3 turns. You can't come back early. If you aren't
-              caught, you earn the turns squared: 1, 4, 9, 16, 25...
-    here      Answer the roll, for anyone. ONE voice passes. Silence or two
-              voices exposes the absentee. Saving someone earns {cover_points}, or {whole_class_points} if
-              you're the only one left. Butting into a chorus costs {chorus_penalty}.
-  As the substitute, you hear a whoosh for each trip out or in:
-    call ann  Call a name. Each flight that you catch earns {catch_points}.
-    call #3   Call a pupil by the number that your prompt shows.
-    turn      Before you call, turn around and catch everyone who is out.
-              You can do that twice in a lesson.
-  Before a game, for the whole room:
-    set turns 6    Give each lesson from {min_turns} to {max_turns} turns.
-    set pace slow  Play at a slow, normal or fast pace.
-  During a game:
-    score     See the scoreboard after the last finished turn. Until the bell,
-              only boomerangs see this lesson's flying and answering.
-    pause     Pause before the next turn, for up to two minutes. You can do
-              that once in a game.
-    resume    Say that you're back from your pause.
-    stop      In a break, vote to end the game. It takes more than half of
-              the players, and nobody wins.
-  At any time: who, help, quit
-
-  """
 
 pub type Room {
   name: Text,
@@ -137,15 +104,15 @@ pub fn Room.join(edit self, edit post: Post, name: Str) fails JoinRefusal {
     announce_arrivals(edit post, @members, [name])
   }
 
-  post.tell(name, "Hello, {name}. {@company(name)}\n{@settings()}\n{rules}")
+  post.tell(name, notices.greeting(name, @seen_by(name), @name, @timetable))
   post.tell(
     name,
     if @game is none {
-      start_prompt
+      notices.start_prompt
     } else if is_player {
       narration.ready_prompt
     } else {
-      "A game is under way. Listen at the door until there's a seat for you."
+      notices.game_under_way
     },
   )
 }
@@ -158,7 +125,7 @@ pub fn Room.leave(edit self, edit post: Post, name: Str) {
     @at_door.retain(member => member != name)
     proof leaving_keeps_inside(old @members, old @at_door, name)
   } else {
-    post.tell_all(@members, "{name} has gone home.")
+    post.tell_all(@members, notices.departure(name))
   }
 
   if edit @game is some(game) { game.leave(edit post, @members, name) }
@@ -192,31 +159,29 @@ pub fn Room.obey(edit self, edit post: Post, name: Str, command: Command, now: M
 
   match command {
     :set(setting) => {
-      if @game is not none { return post.tell(name, already_started) }
+      if @game is not none { return post.tell(name, notices.already_started) }
       decision = @recent_sets.try_take(set_limit, now)
       proof rate_limit.take_keeps_well_formed(old @recent_sets, @recent_sets, set_limit, now, 1)
-      if decision is :wait(_) {
-        return post.tell(name, "Not so fast. Try again in a few seconds.")
-      }
+      if decision is :wait(_) { return post.tell(name, notices.too_many_sets) }
 
       @timetable.set(setting)
-      post.tell_all(@members, @settings())
+      post.tell_all(@members, notices.settings(@name, @timetable))
     }
     :start => {
-      if @game is not none { return post.tell(name, already_started) }
+      if @game is not none { return post.tell(name, notices.already_started) }
       @game = Game.start(edit post, @members, random.new(Random.bytes(8).load_le64(0)), @timetable)
     }
     :move(move) => {
-      edit game = @game else return post.tell(name, start_prompt)
+      edit game = @game else return post.tell(name, notices.start_prompt)
       game.play(edit post, @members, name, move)
       @end_game_if_over(edit post)
     }
     :score => {
-      game = @game else return post.tell(name, start_prompt)
+      game = @game else return post.tell(name, notices.start_prompt)
       post.tell(name, game.score_for(name))
     }
-    :who => post.tell(name, @company(name))
-    :help => post.tell(name, rules)
+    :who => post.tell(name, notices.company(@seen_by(name)))
+    :help => post.tell(name, help.text)
     :quit => {}  // The connection ends, and that calls `leave`.
   }
 }
@@ -237,30 +202,21 @@ fn Room.end_game_if_over(edit self, edit post: Post) {
 
   if @game is some(game) and game.is_over() {
     @game = none
-    post.tell_all(@members, "> To play again, type: start")
+    post.tell_all(@members, notices.play_again_prompt)
   }
 }
 
 pub fn Room.abandon_game(edit self, edit post: Post) {
   @game = none
-  post.tell_all(
-    @members,
-    "Sorry, the server made a mistake, and this game can't go on.\n{start_prompt}",
-  )
+  post.tell_all(@members, notices.apology)
   announce_arrivals(edit post, @members, replace(edit @at_door, []))
 }
 
 fn announce_arrivals(edit post: Post, members: [Text], newcomers: [Text]) {
   for name in newcomers {
-    post.tell_all(members.filter(member => member != name), "{name} has arrived.")
+    post.tell_all(members.filter(member => member != name), notices.arrival(name))
   }
 }
-
-fn Room.settings(self) -> Text {
-  "Room {@name}: {@timetable.turns} turns a lesson, at {@timetable.pace.name} pace."
-}
-
-fn Room.company(self, reader: Str) -> Text { "In the room: {names.listed(@seen_by(reader))}." }
 
 // A reader at the door is listed last, having come after everyone who is inside.
 fn Room.seen_by(self, reader: Str) -> List<Text> {

@@ -1,5 +1,6 @@
 import tasks
 import ./helpers { says }
+import ./names
 import ./timetable { Pace }
 
 const visitors: List<Text> = ["Sub", "Ann", "Bo", "Cy", "Di", "Hint", "Tip"]

@@ -3,6 +3,7 @@
 import shared_state { PriorityQueue, SharedState, Table, Tx, Visitor }
 import tasks
 import ./command { Address, Command }
+import ./notices
 import ./post { Post }
 import ./room { JoinRefusal, Room }
 
@@ -141,7 +142,7 @@ fn School.abandon_game(edit self, edit tx: Tx, room_name: Str) {
 fn Outbox.add(edit self, text: Str) {
   if @is_last { return }
   @is_last = @text.size + text.size > max_outbox_size
-  @text.add(if @is_last { "You have fallen too far behind. Goodbye.\n" } else { text })
+  @text.add(if @is_last { "{notices.too_far_behind}\n" } else { text })
 }
 
 test "an outbox that isn't emptied stops growing" {

@@ -4,15 +4,13 @@ import shared_state
 import tasks
 import server/listener
 import ./command { Address }
+import ./help
 import ./names
+import ./notices
 import ./receipts { Receipts }
-import ./room
 import ./school { Shared }
 
 const max_line_size = 256
-
-const name_prompt = "What's your name? For a room of your own, add its name too, as in: ann attic\n"
-const farewell = "Goodbye. You'll be back.\n"
 
 pub const options: listener.Options = listener.Options {
   shutdown_timeout: 4s,
@@ -48,8 +46,8 @@ fn wait_until_dead(socket: net.ConnId) {
 }
 
 fn converse(edit connection: listener.Connection) {
-  connection.send("ROLL CALL FOR BOOMERANGS\n{name_prompt}")
-  member = enroll(edit connection) else return connection.send(farewell)
+  say(edit connection, "{notices.title}\n{notices.name_prompt}")
+  member = enroll(edit connection) else return say(edit connection, notices.farewell)
 
   // A player may only listen, or take any time over a line, even when the server is full.
   connection.idle_timeout = forever
@@ -58,11 +56,11 @@ fn converse(edit connection: listener.Connection) {
   loop {
     match next_input(edit connection, member.address) {
       :dismissed => return
-      :too_long => connection.send("That line is too long.\n")
+      :too_long => say(edit connection, notices.too_long)
       :line(line) if line.is_blank() => {}
       :line(line) => match command.parse(line) {
-        none => connection.send("Pardon? For the commands, type: help\n")
-        some(:quit) => return connection.send(farewell)
+        none => say(edit connection, notices.pardon)
+        some(:quit) => return say(edit connection, notices.farewell)
         some(typed) =>
           shared_state.change(Shared, (state, tx) => state.obey(edit tx, member.address, typed))
       }
@@ -77,22 +75,20 @@ fn enroll(edit connection: listener.Connection) -> Member? {
     line = decode(connection.read_line(max_line_size))
     if command.parse(line) is some(typed) {
       if typed is :quit { return none }
-      answer: Str = if typed is :help { room.rules } else { "You aren't in a room yet." }
-      connection.send("{answer}\n{name_prompt}")
+      answer: Str = if typed is :help { help.text } else { notices.not_in_a_room }
+      say(edit connection, "{answer}\n{notices.name_prompt}")
       continue
     }
 
     address = command.parse_address(line) else {
-      connection.send(
-        "A name is one word of up to {names.max_length} letters or digits. Try again.\n"
-      )
+      say(edit connection, notices.not_a_name)
       continue
     }
 
     shared_state.change(Shared, (state, tx) => state.join(edit tx, address)) catch refusal {
-      connection.send(match refusal {
-        :name_taken => "That name is taken. Try another.\n"
-        :room_full => "That room is full. Type your name and another room's.\n"
+      say(edit connection, match refusal {
+        :name_taken => notices.name_taken
+        :room_full => notices.room_full
       })
 
       continue
@@ -149,13 +145,17 @@ fn flush_before_waiting(edit connection: listener.Connection) {
 
 fn decode(line: [u8]) -> Text { names.without_direction_marks(line.utf8_lossy()) }
 
+fn say(edit connection: listener.Connection, line: Str) { connection.send("{line}\n") }
+
 // The listener calls this whenever a connection ends, unless handle_connection returned normally.
 pub fn send_goodbye(socket: net.Conn, reason: listener.EndReason) {
-  match reason {
-    :full => _ = Net.write(socket, "The school is full. Try again later.\n")
-    :draining => _ = Net.write(socket, "The school is closing. Goodbye.\n")
-    :idle => _ = Net.write(socket, "You took too long. Goodbye.\n")
-    :too_long => _ = Net.write(socket, "That line is too long. Goodbye.\n")
-    :stopped(_) | :closed | :aborted => {}
+  line: Str = match reason {
+    :full => notices.school_full
+    :draining => notices.school_closing
+    :idle => notices.too_slow_goodbye
+    :too_long => notices.too_long_goodbye
+    :stopped(_) | :closed | :aborted => return
   }
+
+  _ = Net.write(socket, "{line}\n")
 }
