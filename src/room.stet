@@ -9,7 +9,7 @@ import ./narration
 import ./notices
 import ./post { Post, as_line }
 import ./register { can_share_a_class, max_class_size }
-import ./timetable { Timetable }
+import ./timetable { Setting, Timetable }
 
 // Each `set` is announced, so a flood of them would leave a slow reader too far behind to stay.
 const set_limit = WindowLimit { n: 20, per: 10s }
@@ -97,24 +97,16 @@ pub fn Room.join(edit self, edit post: Post, name: Str) fails JoinRefusal {
   if @members.size >= max_class_size { fail JoinRefusal.room_full }
 
   @members.push(name)
-  is_player = if edit @game is some(game) { game.arrive(name) } else { false }
-  if @game is some(game) and game.is_in_lesson() {
-    @at_door.push(name)
+  prompt: Str = if edit @game is some(game) {
+    if game.is_in_lesson() { @at_door.push(name) }
+    if game.arrive(name) { narration.ready_prompt } else { notices.game_under_way }
   } else {
-    announce_arrivals(edit post, @members, [name])
+    notices.start_prompt
   }
 
+  if not @at_door.has(name) { announce_arrivals(edit post, @members, [name]) }
   post.tell(name, notices.greeting(name, @seen_by(name), @name, @timetable))
-  post.tell(
-    name,
-    if @game is none {
-      notices.start_prompt
-    } else if is_player {
-      narration.ready_prompt
-    } else {
-      notices.game_under_way
-    },
-  )
+  post.tell(name, prompt)
 }
 
 pub fn Room.leave(edit self, edit post: Post, name: Str) {
@@ -158,15 +150,7 @@ pub fn Room.obey(edit self, edit post: Post, name: Str, command: Command, now: M
   claim if command is :set(_) and not may_set { tells_only(name, old post, post) }
 
   match command {
-    :set(setting) => {
-      if @game is not none { return post.tell(name, notices.already_started) }
-      decision = @recent_sets.try_take(set_limit, now)
-      proof rate_limit.take_keeps_well_formed(old @recent_sets, @recent_sets, set_limit, now, 1)
-      if decision is :wait(_) { return post.tell(name, notices.too_many_sets) }
-
-      @timetable.set(setting)
-      post.tell_all(@members, notices.settings(@name, @timetable))
-    }
+    :set(setting) => @set(edit post, name, setting, now)
     :start => {
       if @game is not none { return post.tell(name, notices.already_started) }
       @game = Game.start(edit post, @members, random.new(Random.bytes(8).load_le64(0)), @timetable)
@@ -184,6 +168,17 @@ pub fn Room.obey(edit self, edit post: Post, name: Str, command: Command, now: M
     :help => post.tell(name, help.text)
     :quit => {}  // The connection ends, and that calls `leave`.
   }
+}
+
+fn Room.set(edit self, edit post: Post, name: Str, setting: Setting, now: MonotonicTime) {
+  if @game is not none { return post.tell(name, notices.already_started) }
+
+  decision = @recent_sets.try_take(set_limit, now)
+  proof rate_limit.take_keeps_well_formed(old @recent_sets, @recent_sets, set_limit, now, 1)
+  if decision is :wait(_) { return post.tell(name, notices.too_many_sets) }
+
+  @timetable.set(setting)
+  post.tell_all(@members, notices.settings(@name, @timetable))
 }
 
 // Called when the alarm that the game last asked for goes off.
