@@ -163,7 +163,7 @@ pub fn Game.start(
   claim every score in result.register.scores { score == 0 }
   claim result.register.in_charge == 0 and progress(result.lesson) == 0
   claim result.had_pause.is_empty() and not result.is_paused
-  claim result.timetable == timetable and post.alarm == timetable.pace.window
+  claim result.timetable == timetable and post.alarm == :set(timetable.pace.window)
 
   register = Register.new(audience)
   lesson = next_lesson(register, timetable)
@@ -248,15 +248,14 @@ pub fn Game.leave(edit self, edit post: Post, audience: [Text], name: Str) {
   }
 
   claim @is_paused == (old @is_paused and not @away.is_empty())
-  claim if ends_the_pause(old self, self) { post.alarm == @timetable.pace.window }
+  claim if ends_the_pause(old self, self) { post.alarm == :set(@timetable.pace.window) }
 
   // Leaving changes the alarm only if nobody else is still reading or still away, or if it carries
   // the vote.
   claim post.alarm == old post.alarm
-    or (ends_the_reading(old self, self) and post.alarm == 0)
-    or (ends_the_pause(old self, self) and post.alarm == @timetable.pace.window)
+    or (ends_the_reading(old self, self) and post.alarm == :set(0))
+    or (ends_the_pause(old self, self) and post.alarm == :set(@timetable.pace.window))
     or @is_voted_out()
-  claim post.cancels_alarm == old post.cancels_alarm or @is_voted_out()
 
   if not @players.has(name) { return }
 
@@ -272,7 +271,7 @@ pub fn Game.leave(edit self, edit post: Post, audience: [Text], name: Str) {
 
 // Setting this alarm again would put it off, and someone could keep returning to do that.
 fn Game.cut_break_short(edit self, edit post: Post) {
-  if not @is_break_cut_short { post.alarm = 0 }
+  if not @is_break_cut_short { post.alarm = :set(0) }
   @is_break_cut_short = true
 }
 
@@ -368,7 +367,7 @@ pub fn Game.play(edit self, edit post: Post, audience: [Text], name: Str, move: 
   }
 
   claim @is_paused == (old @is_paused and not @away.is_empty())
-  claim if ends_the_pause(old self, self) { post.alarm == @timetable.pace.window }
+  claim if ends_the_pause(old self, self) { post.alarm == :set(@timetable.pace.window) }
 
   // The only vote that's added is a player's own `stop` in a break, and that always counts.
   claim @players == old @players and every voter: Text {
@@ -382,11 +381,10 @@ pub fn Game.play(edit self, edit post: Post, audience: [Text], name: Str, move: 
   claim post.alarm == old post.alarm
     or (old @lesson.phase is :calling
       and @lesson.phase is :answering(_)
-      and post.alarm == @timetable.pace.answer)
-    or (ends_the_reading(old self, self) and post.alarm == 0)
-    or (ends_the_pause(old self, self) and post.alarm == @timetable.pace.window)
+      and post.alarm == :set(@timetable.pace.answer))
+    or (ends_the_reading(old self, self) and post.alarm == :set(0))
+    or (ends_the_pause(old self, self) and post.alarm == :set(@timetable.pace.window))
     or @is_voted_out()
-  claim post.cancels_alarm == old post.cancels_alarm or @is_voted_out()
 
   seat = @seat_played_by(name) else return post.tell(name, narration.only_listening)
   if @is_paused and not (move is :resume and @away.has(name)) {
@@ -446,7 +444,7 @@ fn Game.vote_to_stop(edit self, edit post: Post, audience: [Text], name: Str) fa
 
 fn close_early(edit post: Post, audience: [Text]) {
   post.tell_all(audience, narration.closing_early)
-  post.cancel_alarm()
+  post.alarm = :cancel
 }
 
 // A name keeps its seat for the whole game, so leaving and returning earns no second pause.
@@ -497,13 +495,13 @@ pub fn Game.ring(edit self, edit post: Post, audience: [Text]) {
 
   // There's always another alarm until the game is over, and its time depends on nothing secret.
   claim match @lesson.phase {
-    :window if @is_paused => post.alarm == 120
-    :window => post.alarm == @timetable.pace.window
+    :window if @is_paused => post.alarm == :set(120)
+    :window => post.alarm == :set(@timetable.pace.window)
     :calling if @players.has(@register.names[@lesson.substitute]) =>
-      post.alarm == @timetable.pace.call
-    :calling => post.alarm == @timetable.pace.computer_call
-    :answering(_) => post.alarm == @timetable.pace.answer
-    :over => @is_over() or post.alarm == @timetable.pace.break_time
+      post.alarm == :set(@timetable.pace.call)
+    :calling => post.alarm == :set(@timetable.pace.computer_call)
+    :answering(_) => post.alarm == :set(@timetable.pace.answer)
+    :over => @is_over() or post.alarm == :set(@timetable.pace.break_time)
   }
 
   // A pause begins just when a turn is due and someone has asked, and its end changes no play.
@@ -588,7 +586,7 @@ fn Game.begin_turn_or_pause(edit self, edit post: Post, audience: [Text]) {
   proved require @lesson.phase is :window and not @is_paused
 
   claim identical(self, Game { ..old self, is_paused: not @away.is_empty() })
-  claim post.alarm == if @is_paused { 120 } else { @timetable.pace.window }
+  claim post.alarm == :set(if @is_paused { 120 } else { @timetable.pace.window })
   claim every reader in audience {
     if are_different(audience) and @faces_blackboard(reader) {
       post.sent_to(reader)
@@ -606,11 +604,11 @@ fn Game.begin_turn_or_pause(edit self, edit post: Post, audience: [Text]) {
   @is_paused = true
   post.tell_all(audience, narration.paused)
   post.tell_all(@away, narration.resume_prompt)
-  post.alarm = pause_beats
+  post.alarm = :set(pause_beats)
 }
 
 fn Game.begin_turn(self, edit post: Post, audience: [Text]) {
-  claim post.alarm == @timetable.pace.window
+  claim post.alarm == :set(@timetable.pace.window)
   claim every reader in audience {
     if are_different(audience) and @faces_blackboard(reader) {
       post.sent_to(reader)
@@ -640,7 +638,7 @@ fn Game.begin_turn(self, edit post: Post, audience: [Text]) {
     }
   }
 
-  post.alarm = @timetable.pace.window
+  post.alarm = :set(@timetable.pace.window)
 }
 
 fn Game.close_window(edit self, edit post: Post, audience: [Text]) fails Refusal {
@@ -656,7 +654,7 @@ fn Game.close_window(edit self, edit post: Post, audience: [Text]) fails Refusal
   @lesson.close_window()
   @announce(edit post, audience)
   pace = @timetable.pace
-  post.alarm = if @is_computer(@lesson.substitute) { pace.computer_call } else { pace.call }
+  post.alarm = :set(if @is_computer(@lesson.substitute) { pace.computer_call } else { pace.call })
 }
 
 // This plays for the computer, and calls a name for a person who hasn't.
@@ -671,7 +669,7 @@ fn Game.act_for_substitute(edit self, edit post: Post, audience: [Text]) fails R
         @lesson.last_turn,
         @lesson.looks_left(),
       ) {
-    post.alarm = @timetable.pace.computer_call
+    post.alarm = :set(@timetable.pace.computer_call)
     return @turn_around(edit post, audience)
   }
 
@@ -687,7 +685,7 @@ fn Game.turn_around(edit self, edit post: Post, audience: [Text]) fails Refusal 
 fn Game.call(edit self, edit post: Post, audience: [Text], pupil: Seat) fails Refusal {
   @lesson.call(pupil)
   @announce(edit post, audience)
-  post.alarm = @timetable.pace.answer
+  post.alarm = :set(@timetable.pace.answer)
 }
 
 fn Game.close_roll(edit self, edit post: Post, audience: [Text], called: Seat) fails Refusal {
@@ -695,8 +693,8 @@ fn Game.close_roll(edit self, edit post: Post, audience: [Text], called: Seat) f
 
   claim if succeeds {
     (@lesson.phase is :window
-        and post.alarm == if @is_paused { 120 } else { @timetable.pace.window })
-      or (@lesson.phase is :over and (@is_over() or post.alarm == @timetable.pace.break_time))
+        and post.alarm == :set(if @is_paused { 120 } else { @timetable.pace.window }))
+      or (@lesson.phase is :over and (@is_over() or post.alarm == :set(@timetable.pace.break_time)))
   }
 
   claim @away == old @away
@@ -794,7 +792,7 @@ fn Game.end_lesson(edit self, edit post: Post, audience: [Text]) {
   } else {
     post.tell_all(audience, narration.next_in_charge(@register.names[@register.in_charge + 1]))
     post.tell_all(@players, narration.ready_prompt)
-    post.alarm = @timetable.pace.break_time
+    post.alarm = :set(@timetable.pace.break_time)
   }
 }
 

@@ -1,7 +1,7 @@
 import ./helpers { says, scoreboard_in }
 import ./lesson { Length, Phase, Sound, Turn }
 import ./names { listed }
-import ./post { Letter }
+import ./post { AlarmRequest, Letter }
 import ./scoreboard { Row }
 import ./timetable { Pace }
 
@@ -51,7 +51,7 @@ test "a game ends though nobody types, and everyone has had one lesson" (seed: u
   var post = Post {}
   var game = Game.start(edit post, people, random.new(seed))
   while not game.is_over() {
-    expect post.alarm.take() is not none
+    expect replace(edit post.alarm, :keep) is :set(_)
     game.ring(edit post, people)
   }
 
@@ -108,10 +108,10 @@ test "each break is cut short only when every player is ready" {
     while game.lesson.phase is not :over { game.ring(edit post, people) }
     game.play(edit post, people, "Sub", :ready)
     game.play(edit post, people, "Sub", :ready)
-    expect post.alarm == 40
+    expect post.alarm == :set(40)
     expect post.text_for("Sub").ends_with("Still reading: Ann.\n")
     game.play(edit post, people, "Ann", :ready)
-    expect post.alarm == 0
+    expect post.alarm == :set(0)
     game.ring(edit post, people)
   }
 }
@@ -123,18 +123,18 @@ test "leaving doesn't cut the break short for someone who is still reading, or o
   while game.lesson.phase is not :over { game.ring(edit post, people + ["Late"]) }
   if people.size == 3 { game.play(edit post, people, "Ann", :ready) }
   game.leave(edit post, people[1..] + ["Late"], "Sub")
-  expect post.alarm == 40
+  expect post.alarm == :set(40)
 }
 
 test "the break lasts its time at each pace" (pace: Pace) {
   var post = Post {}
   var game = Game.start(edit post, five, random.new(1), Timetable { pace })
   while game.is_in_lesson() { game.ring(edit post, five) }
-  expect post.alarm == at_pace(pace, 40, 20)
+  expect post.alarm == :set(at_pace(pace, 40, 20))
 }
 
 // What the substitute and a listener are sent before the bell, and the alarm that comes with it.
-data Overheard { substitute: Text, listener: Text, alarm: Size? }
+data Overheard { substitute: Text, listener: Text, alarm: AlarmRequest }
 
 // Has both of them ask for the score, and empties the post.
 fn Game.overhear(self, edit post: Post) -> Overheard {
@@ -269,7 +269,7 @@ test "a pupil's moves are told to nobody else, and don't move the clock" (length
   post = Post {}
   game.play(edit post, five, "Ann", move)
   expect post.letters.map(letter => letter.to) == ["Ann"]
-  expect post.alarm is none
+  expect post.alarm is :keep
 }
 
 const visitors: List<Text> = ["Sub", "Ann", "Bo", "Cy", "Di", "Ed", "Flo"]
@@ -547,20 +547,20 @@ fn at_pace(pace: Pace, normal: Size, fast: Size) -> Size {
 }
 
 // The alarm that a step should set.
-fn alarm_after(before: Blackboard, after: Blackboard, step: Step) -> Size? {
+fn alarm_after(before: Blackboard, after: Blackboard, step: Step) -> AlarmRequest {
   if after.phase == before.phase and after.is_paused == before.is_paused and step is not :ring {
-    return none
+    return :keep
   }
 
-  if after.is_paused { return 120 }
+  if after.is_paused { return :set(120) }
   pace = after.timetable.pace
-  match after.phase {
+  :set(match after.phase {
     :window => at_pace(pace, 7, 4)
     :calling if after.players.has(after.names[after.substitute]) => at_pace(pace, 12, 8)
     :calling => at_pace(pace, 3, 2)
     :answering(_) => at_pace(pace, 4, 3)
     :over => panic("the bell has rung")
-  }
+  })
 }
 
 test "whoever plays, the substitute's words and times follow from the blackboard alone" (
@@ -781,7 +781,7 @@ test "a pause comes before a turn, waits for those who asked, and no seat gets t
     is_roll_over = ["is marked present", "EXPOSED", "seated after all"].any(end => says(post, end))
     is_due = says(post, "===== LESSON") or (is_roll_over and not says(post, "THE BELL RINGS"))
     expect says(post, "--- Turn") == ((is_due or model.is_on) and model.waiting.is_empty())
-    expect (post.alarm == 120) == (is_due and not model.waiting.is_empty())
+    expect (post.alarm == :set(120)) == (is_due and not model.waiting.is_empty())
     model.is_on = (is_due or model.is_on) and not model.waiting.is_empty()
     if not (is_due and model.is_on) { continue }
 
@@ -850,13 +850,13 @@ test "a game stops just when more than half of those still playing have voted in
         noun = if playing.size == 1 { "player" } else { "players" }
         news = "{name} votes to stop ({voters.size} of {playing.size} {noun}).\n"
         expect rabble.audience.all(reader => post.text_for(reader).starts_with(news))
-        expect post.alarm is none
+        expect post.alarm is not :set(_)
       }
       :move(_, _) | :arrive(_) => expect not says(post, "votes to stop")
     }
 
     is_carried = voters.size > playing.size / 2
-    expect post.cancels_alarm == is_carried
+    expect (post.alarm is :cancel) == is_carried
     expect rabble.game.is_over() == (is_carried or says(post, "SCHOOL'S OUT"))
     for reader in rabble.audience {
       expect post.text_for(reader).ends_with("School closes early, with no winner.\n") == is_carried
@@ -876,7 +876,7 @@ test "a vote isn't ready, and a departure that carries it ends the game and not 
 
   game.play(edit post, people, "Sub", :ready)
   game.leave(edit post, ["Sub"], "Ann")
-  expect game.is_over() and post.alarm is none and post.cancels_alarm
+  expect game.is_over() and post.alarm is :cancel
 }
 
 // Ann is exposed in both turns. The second has two whooshes, which are either Ann landing and

@@ -3,11 +3,12 @@ import ./register { are_different }
 
 pub data Letter { to: Text, text: Text }
 
-pub data Post {
-  letters: List<Letter> = [],
-  alarm: Size? = none,  // Wakes the room after this many beats, in place of any earlier alarm.
-  cancels_alarm: Bool = false,  // Drops any earlier alarm, and sets no other.
-}
+pub type AlarmRequest =
+  | keep
+  | set(beats: Size)  // Wakes the room after this long, in place of any earlier alarm.
+  | cancel
+
+pub data Post { letters: List<Letter> = [], alarm: AlarmRequest = :keep }
 
 // All that a player will read.
 pub spec fn Post.sent_to(self, name: Str) -> [u8] {
@@ -15,11 +16,6 @@ pub spec fn Post.sent_to(self, name: Str) -> [u8] {
 }
 
 pub spec fn as_line(line: Str) -> [u8] { line.bytes + ['\n'] }
-
-pub fn Post.cancel_alarm(edit self) {
-  @alarm = none
-  @cancels_alarm = true
-}
 
 pub fn Post.tell(edit self, name: Str, line: Str) {
   claim @alarm == old @alarm

@@ -71,11 +71,9 @@ spec fn is_undisturbed(before: Room, after: Room) -> Bool {
 
 // True if the alarm is as it was, and nobody but `name` has been sent anything.
 spec fn tells_only(name: Str, before: Post, after: Post) -> Bool {
-  after.alarm == before.alarm
-    and after.cancels_alarm == before.cancels_alarm
-    and every reader: Text {
-      reader == name or after.sent_to(reader) == before.sent_to(reader)
-    }
+  after.alarm == before.alarm and every reader: Text {
+    reader == name or after.sent_to(reader) == before.sent_to(reader)
+  }
 }
 
 pub type JoinRefusal = name_taken | room_full

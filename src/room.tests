@@ -92,7 +92,7 @@ test "whatever people do, letters go only to members, and a game always has an a
   commands: List<Command>,
 ) {
   var room = room_with("Sub"), dice = random.new(seed)
-  var has_alarm = room.take_step(:obey("Sub", :start)).alarm is not none
+  var has_alarm = room.take_step(:obey("Sub", :start)).alarm is :set(_)
   for command in commands {
     for step in choose_wild_steps(edit dice, command) {
       match step {
@@ -102,7 +102,7 @@ test "whatever people do, letters go only to members, and a game always has an a
       }
 
       post = room.take_step(step) catch :name_taken { Post {} }
-      has_alarm = post.alarm is not none or (has_alarm and not post.cancels_alarm)
+      if post.alarm is not :keep { has_alarm = post.alarm is :set(_) }
       expect post.letters.all(letter => room.members.has(letter.to))
       expect (room.game is not none) == has_alarm
       if room.members.is_empty() { return }
@@ -276,7 +276,10 @@ test "each lesson has the turns and pace that were last set before its game" (se
       }
     }
 
-    if says(post, "--- Turn") { expect says(post, " of {turns}. ") and post.alarm == window }
+    if says(post, "--- Turn") {
+      expect says(post, " of {turns}. ") and post.alarm == :set(window)
+    }
+
     if says(post, "THE BELL RINGS") {
       expect says(post, "{turns}. Called") and not says(post, "{turns + 1}. Called")
     }
@@ -293,7 +296,7 @@ test "a game's words and times are the same whoever asks for the score" (seed: u
     asker = copy room.members[dice.below(room.members.size)]
     reply = room.read_line(asker, "score")
     expect reply.letters.map(letter => letter.to) == [asker] and says(reply, "total so far")
-    expect reply.alarm is none and not reply.cancels_alarm
+    expect reply.alarm is :keep
 
     step = room.choose_step(edit dice)
     expect room.take_step(step) == incurious.take_step(step)
@@ -359,7 +362,8 @@ fn BreakModel.check(edit self, step: Step, post: Post, members: [Text]) {
 
   // An alarm replaces the one before it, so a second would put off the end of the break.
   is_read = @is_on and not seated.is_empty() and @ready.size == seated.size
-  expect post.alarm == if is_read and not @was_cut_short { 0 } else { none }
+  expect post.alarm
+    == if is_carried { :cancel } else if is_read and not @was_cut_short { :set(0) } else { :keep }
   if is_read { @was_cut_short = true }
 }
 

@@ -85,12 +85,15 @@ fn School.deliver(edit self, edit tx: Tx, room_name: Str, post: Post) {
     tx.wake_all(doorbell(address))
   }
 
-  if post.cancels_alarm { @deadlines.remove(room_name) }
-  if post.alarm is some(beats) {
-    deadline = Clock.monotonic() + @beat * beats
-    @deadlines.put(room_name, deadline)
-    @alarms.push((deadline, room_name))
-    tx.wake_all(alarm_set)
+  match post.alarm {
+    :keep => {}
+    :set(beats) => {
+      deadline = Clock.monotonic() + @beat * beats
+      @deadlines.put(room_name, deadline)
+      @alarms.push((deadline, room_name))
+      tx.wake_all(alarm_set)
+    }
+    :cancel => @deadlines.remove(room_name)
   }
 }
 

@@ -69,7 +69,10 @@ test "a panic in a room's own rules doesn't delay another room's alarm" {
     for address in [ann, bo, cy] { _ = mail(address) }
 
     // The attic has no game to wake. Its alarm is due as the cellar's window closes.
-    shared_state.change(Shared, (school, tx) => school.deliver(edit tx, "Attic", Post { alarm: 7 }))
+    shared_state.change(Shared, (school, tx) => school.deliver(edit tx, "Attic", Post {
+      alarm: :set(7),
+    }))
+
     _ = tasks.sleep(7100ms)
     expect mail(ann) == apology and mail(bo) == apology
     expect mail(cy).contains("> Type: call NAME")
