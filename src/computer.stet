@@ -1,6 +1,6 @@
 // How the computer plays. Each choice is given only what a person in that seat would know.
 import random { Rng }
-import ./lesson { Length, Seat, Sound, TurnCount }
+import ./lesson { Length, Seat, Sound, TurnCount, found_out }
 
 // Each has habits that people can learn. `daring` is the chance of leaving on a turn, and
 // `eagerness` is how readily they answer for someone else, where an average pupil has 2.
@@ -60,15 +60,7 @@ pub fn will_turn_around(
 
 // Prefers a pupil who hasn't just been caught.
 pub fn choose_name(edit rng: Rng, heard: [Sound], pupils: [Seat]) -> Seat {
-  recent = heard.last_items(5)
-  suspects = pupils.filter(pupil => not recent.any(sound => shows_out(sound, pupil)))
+  just_caught = found_out(heard.last_items(5))
+  suspects = pupils.filter(pupil => not just_caught.has(pupil))
   rng.choice(suspects) else rng.choice(pupils) else panic("a class has pupils")
-}
-
-fn shows_out(sound: Sound, pupil: Seat) -> Bool {
-  match sound {
-    :look(out) => out.has(pupil)
-    :reply(called, verdict) => called == pupil and verdict is :exposed(_)
-    :whooshes(_) | :call(_) => false
-  }
 }

@@ -36,6 +36,20 @@ pub type Sound =
   | call(Seat)
   | reply(called: Seat, verdict: Verdict)
 
+// The pupils whom these sounds show to have been out.
+pub fn found_out(sounds: [Sound]) -> Set<Seat> {
+  var found = Set<Seat>()
+  for sound in sounds {
+    match sound {
+      :look(out) => found.extend(out)
+      :reply(called, verdict) => if verdict is :exposed(_) { _ = found.add(called) }
+      :whooshes(_) | :call(_) => {}
+    }
+  }
+
+  found
+}
+
 pub type Refusal =
   | not_now
   | not_a_pupil

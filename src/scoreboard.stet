@@ -1,6 +1,6 @@
 // How the scores are laid out, at the bell and for `score`.
 import unicode
-import ./lesson { Seat, Sound }
+import ./lesson { Seat, Sound, found_out }
 import ./scoring { catch_points }
 
 pub data Row { name: Text, flying: Int, answering: Int, catching: Int, total: Int }
@@ -24,7 +24,7 @@ pub fn write(rows: [Row]) -> Text {
 // were.
 pub fn write_as_heard(names: [Text], totals: [Int], substitute: Seat, heard: [Sound]) -> Text {
   finished = of_finished_turns(heard)
-  caught = Set.of(finished.flat_map(sound => found_out(sound)))
+  caught = found_out(finished)
   board = write(List.filled_by(names.size, seat => {
     catching = if seat == substitute { catch_points * caught.size } else { 0 }
     Row { name: names[seat], flying: 0, answering: 0, catching, total: totals[seat] + catching }
@@ -37,12 +37,4 @@ pub fn write_as_heard(names: [Text], totals: [Int], substitute: Seat, heard: [So
 fn of_finished_turns(heard: [Sound]) -> [Sound] {
   last_reply = heard.find_last_where(sound => sound is :reply(_, _)) else return []
   heard[..last_reply + 1]
-}
-
-fn found_out(sound: Sound) -> List<Seat> {
-  match sound {
-    :look(out) => out
-    :reply(called, :exposed(_)) => [called]
-    else => []
-  }
 }
