@@ -72,7 +72,7 @@ pub spec fn after_alarm(
     :calling if is_teaching => as_line(narration.dithering) + news
     :answering(_) if board.is_paused => news + pause_opening(own_pause)
     :answering(_) => news + turn_opening(board, is_teaching)
-    :window | :calling | :over => news
+    :window | :calling | :after_bell => news
   }
 }
 

@@ -55,11 +55,11 @@ pub type Game {
   }
 
   // Votes lapse when the break ends.
-  claim @lesson.phase is :over or @votes.is_empty()
+  claim @is_in_break() or @votes.is_empty()
 
   // All that the bell's scoreboard was made from stays as it is until the break ends.
   claim every method except [end_lesson] {
-    if old @lesson.phase is :over and @lesson.phase is :over {
+    if (old self).is_in_break() and @is_in_break() {
       @lesson == old @lesson and @register == old @register
     }
   }
@@ -87,7 +87,7 @@ pub type Game {
 // How many phases have ended, counting a look as one. It's at most 62, at the bell.
 spec fn progress(lesson: Lesson) -> Int {
   in_this_turn = match lesson.phase {
-    :window | :over => 0
+    :window | :after_bell => 0
     :calling => 1
     :answering(_) => 2
   }
@@ -120,7 +120,7 @@ spec fn Game.is_anyone_reading(self) -> Bool {
 
 // True if the last reader has just finished and cut the break short, which can happen only once.
 spec fn ends_the_reading(before: Game, after: Game) -> Bool {
-  before.lesson.phase is :over
+  before.is_in_break()
     and before.is_anyone_reading()
     and not after.is_anyone_reading()
     and not before.is_break_cut_short
@@ -129,7 +129,7 @@ spec fn ends_the_reading(before: Game, after: Game) -> Bool {
 
 // True in a break in which more of the players have voted to stop than haven't.
 spec fn Game.is_voted_out(self) -> Bool {
-  @lesson.phase is :over
+  @is_in_break()
     and @players.count(player => @votes.has(player))
       > @players.count(player => not @votes.has(player))
 }
@@ -179,11 +179,12 @@ fn next_lesson(register: Register, timetable: Timetable) -> Lesson {
   Lesson.new(register.names.size, register.in_charge, timetable.turns)
 }
 
-// True from a lesson's opening lines until its bell.
-pub fn Game.is_in_lesson(self) -> Bool {
-  claim result == (@lesson.rolls.size < @lesson.last_turn)
+// True from a bell until the next lesson's opening lines. Otherwise a lesson is under way. A game
+// that's over stays in its last break.
+pub fn Game.is_in_break(self) -> Bool {
+  claim result == (@lesson.rolls.size == @lesson.last_turn)
 
-  @lesson.phase is not :over
+  @lesson.phase is :after_bell
 }
 
 pub fn Game.is_over(self) -> Bool {
@@ -191,7 +192,7 @@ pub fn Game.is_over(self) -> Bool {
     == (@lesson.rolls.size == @lesson.last_turn
       and (@lesson.substitute == @register.names.size - 1 or @is_voted_out()))
 
-  @lesson.phase is :over and (@register.has_everyone_taught() or @has_majority())
+  @is_in_break() and (@register.has_everyone_taught() or @has_majority())
 }
 
 // Only the players who are still there count.
@@ -203,7 +204,7 @@ fn Game.has_majority(self) -> Bool { 2 * @vote_count() > @players.size }
 pub fn Game.arrive(edit self, name: Str) -> Bool {
   proved require not @players.has(name)
 
-  claim result == (@lesson.phase is :over and @register.names.has(name))
+  claim result == (@is_in_break() and @register.names.has(name))
   claim changes_no_play(old self, self)
   claim if result {
     @players == old @players + [name] and not @ready.has(name) and every voter: Text {
@@ -213,7 +214,7 @@ pub fn Game.arrive(edit self, name: Str) -> Bool {
     identical(self, old self)
   }
 
-  if @is_in_lesson() or @register.seat_of(name) is none { return false }
+  if not @is_in_break() or @register.seat_of(name) is none { return false }
 
   @players.push(name)
   _ = @ready.swap_remove(name)
@@ -221,9 +222,9 @@ pub fn Game.arrive(edit self, name: Str) -> Bool {
   true
 }
 
-// The computer takes over. Someone who returns under that name only listens until the bell,
-// so that the substitute can't use a second connection to look out of a vacant seat.
-// `audience` no longer includes them.
+// The computer takes over. Someone who returns under that name has the seat back at once in a
+// break. In a lesson they only listen until the bell, so that the substitute can't use a second
+// connection to look out of a vacant seat. `audience` no longer includes the one who is leaving.
 pub fn Game.leave(edit self, edit post: Post, audience: [Text], name: Str) {
   proved require are_different(audience)
 
@@ -259,7 +260,7 @@ pub fn Game.leave(edit self, edit post: Post, audience: [Text], name: Str) {
 
   if not @players.has(name) { return }
 
-  was_reading = @lesson.phase is :over and not @ready.has(name)
+  was_reading = @is_in_break() and not @ready.has(name)
   @players.retain(player => player != name)
   @stop_waiting_for(edit post, audience, name)
   if @has_majority() {
@@ -292,7 +293,7 @@ pub fn Game.play(edit self, edit post: Post, audience: [Text], name: Str, move: 
   // Until the bell, the substitute is sent just what's in the script, which has nothing for a
   // pupil's move.
   claim every reader in audience {
-    if @lesson.phase is not :over and @faces_blackboard(reader) {
+    if not @is_in_break() and @faces_blackboard(reader) {
       post.sent_to(reader)
         == (old post).sent_to(reader)
           + if @lesson.heard != old @lesson.heard {
@@ -373,7 +374,7 @@ pub fn Game.play(edit self, edit post: Post, audience: [Text], name: Str, move: 
   claim @players == old @players and every voter: Text {
     @votes.has(voter)
       == ((old @votes).has(voter)
-        or (voter == name and @players.has(name) and move is :stop and old @lesson.phase is :over))
+        or (voter == name and @players.has(name) and move is :stop and (old self).is_in_break()))
   }
 
   // A move can't put off the alarm. It sets a new one only by calling a name, or by being the last
@@ -423,7 +424,7 @@ pub fn Game.play(edit self, edit post: Post, audience: [Text], name: Str, move: 
 
 // The break ends early once every player is ready.
 fn Game.finish_reading(edit self, edit post: Post, name: Str) fails Refusal {
-  if @lesson.phase is not :over { fail Refusal.not_now }
+  if not @is_in_break() { fail Refusal.not_now }
 
   was_reading = @ready.add(name)
   if not @is_everyone_ready() {
@@ -435,7 +436,7 @@ fn Game.finish_reading(edit self, edit post: Post, name: Str) fails Refusal {
 }
 
 fn Game.vote_to_stop(edit self, edit post: Post, audience: [Text], name: Str) fails Refusal {
-  if @lesson.phase is not :over { fail Refusal.not_now }
+  if not @is_in_break() { fail Refusal.not_now }
   if not @votes.add(name) { return post.tell(name, narration.already_voted) }
 
   post.tell_all(audience, narration.vote(name, @vote_count(), @players.size))
@@ -477,7 +478,7 @@ pub fn Game.ring(edit self, edit post: Post, audience: [Text]) {
 
   // Until the bell, the substitute is sent just what's in the script.
   claim every reader in audience {
-    if old @lesson.phase is not :over and @lesson.phase is not :over and @faces_blackboard(reader) {
+    if not (old self).is_in_break() and not @is_in_break() and @faces_blackboard(reader) {
       post.sent_to(reader)
         == (old post).sent_to(reader)
           + if old @is_paused {
@@ -501,19 +502,19 @@ pub fn Game.ring(edit self, edit post: Post, audience: [Text]) {
       post.alarm == :set(@timetable.pace.call)
     :calling => post.alarm == :set(@timetable.pace.computer_call)
     :answering(_) => post.alarm == :set(@timetable.pace.answer)
-    :over => @is_over() or post.alarm == :set(@timetable.pace.break_time)
+    :after_bell => @is_over() or post.alarm == :set(@timetable.pace.break_time)
   }
 
   // A pause begins just when a turn is due and someone has asked, and its end changes no play.
   claim @is_paused
-    == (old @lesson.phase is :answering(_) | :over
+    == (old @lesson.phase is :answering(_) | :after_bell
       and @lesson.phase is :window
       and not (old @away).is_empty())
   claim if old @is_paused { changes_no_play(old self, self) } else { @away == old @away }
 
   // Everyone with a seat takes it at the bell and as a lesson begins, and nobody does in between.
   claim @players
-    == if old @lesson.phase is :over or @lesson.phase is :over {
+    == if (old self).is_in_break() or @is_in_break() {
       @register.seated_among(audience)
     } else {
       old @players
@@ -524,7 +525,7 @@ pub fn Game.ring(edit self, edit post: Post, audience: [Text]) {
 
   // The next seat takes charge after a break, and at no other time. Any other alarm ends a
   // pause or moves the lesson on.
-  claim if old @lesson.phase is :over {
+  claim if (old self).is_in_break() {
     @register.in_charge == old @register.in_charge + 1 and progress(@lesson) == 0
   } else if old @is_paused {
     not @is_paused and @register == old @register
@@ -535,7 +536,7 @@ pub fn Game.ring(edit self, edit post: Post, audience: [Text]) {
   claim (old @register.names).is_prefix_of(@register.names)
 
   // The bell adds each seat's points for the lesson to its total, and nothing else changes a total.
-  claim if old @lesson.phase is not :over and @lesson.phase is :over {
+  claim if not (old self).is_in_break() and @is_in_break() {
     is_paid(old @register.scores, @register.scores, @lesson)
   } else {
     every seat, score in @register.scores { score == ((old @register.scores).get(seat) else 0) }
@@ -551,7 +552,7 @@ pub fn Game.ring(edit self, edit post: Post, audience: [Text]) {
       :window => @close_window(edit post, audience)
       :calling => @act_for_substitute(edit post, audience)
       :answering(called) => @close_roll(edit post, audience, called)
-      :over => {
+      :after_bell => {
         @ready = Set()
         @votes = Set()
         @is_break_cut_short = false
@@ -694,7 +695,7 @@ fn Game.close_roll(edit self, edit post: Post, audience: [Text], called: Seat) f
   claim if succeeds {
     (@lesson.phase is :window
         and post.alarm == :set(if @is_paused { 120 } else { @timetable.pace.window }))
-      or (@lesson.phase is :over and (@is_over() or post.alarm == :set(@timetable.pace.break_time)))
+      or (@is_in_break() and (@is_over() or post.alarm == :set(@timetable.pace.break_time)))
   }
 
   claim @away == old @away
@@ -702,7 +703,7 @@ fn Game.close_roll(edit self, edit post: Post, audience: [Text], called: Seat) f
     @is_paused == (@lesson.phase is :window and not @away.is_empty())
   }
 
-  claim if succeeds and @lesson.phase is :over {
+  claim if succeeds and @is_in_break() {
     is_paid(old @register.scores, @register.scores, @lesson)
       and @players == @register.seated_among(audience)
   } else {
@@ -710,7 +711,7 @@ fn Game.close_roll(edit self, edit post: Post, audience: [Text], called: Seat) f
   }
 
   claim every reader in audience {
-    if succeeds and @lesson.phase is not :over and @faces_blackboard(reader) {
+    if succeeds and not @is_in_break() and @faces_blackboard(reader) {
       post.sent_to(reader)
         == (old post).sent_to(reader) + blackboard.after_alarm(
           old @lesson.phase,
@@ -733,7 +734,7 @@ fn Game.close_roll(edit self, edit post: Post, audience: [Text], called: Seat) f
 
   @lesson.close_roll()
   @announce(edit post, audience)
-  if @lesson.phase is :over {
+  if @is_in_break() {
     @end_lesson(edit post, audience)
   } else {
     @begin_turn_or_pause(edit post, audience)
@@ -774,9 +775,10 @@ fn Game.announce(self, edit post: Post, audience: [Text]) {
   }
 }
 
-// Points are awarded only at the bell, since a running score would show who had answered.
+// The lesson's points join the register's totals only here, since the substitute may see those
+// totals. Until then, `standing` adds them up afresh for a pupil's running score.
 fn Game.end_lesson(edit self, edit post: Post, audience: [Text]) {
-  require @lesson.phase is :over
+  require @is_in_break()
   proved require are_different(audience)
 
   claim is_paid(old @register.scores, @register.scores, @lesson)
@@ -799,14 +801,14 @@ fn Game.end_lesson(edit self, edit post: Post, audience: [Text]) {
 // The reply to `score`. The full running score would show the substitute who answered and who flew.
 pub fn Game.score_for(self, name: Str) -> Text {
   // Until the bell, the substitute is sent just what's in the script.
-  claim if @lesson.phase is not :over and @faces_blackboard(name) {
+  claim if not @is_in_break() and @faces_blackboard(name) {
     result == blackboard.score(@board())
   } else {
     result == @scoreboard()
   }
 
   is_pupil = @seat_played_by(name) is some(seat) and @lesson.is_pupil(seat)
-  if @is_in_lesson() and not is_pupil {
+  if not @is_in_break() and not is_pupil {
     scoreboard.write_as_heard(@register.names, @register.scores, @lesson.substitute, @lesson.heard)
   } else {
     @scoreboard()
@@ -818,7 +820,7 @@ fn Game.scoreboard(self) -> Text {
 }
 
 fn Game.standing(self, seat: Seat) -> scoreboard.Row {
-  unawarded = if @is_in_lesson() { scoring.points(@lesson, seat) } else { 0 }
+  unawarded = if @is_in_break() { 0 } else { scoring.points(@lesson, seat) }
   scoreboard.Row {
     name: @register.names[seat],
     flying: scoring.flying_points(@lesson, seat),

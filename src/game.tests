@@ -74,7 +74,7 @@ test "a pupil who leaves stays in the air, and on returning only listens until t
   audience = five + ["Late"]
   post = Post {}
   game.play(edit post, audience, "Ann", :here)
-  while game.lesson.phase is not :over {
+  while not game.is_in_break() {
     expect game.lesson.is_out(1)
     game.ring(edit post, audience)
   }
@@ -105,7 +105,7 @@ test "each break is cut short only when every player is ready" {
   var game = Game.start(edit post, people, random.new(1))
   for _ in 0..2 {
     game.play(edit post, people, "Ann", :ready)  // This is too early to count.
-    while game.lesson.phase is not :over { game.ring(edit post, people) }
+    while not game.is_in_break() { game.ring(edit post, people) }
     game.play(edit post, people, "Sub", :ready)
     game.play(edit post, people, "Sub", :ready)
     expect post.alarm == :set(40)
@@ -120,7 +120,7 @@ test "leaving doesn't cut the break short for someone who is still reading, or o
   people = five[..each(1, 3)]
   var post = Post {}
   var game = Game.start(edit post, people, random.new(1))
-  while game.lesson.phase is not :over { game.ring(edit post, people + ["Late"]) }
+  while not game.is_in_break() { game.ring(edit post, people + ["Late"]) }
   if people.size == 3 { game.play(edit post, people, "Ann", :ready) }
   game.leave(edit post, people[1..] + ["Late"], "Sub")
   expect post.alarm == :set(40)
@@ -129,7 +129,7 @@ test "leaving doesn't cut the break short for someone who is still reading, or o
 test "the break lasts its time at each pace" (pace: Pace) {
   var post = Post {}
   var game = Game.start(edit post, five, random.new(1), Timetable { pace })
-  while game.is_in_lesson() { game.ring(edit post, five) }
+  while not game.is_in_break() { game.ring(edit post, five) }
   expect post.alarm == :set(at_pace(pace, 40, 20))
 }
 
@@ -183,7 +183,7 @@ fn overheard_answers(plans: [Plan], use_other_voices: Bool) -> List<Overheard> {
     game.ring(edit post, audience)
   }
 
-  expect game.lesson.phase is :over
+  expect game.is_in_break()
   log.push(game.overhear(edit post))
   log
 }
@@ -227,7 +227,7 @@ fn overheard_flights(turns: [QuietTurn], flyers: [Text]) -> List<Overheard> {
     }
   }
 
-  expect game.lesson.phase is :over
+  expect game.is_in_break()
   log
 }
 
@@ -296,7 +296,7 @@ fn Rabble.choose_step(edit self) -> Step {
   if @dice.chance(0.003) { return :move(name, :pause) }
 
   // Nobody votes in a break, so that the game is played out.
-  if @game.is_in_lesson() and @dice.chance(0.02) { return :move(name, :stop) }
+  if not @game.is_in_break() and @dice.chance(0.02) { return :move(name, :stop) }
   :move(name, match @dice.below(11) {
     0 => :fly(@dice.between(1, @game.timetable.turns))
     1 => :fly(@dice.between(1, 3))
@@ -378,9 +378,9 @@ test "each scoreboard adds up all that has been earned, and the highest total wi
 ) {
   var rabble = Rabble.new(seed, count, chosen), totals = Map<Text, Int>()
   while not rabble.game.is_over() {
-    was_over = rabble.game.lesson.phase is :over
+    was_in_break = rabble.game.is_in_break()
     rabble.take_step(rabble.choose_step())
-    if was_over or rabble.game.lesson.phase is not :over { continue }
+    if was_in_break or not rabble.game.is_in_break() { continue }
 
     var rows = List<Row>()
     for seat, name in rabble.game.register.names {
@@ -409,7 +409,7 @@ test "everyone with a seat has one lesson in charge, whoever types, leaves, retu
   var text = rabble.post.text_for("Sub")
   while not rabble.game.is_over() {
     step = rabble.choose_step()
-    is_next_lesson = step is :ring and rabble.game.lesson.phase is :over
+    is_next_lesson = step is :ring and rabble.game.is_in_break()
     rabble.take_step(step)
     text.add(rabble.post.text_for(rabble.audience[0]))
 
@@ -559,7 +559,7 @@ fn alarm_after(before: Blackboard, after: Blackboard, step: Step) -> AlarmReques
     :calling if after.players.has(after.names[after.substitute]) => at_pace(pace, 12, 8)
     :calling => at_pace(pace, 3, 2)
     :answering(_) => at_pace(pace, 4, 3)
-    :over => panic("the bell has rung")
+    :after_bell => panic("the bell has rung")
   })
 }
 
@@ -574,7 +574,7 @@ test "whoever plays, the substitute's words and times follow from the blackboard
     step = rabble.choose_step()
     rabble.take_step(step)
     after = rabble.game.blackboard()
-    if before.phase is :over or after.phase is :over { continue }
+    if before.phase is :after_bell or after.phase is :after_bell { continue }
 
     expect rabble.post.alarm == alarm_after(before, after, step)
     for name in rabble.audience {
@@ -593,7 +593,7 @@ test "the computer answers as a seated pupil would, and never plays for someone 
   var rabble = Rabble.new(seed, count, chosen)
   while not rabble.game.is_over() {
     step = rabble.choose_step()
-    if step is not :ring or rabble.game.lesson.phase is :over {
+    if step is not :ring or rabble.game.is_in_break() {
       rabble.take_step(step)
       continue
     }
@@ -646,7 +646,7 @@ fn unattended_lessons(people: [Text], chosen: Timetable = Timetable {}) -> List<
     while not game.is_over() {
       post = Post {}
       game.ring(edit post, people[..1])
-      if game.lesson.phase is :over { lessons.push(game.lesson) }
+      if game.is_in_break() { lessons.push(game.lesson) }
     }
   }
 
@@ -868,7 +868,7 @@ test "a vote isn't ready, and a departure that carries it ends the game and not 
   people = five[..2]
   var post = Post {}
   var game = Game.start(edit post, people, random.new(1))
-  while game.is_in_lesson() { game.ring(edit post, people) }
+  while not game.is_in_break() { game.ring(edit post, people) }
   game.play(edit post, people, "Sub", :stop)
   var trial = copy game
   trial.play(edit post, people, "Ann", :ready)

@@ -15,7 +15,7 @@ pub type Phase =
   | window           // Seated pupils may slip out.
   | calling          // The substitute chooses a name, and may turn around first.
   | answering(Seat)  // Seated pupils may answer to that name.
-  | over
+  | after_bell
 
 pub type Mistake = silence | chorus
 pub type Cause = roll(Mistake) | look
@@ -111,7 +111,7 @@ pub type Lesson {
   claim every method { keeps_catches(old @flights, @flights) }
 
   // The bell rings after a roll for each turn, and never sooner.
-  claim @rolls.size == if @phase is :over { @last_turn } else { @turn - 1 }
+  claim @rolls.size == if @phase is :after_bell { @last_turn } else { @turn - 1 }
 
   // Time moves only when a roll is closed.
   claim every method except [close_roll] { @turn == old @turn }
@@ -335,7 +335,7 @@ pub fn Lesson.close_roll(edit self) {
     }
   }
 
-  claim if old @turn == @last_turn { @phase is :over } else { @turn == old @turn + 1 }
+  claim if old @turn == @last_turn { @phase is :after_bell } else { @turn == old @turn + 1 }
 
   :answering(called) = @phase else never
   was_out = @is_out(called)
@@ -349,7 +349,7 @@ pub fn Lesson.close_roll(edit self) {
   @heard.push(:reply(called, verdict))
   @rolls.push(Roll { turn: @turn, called, was_out, voices: replace(edit @voices, []) })
   if @turn == @last_turn {
-    @phase = :over
+    @phase = :after_bell
   } else {
     @turn += 1
     @phase = :window

@@ -16,7 +16,7 @@ test "a boomerang is out for exactly the turns that it chose" {
     lesson.pass_turn()
   }
 
-  expect lesson.phase is :over
+  expect lesson.phase is :after_bell
 }
 
 test "a flight can't be changed, begun late, or outlast the lesson" {
@@ -121,5 +121,5 @@ test "a lesson of any length has room for a flight to its bell, and no longer" {
     lesson.pass_turn()
   }
 
-  expect lesson.phase is :over
+  expect lesson.phase is :after_bell
 }

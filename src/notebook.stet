@@ -9,7 +9,7 @@ import ./scoring
 data Entry { turn: Turn, facts: Text, occasion: Occasion }
 
 pub fn write(lesson: Lesson, names: [Text]) -> Text {
-  proved require lesson.phase is :over
+  proved require lesson.phase is :after_bell
 
   var page = "THE ATTENDANCE NOTEBOOK OF {unicode.upper(names[lesson.substitute])}\n\n"
   var earlier = List<Occasion>()

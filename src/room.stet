@@ -45,7 +45,7 @@ pub type Room {
 
   // In a break, everyone in the room who has a seat is a player, so a vote is counted among them
   // all.
-  claim if @game is some(game) and not game.is_in_lesson() {
+  claim if @game is some(game) and game.is_in_break() {
     every name in @members { game.players.has(name) == game.has_seat_for(name) }
   }
 
@@ -56,7 +56,7 @@ pub type Room {
     }
   }
 
-spec fn Room.is_in_lesson(self) -> Bool { @game is some(game) and game.is_in_lesson() }
+spec fn Room.is_in_lesson(self) -> Bool { @game is some(game) and not game.is_in_break() }
 
 spec fn Room.inside(self) -> [Text] { all_but(@at_door, @members) }
 
@@ -96,7 +96,7 @@ pub fn Room.join(edit self, edit post: Post, name: Str) fails JoinRefusal {
 
   @members.push(name)
   prompt: Str = if edit @game is some(game) {
-    if game.is_in_lesson() { @at_door.push(name) }
+    if not game.is_in_break() { @at_door.push(name) }
     if game.arrive(name) { narration.ready_prompt } else { notices.game_under_way }
   } else {
     notices.start_prompt
@@ -183,7 +183,7 @@ fn Room.set(edit self, edit post: Post, name: Str, setting: Setting, now: Monoto
 pub fn Room.ring(edit self, edit post: Post) {
   edit game = @game else panic("only a game sets an alarm")
   game.ring(edit post, @members)
-  if not game.is_in_lesson() {
+  if game.is_in_break() {
     announce_arrivals(edit post, @members, replace(edit @at_door, []))
   }
 

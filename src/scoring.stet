@@ -20,7 +20,7 @@ pub fn flying_points(lesson: Lesson, seat: Seat) -> Int {
   claim result == lesson.flights.sum(flight => {
     if flight.pupil == seat
         and flight.caught is none
-        and (lesson.phase is :over or flight.first_turn + flight.length <= lesson.turn) {
+        and (lesson.phase is :after_bell or flight.first_turn + flight.length <= lesson.turn) {
       flight.length * flight.length
     } else {
       0
@@ -73,7 +73,7 @@ pub fn catching_points(lesson: Lesson, seat: Seat) -> Int {
   claim result == lesson.flights.sum(flight => {
     if seat == lesson.substitute
         and flight.caught is some(caught)
-        and (lesson.phase is :over or caught.turn < lesson.turn) {
+        and (lesson.phase is :after_bell or caught.turn < lesson.turn) {
       2
     } else {
       0
