@@ -7,11 +7,12 @@ import ./computer
 import ./lesson { Lesson, Refusal, Seat, keeps_catches, keeps_schedule }
 import ./narration
 import ./notebook
+import ./pauses { Pauses }
 import ./post { Post, as_line }
 import ./register { Register, are_different, can_share_a_class }
 import ./scoreboard
 import ./scoring
-import ./timetable { Timetable, pause_beats }
+import ./timetable { Timetable }
 
 pub type Game {
   pub readonly timetable: Timetable,
@@ -19,11 +20,9 @@ pub type Game {
   lesson: Lesson,
   // The people who are playing in this lesson or break. The computer has the other seats.
   pub readonly players: List<Text>,
-  ready: Set<Text> = Set(),      // who has finished with the notebook
-  votes: Set<Text> = Set(),      // who has voted to stop in this break
-  had_pause: Set<Text> = Set(),  // who has asked for their seat's one pause
-  away: List<Text> = [],         // whom this pause is waiting for, or the next one will
-  is_paused: Bool = false,
+  ready: Set<Text> = Set(),  // who has finished with the notebook
+  votes: Set<Text> = Set(),  // who has voted to stop in this break
+  pauses: Pauses = Pauses(),
   is_break_cut_short: Bool = false,
   rng: Rng,
 }
@@ -37,22 +36,9 @@ pub type Game {
   claim are_different(@players)
   claim every player in @players { @register.names.has(player) }
 
-  // A pause comes before a turn's window opens, and waits for somebody.
-  claim if @is_paused { @lesson.phase is :window and not @away.is_empty() }
-
-  // Nobody is awaited without having asked.
-  claim are_different(@away) and every name in @away { @had_pause.has(name) }
-
-  // No seat gets two pauses. Only a first request is awaited, and none outlasts its pause.
-  claim every method {
-    every name in old @had_pause {
-      @had_pause.has(name) and ((old @away).has(name) or not @away.has(name))
-    }
-  }
-
-  claim every method {
-    if ends_the_pause(old self, self) { @away.is_empty() }
-  }
+  // A pause comes before a turn's window opens.
+  claim if @pauses.is_on { @lesson.phase is :window }
+  claim every method { pauses.gives_no_second_pause(old @pauses, @pauses) }
 
   // Votes lapse when the break ends.
   claim @is_in_break() or @votes.is_empty()
@@ -134,8 +120,12 @@ spec fn Game.is_voted_out(self) -> Bool {
       > @players.count(player => not @votes.has(player))
 }
 
+spec fn makes_a_turn_due(before: Game, after: Game) -> Bool {
+  before.lesson.phase is :answering(_) | :after_bell and after.lesson.phase is :window
+}
+
 spec fn ends_the_pause(before: Game, after: Game) -> Bool {
-  before.is_paused and not after.is_paused
+  pauses.has_ended(before.pauses, after.pauses)
 }
 
 // True if the flights, the voices, the totals and the computer's dice are just as they were.
@@ -145,10 +135,18 @@ spec fn changes_no_play(before: Game, after: Game) -> Bool {
     and identical(after.rng, before.rng)
 }
 
-spec fn Game.board(self) -> blackboard.Blackboard { blackboard_of(@lesson, @register, @is_paused) }
+spec fn Game.board(self) -> blackboard.Blackboard {
+  blackboard_of(@lesson, @register, @pauses.is_on)
+}
 
 spec fn Game.own_pause(self, name: Str) -> blackboard.OwnPause {
-  if @away.has(name) { :awaited } else if @had_pause.has(name) { :used } else { :unused }
+  if @pauses.awaited.has(name) {
+    :awaited
+  } else if @pauses.asked.has(name) {
+    :used
+  } else {
+    :unused
+  }
 }
 
 pub fn Game.start(
@@ -162,7 +160,7 @@ pub fn Game.start(
   claim result.register.names[..audience.size] == audience
   claim every score in result.register.scores { score == 0 }
   claim result.register.in_charge == 0 and progress(result.lesson) == 0
-  claim result.had_pause.is_empty() and not result.is_paused
+  claim result.pauses.asked.is_empty() and not result.pauses.is_on
   claim result.timetable == timetable and post.alarm == :set(timetable.pace.window)
 
   register = Register.new(audience)
@@ -242,13 +240,7 @@ pub fn Game.leave(edit self, edit post: Post, audience: [Text], name: Str) {
     }
   }
 
-  // Leaving withdraws a player's own request, and a pause goes on while anyone else is away.
-  claim every other: Text {
-    @away.has(other)
-      == ((old @away).has(other) and not (other == name and (old @players).has(name)))
-  }
-
-  claim @is_paused == (old @is_paused and not @away.is_empty())
+  claim pauses.follows_departure(old @pauses, @pauses, old @players, name)
   claim if ends_the_pause(old self, self) { post.alarm == :set(@timetable.pace.window) }
 
   // Leaving changes the alarm only if nobody else is still reading or still away, or if it carries
@@ -262,7 +254,7 @@ pub fn Game.leave(edit self, edit post: Post, audience: [Text], name: Str) {
 
   was_reading = @is_in_break() and not @ready.has(name)
   @players.retain(player => player != name)
-  @stop_waiting_for(edit post, audience, name)
+  if @pauses.stop_waiting_for(name) { @begin_turn(edit post, audience) }
   if @has_majority() {
     close_early(edit post, audience)
   } else if was_reading and @is_everyone_ready() {
@@ -325,7 +317,7 @@ pub fn Game.play(edit self, edit post: Post, audience: [Text], name: Str, move: 
         :here if old @lesson.phase is :answering(_) => @lesson.voices.has(seat)
         :fly(length)
           if old @lesson.phase is :window
-            and not @is_paused
+            and not @pauses.is_on
             and @lesson.turn + length - 1 <= @lesson.last_turn => @lesson.is_out(seat)
         else => true
       }
@@ -352,22 +344,9 @@ pub fn Game.play(edit self, edit post: Post, audience: [Text], name: Str, move: 
   }
 
   // Asking for a pause, resuming, and anything that's typed during one leave the play as it was.
-  claim if old @is_paused or move is :pause | :resume { changes_no_play(old self, self) }
+  claim if old @pauses.is_on or move is :pause | :resume { changes_no_play(old self, self) }
 
-  // A player's first request counts at any moment outside a pause, wherever they are, and stands
-  // until they resume in it. No move begins a pause.
-  claim every other: Text {
-    @away.has(other)
-      == if other != name or not @players.has(name) {
-        (old @away).has(other)
-      } else if old @is_paused {
-        (old @away).has(name) and move is not :resume
-      } else {
-        (old @away).has(name) or (move is :pause and not (old @had_pause).has(name))
-      }
-  }
-
-  claim @is_paused == (old @is_paused and not @away.is_empty())
+  claim pauses.follows_move(old @pauses, @pauses, @players, name, move)
   claim if ends_the_pause(old self, self) { post.alarm == :set(@timetable.pace.window) }
 
   // The only vote that's added is a player's own `stop` in a break, and that always counts.
@@ -388,10 +367,7 @@ pub fn Game.play(edit self, edit post: Post, audience: [Text], name: Str, move: 
     or @is_voted_out()
 
   seat = @seat_played_by(name) else return post.tell(name, narration.only_listening)
-  if @is_paused and not (move is :resume and @away.has(name)) {
-    return post.tell(name, narration.paused)
-  }
-
+  if @pauses.blocks(name, move) { return post.tell(name, narration.paused) }
   if move is :call(_) | :turn and seat != @lesson.substitute {
     return post.tell(name, narration.only_the_substitute)
   }
@@ -413,8 +389,8 @@ pub fn Game.play(edit self, edit post: Post, audience: [Text], name: Str, move: 
       }
       :turn => @turn_around(edit post, audience)
       :ready => @finish_reading(edit post, name)
-      :pause => @ask_for_pause(edit post, name)
-      :resume => @resume(edit post, audience, name)
+      :pause => @pauses.ask(edit post, name)
+      :resume => if @pauses.resume(edit post, name) { @begin_turn(edit post, audience) }
       :stop => @vote_to_stop(edit post, audience, name)
     }
   } catch refusal {
@@ -448,29 +424,6 @@ fn close_early(edit post: Post, audience: [Text]) {
   post.alarm = :cancel
 }
 
-// A name keeps its seat for the whole game, so leaving and returning earns no second pause.
-fn Game.ask_for_pause(edit self, edit post: Post, name: Str) {
-  if not @had_pause.add(name) { return post.tell(name, narration.pause_used) }
-
-  @away.push(name)
-  post.tell(name, narration.pause_promised)
-}
-
-fn Game.resume(edit self, edit post: Post, audience: [Text], name: Str) fails Refusal {
-  if not @is_paused { fail Refusal.not_now }
-
-  @stop_waiting_for(edit post, audience, name)
-  if @is_paused { post.tell(name, narration.still_away) }
-}
-
-fn Game.stop_waiting_for(edit self, edit post: Post, audience: [Text], name: Str) {
-  @away.retain(other => other != name)
-  if @is_paused and @away.is_empty() {
-    @is_paused = false
-    @begin_turn(edit post, audience)
-  }
-}
-
 // Ends the current phase or pause, whose time is up.
 pub fn Game.ring(edit self, edit post: Post, audience: [Text]) {
   require not @is_over()
@@ -481,7 +434,7 @@ pub fn Game.ring(edit self, edit post: Post, audience: [Text]) {
     if not (old self).is_in_break() and not @is_in_break() and @faces_blackboard(reader) {
       post.sent_to(reader)
         == (old post).sent_to(reader)
-          + if old @is_paused {
+          + if old @pauses.is_on {
             blackboard.turn_opening(@board(), @players.has(reader))
           } else {
             blackboard.after_alarm(
@@ -496,7 +449,7 @@ pub fn Game.ring(edit self, edit post: Post, audience: [Text]) {
 
   // There's always another alarm until the game is over, and its time depends on nothing secret.
   claim match @lesson.phase {
-    :window if @is_paused => post.alarm == :set(120)
+    :window if @pauses.is_on => post.alarm == :set(120)
     :window => post.alarm == :set(@timetable.pace.window)
     :calling if @players.has(@register.names[@lesson.substitute]) =>
       post.alarm == :set(@timetable.pace.call)
@@ -505,12 +458,8 @@ pub fn Game.ring(edit self, edit post: Post, audience: [Text]) {
     :after_bell => @is_over() or post.alarm == :set(@timetable.pace.break_time)
   }
 
-  // A pause begins just when a turn is due and someone has asked, and its end changes no play.
-  claim @is_paused
-    == (old @lesson.phase is :answering(_) | :after_bell
-      and @lesson.phase is :window
-      and not (old @away).is_empty())
-  claim if old @is_paused { changes_no_play(old self, self) } else { @away == old @away }
+  claim pauses.follows_alarm(old @pauses, @pauses, makes_a_turn_due(old self, self))
+  claim if old @pauses.is_on { changes_no_play(old self, self) }
 
   // Everyone with a seat takes it at the bell and as a lesson begins, and nobody does in between.
   claim @players
@@ -527,8 +476,8 @@ pub fn Game.ring(edit self, edit post: Post, audience: [Text]) {
   // pause or moves the lesson on.
   claim if (old self).is_in_break() {
     @register.in_charge == old @register.in_charge + 1 and progress(@lesson) == 0
-  } else if old @is_paused {
-    not @is_paused and @register == old @register
+  } else if old @pauses.is_on {
+    not @pauses.is_on and @register == old @register
   } else {
     @register.in_charge == old @register.in_charge and progress(@lesson) > progress(old @lesson)
   }
@@ -544,9 +493,8 @@ pub fn Game.ring(edit self, edit post: Post, audience: [Text]) {
 
   {
     match @lesson.phase {
-      :window if @is_paused => {
-        @away.clear()
-        @is_paused = false
+      :window if @pauses.is_on => {
+        @pauses.end()
         @begin_turn(edit post, audience)
       }
       :window => @close_window(edit post, audience)
@@ -575,24 +523,25 @@ spec fn is_paid(before: [Int], after: [Int], lesson: Lesson) -> Bool {
 }
 
 fn Game.begin_lesson(edit self, edit post: Post, audience: [Text]) {
-  proved require @lesson.phase is :window and not @is_paused
+  proved require @lesson.phase is :window and not @pauses.is_on
 
   opening = narration.lesson_opening(@register.names, @lesson.substitute, @lesson.pupils())
   post.tell_all(audience, opening)
   @begin_turn_or_pause(edit post, audience)
 }
 
-// Nobody is told who asked for the pause.
 fn Game.begin_turn_or_pause(edit self, edit post: Post, audience: [Text]) {
-  proved require @lesson.phase is :window and not @is_paused
+  proved require @lesson.phase is :window and not @pauses.is_on
 
-  claim identical(self, Game { ..old self, is_paused: not @away.is_empty() })
-  claim post.alarm == :set(if @is_paused { 120 } else { @timetable.pace.window })
+  claim identical(self, Game { ..old self, pauses: @pauses })
+  claim identical(@pauses.asked, old @pauses.asked)
+    and pauses.follows_alarm(old @pauses, @pauses, true)
+  claim post.alarm == :set(if @pauses.is_on { 120 } else { @timetable.pace.window })
   claim every reader in audience {
     if are_different(audience) and @faces_blackboard(reader) {
       post.sent_to(reader)
         == (old post).sent_to(reader)
-          + if @is_paused {
+          + if @pauses.is_on {
             blackboard.pause_opening(@own_pause(reader))
           } else {
             blackboard.turn_opening(@board(), @players.has(reader))
@@ -600,12 +549,8 @@ fn Game.begin_turn_or_pause(edit self, edit post: Post, audience: [Text]) {
     }
   }
 
-  if @away.is_empty() { return @begin_turn(edit post, audience) }
-
-  @is_paused = true
-  post.tell_all(audience, narration.paused)
-  post.tell_all(@away, narration.resume_prompt)
-  post.alarm = :set(pause_beats)
+  @pauses.begin_if_asked(edit post, audience)
+  if not @pauses.is_on { @begin_turn(edit post, audience) }
 }
 
 fn Game.begin_turn(self, edit post: Post, audience: [Text]) {
@@ -643,7 +588,7 @@ fn Game.begin_turn(self, edit post: Post, audience: [Text]) {
 }
 
 fn Game.close_window(edit self, edit post: Post, audience: [Text]) fails Refusal {
-  proved require not @is_paused
+  proved require not @pauses.is_on
 
   for pupil in @seated_computers() {
     character = computer.character_for(@register.names[pupil])
@@ -694,13 +639,13 @@ fn Game.close_roll(edit self, edit post: Post, audience: [Text], called: Seat) f
 
   claim if succeeds {
     (@lesson.phase is :window
-        and post.alarm == :set(if @is_paused { 120 } else { @timetable.pace.window }))
+        and post.alarm == :set(if @pauses.is_on { 120 } else { @timetable.pace.window }))
       or (@is_in_break() and (@is_over() or post.alarm == :set(@timetable.pace.break_time)))
   }
 
-  claim @away == old @away
+  claim @pauses.awaited == old @pauses.awaited
   claim if succeeds {
-    @is_paused == (@lesson.phase is :window and not @away.is_empty())
+    pauses.follows_alarm(old @pauses, @pauses, @lesson.phase is :window)
   }
 
   claim if succeeds and @is_in_break() {

@@ -472,9 +472,9 @@ fn Game.blackboard(self) -> Blackboard {
     substitute: @lesson.substitute,
     turn: @lesson.turn,
     phase: @lesson.phase,
-    is_paused: @is_paused,
-    had_pause: @had_pause,
-    away: @away,
+    is_paused: @pauses.is_on,
+    had_pause: @pauses.asked,
+    away: @pauses.awaited,
     looks: @lesson.looks,
     heard: @lesson.heard,
   }
@@ -709,27 +709,27 @@ test "a game with pauses has the same words, flights and points as one without" 
   while not rabble.game.is_over() {
     step = rabble.choose_step()
     is_skipped = match step {
-      :move(_, move) => rabble.game.is_paused or move is :pause
-      :ring => rabble.game.is_paused
+      :move(_, move) => rabble.game.pauses.is_on or move is :pause
+      :ring => rabble.game.pauses.is_on
       :arrive(_) | :leave(_) => false
     }
 
     // Someone who came or went during a pause would get its turn's heading in only one game.
-    if rabble.game.is_paused and not is_skipped { continue }
+    if rabble.game.pauses.is_on and not is_skipped { continue }
 
-    was_paused = rabble.game.is_paused
+    was_paused = rabble.game.pauses.is_on
     rabble.take_step(step)
     if not is_skipped {
       steady.take_step(step)
       steady_read += steady.post.letters
     }
 
-    if not is_skipped or (was_paused and not rabble.game.is_paused) {
+    if not is_skipped or (was_paused and not rabble.game.pauses.is_on) {
       read += without_pauses(rabble.post.letters)
     }
 
     expect rabble.game.lesson == steady.game.lesson and rabble.game.register == steady.game.register
-    if not rabble.game.is_paused {
+    if not rabble.game.pauses.is_on {
       expect replace(edit read, []) == replace(edit steady_read, [])
     }
   }

@@ -17,8 +17,6 @@ spec fn times(pace: Pace) -> [Int] {
 claim times(:normal) == [7, 12, 3, 4, 40] and times(:fast) == [4, 8, 2, 3, 20]
 claim every at in 0..5 { times(:slow)[at] == 2 * times(:normal)[at] }
 
-pub const pause_beats = 120  // the longest that a pause lasts, at any pace
-
 pub data Timetable { turns: TurnCount = usual_turns, pace: Pace = :normal }
 
 pub type Setting = turns(TurnCount) | pace(Pace)
