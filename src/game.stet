@@ -2,6 +2,7 @@
 // who is told what. `audience` is everyone who is connected to the room.
 import random { Rng }
 import ./blackboard { blackboard_of }
+import ./breaks { Break }
 import ./command { Callee, Move }
 import ./computer
 import ./lesson { Lesson, Refusal, Seat, keeps_catches, keeps_schedule }
@@ -20,10 +21,8 @@ pub type Game {
   lesson: Lesson,
   // The people who are playing in this lesson or break. The computer has the other seats.
   pub readonly players: List<Text>,
-  ready: Set<Text> = Set(),  // who has finished with the notebook
-  votes: Set<Text> = Set(),  // who has voted to stop in this break
   pauses: Pauses = Pauses(),
-  is_break_cut_short: Bool = false,
+  this_break: Break = Break(),
   rng: Rng,
 }
   // The lesson is for the whole register, and is taught by the one whose turn it is.
@@ -41,7 +40,7 @@ pub type Game {
   claim every method { pauses.gives_no_second_pause(old @pauses, @pauses) }
 
   // Votes lapse when the break ends.
-  claim @is_in_break() or @votes.is_empty()
+  claim @is_in_break() or @this_break.votes.is_empty()
 
   // All that the bell's scoreboard was made from stays as it is until the break ends.
   claim every method except [end_lesson] {
@@ -51,7 +50,9 @@ pub type Game {
   }
 
   // Nothing that a person does changes a total, or who is in charge.
-  claim every method except [ring, close_roll, end_lesson] { @register == old @register }
+  claim every method except [ring, close_roll, end_lesson, begin_next_lesson] {
+    @register == old @register
+  }
 
   // Until the next person takes charge, the lesson is never wound back or replaced.
   claim every method {
@@ -65,8 +66,8 @@ pub type Game {
 
   // A break that has been cut short stays so, whoever returns.
   claim every method {
-    if @register.in_charge == old @register.in_charge and old @is_break_cut_short {
-      @is_break_cut_short
+    if @register.in_charge == old @register.in_charge and old @this_break.is_cut_short {
+      @this_break.is_cut_short
     }
   }
 
@@ -100,25 +101,12 @@ spec fn Game.answers_to(self, seat: Seat, callee: Callee) -> Bool {
   }
 }
 
-spec fn Game.is_anyone_reading(self) -> Bool {
-  any player in @players { not @ready.has(player) }
-}
-
-// True if the last reader has just finished and cut the break short, which can happen only once.
 spec fn ends_the_reading(before: Game, after: Game) -> Bool {
   before.is_in_break()
-    and before.is_anyone_reading()
-    and not after.is_anyone_reading()
-    and not before.is_break_cut_short
-    and after.is_break_cut_short
+    and breaks.ends_the_reading(before.this_break, before.players, after.this_break, after.players)
 }
 
-// True in a break in which more of the players have voted to stop than haven't.
-spec fn Game.is_voted_out(self) -> Bool {
-  @is_in_break()
-    and @players.count(player => @votes.has(player))
-      > @players.count(player => not @votes.has(player))
-}
+spec fn Game.is_voted_out(self) -> Bool { @is_in_break() and @this_break.is_carried(@players) }
 
 spec fn makes_a_turn_due(before: Game, after: Game) -> Bool {
   before.lesson.phase is :answering(_) | :after_bell and after.lesson.phase is :window
@@ -190,13 +178,8 @@ pub fn Game.is_over(self) -> Bool {
     == (@lesson.rolls.size == @lesson.last_turn
       and (@lesson.substitute == @register.names.size - 1 or @is_voted_out()))
 
-  @is_in_break() and (@register.has_everyone_taught() or @has_majority())
+  @is_in_break() and (@register.has_everyone_taught() or @this_break.has_majority(@players))
 }
-
-// Only the players who are still there count.
-fn Game.vote_count(self) -> Size { @players.count(player => @votes.has(player)) }
-
-fn Game.has_majority(self) -> Bool { 2 * @vote_count() > @players.size }
 
 // Returns true if they play at once, as someone who returns to their seat in a break does.
 pub fn Game.arrive(edit self, name: Str) -> Bool {
@@ -205,9 +188,7 @@ pub fn Game.arrive(edit self, name: Str) -> Bool {
   claim result == (@is_in_break() and @register.names.has(name))
   claim changes_no_play(old self, self)
   claim if result {
-    @players == old @players + [name] and not @ready.has(name) and every voter: Text {
-      @votes.has(voter) == ((old @votes).has(voter) and voter != name)
-    }
+    @players == old @players + [name] and breaks.follows_return(old @this_break, @this_break, name)
   } else {
     identical(self, old self)
   }
@@ -215,8 +196,7 @@ pub fn Game.arrive(edit self, name: Str) -> Bool {
   if not @is_in_break() or @register.seat_of(name) is none { return false }
 
   @players.push(name)
-  _ = @ready.swap_remove(name)
-  _ = @votes.swap_remove(name)
+  @this_break.note_return(name)
   true
 }
 
@@ -226,7 +206,7 @@ pub fn Game.arrive(edit self, name: Str) -> Bool {
 pub fn Game.leave(edit self, edit post: Post, audience: [Text], name: Str) {
   proved require are_different(audience)
 
-  claim changes_no_play(old self, self) and @votes == old @votes
+  claim changes_no_play(old self, self) and @this_break.votes == old @this_break.votes
   claim post.letters == old post.letters or ends_the_pause(old self, self) or @is_voted_out()
   claim every player: Text {
     @players.has(player) == ((old @players).has(player) and player != name)
@@ -252,25 +232,11 @@ pub fn Game.leave(edit self, edit post: Post, audience: [Text], name: Str) {
 
   if not @players.has(name) { return }
 
-  was_reading = @is_in_break() and not @ready.has(name)
   @players.retain(player => player != name)
   if @pauses.stop_waiting_for(name) { @begin_turn(edit post, audience) }
-  if @has_majority() {
-    close_early(edit post, audience)
-  } else if was_reading and @is_everyone_ready() {
-    @cut_break_short(edit post)
+  if @is_in_break() {
+    @this_break.note_departure(edit post, audience, @players, name)
   }
-}
-
-// Setting this alarm again would put it off, and someone could keep returning to do that.
-fn Game.cut_break_short(edit self, edit post: Post) {
-  if not @is_break_cut_short { post.alarm = :set(0) }
-  @is_break_cut_short = true
-}
-
-// If there are only listeners, they get the whole break to read in.
-fn Game.is_everyone_ready(self) -> Bool {
-  not @players.is_empty() and @players.all(player => @ready.has(player))
 }
 
 fn Game.seat_played_by(self, name: Str) -> Seat? {
@@ -349,12 +315,9 @@ pub fn Game.play(edit self, edit post: Post, audience: [Text], name: Str, move: 
   claim pauses.follows_move(old @pauses, @pauses, @players, name, move)
   claim if ends_the_pause(old self, self) { post.alarm == :set(@timetable.pace.window) }
 
-  // The only vote that's added is a player's own `stop` in a break, and that always counts.
-  claim @players == old @players and every voter: Text {
-    @votes.has(voter)
-      == ((old @votes).has(voter)
-        or (voter == name and @players.has(name) and move is :stop and (old self).is_in_break()))
-  }
+  spec may_vote = (old self).is_in_break() and (old @players).has(name)
+  claim breaks.follows_move(old @this_break, @this_break, may_vote, name, move)
+  claim @players == old @players
 
   // A move can't put off the alarm. It sets a new one only by calling a name, or by being the last
   // to finish reading or to resume, and it cancels it only by carrying the vote.
@@ -388,40 +351,15 @@ pub fn Game.play(edit self, edit post: Post, audience: [Text], name: Str, move: 
         @call(edit post, audience, pupil)
       }
       :turn => @turn_around(edit post, audience)
-      :ready => @finish_reading(edit post, name)
       :pause => @pauses.ask(edit post, name)
       :resume => if @pauses.resume(edit post, name) { @begin_turn(edit post, audience) }
-      :stop => @vote_to_stop(edit post, audience, name)
+      :ready | :stop if not @is_in_break() => fail Refusal.not_now
+      :ready => @this_break.finish_reading(edit post, @players, name)
+      :stop => @this_break.vote(edit post, audience, @players, name)
     }
   } catch refusal {
     post.tell(name, narration.explain(refusal))
   }
-}
-
-// The break ends early once every player is ready.
-fn Game.finish_reading(edit self, edit post: Post, name: Str) fails Refusal {
-  if not @is_in_break() { fail Refusal.not_now }
-
-  was_reading = @ready.add(name)
-  if not @is_everyone_ready() {
-    readers = @players.filter(player => not @ready.has(player))
-    post.tell(name, narration.still_reading(readers))
-  } else if was_reading {
-    @cut_break_short(edit post)
-  }
-}
-
-fn Game.vote_to_stop(edit self, edit post: Post, audience: [Text], name: Str) fails Refusal {
-  if not @is_in_break() { fail Refusal.not_now }
-  if not @votes.add(name) { return post.tell(name, narration.already_voted) }
-
-  post.tell_all(audience, narration.vote(name, @vote_count(), @players.size))
-  if @has_majority() { close_early(edit post, audience) }
-}
-
-fn close_early(edit post: Post, audience: [Text]) {
-  post.tell_all(audience, narration.closing_early)
-  post.alarm = :cancel
 }
 
 // Ends the current phase or pause, whose time is up.
@@ -470,7 +408,7 @@ pub fn Game.ring(edit self, edit post: Post, audience: [Text]) {
     }
 
   // Each break begins with no votes.
-  claim @votes.is_empty()
+  claim @this_break.votes.is_empty()
 
   // The next seat takes charge after a break, and at no other time. Any other alarm ends a
   // pause or moves the lesson on.
@@ -500,16 +438,7 @@ pub fn Game.ring(edit self, edit post: Post, audience: [Text]) {
       :window => @close_window(edit post, audience)
       :calling => @act_for_substitute(edit post, audience)
       :answering(called) => @close_roll(edit post, audience, called)
-      :after_bell => {
-        @ready = Set()
-        @votes = Set()
-        @is_break_cut_short = false
-        @register.hand_over()
-        for name in audience { @register.admit(name) }
-        @players = @register.seated_among(audience)
-        @lesson = next_lesson(@register, @timetable)
-        @begin_lesson(edit post, audience)
-      }
+      :after_bell => @begin_next_lesson(edit post, audience)
     }
   } catch _ {
     panic("the computer only makes legal moves")
@@ -520,6 +449,18 @@ spec fn is_paid(before: [Int], after: [Int], lesson: Lesson) -> Bool {
   after.size == before.size and every seat in 0..lesson.class_size {
     seat < after.size and after[seat] == before[seat] + scoring.points(lesson, seat)
   }
+}
+
+// Ends a break. Latecomers join the register, and the next seat takes charge.
+fn Game.begin_next_lesson(edit self, edit post: Post, audience: [Text]) {
+  proved require @is_in_break() and are_different(audience)
+
+  @register.hand_over()
+  for name in audience { @register.admit(name) }
+  @players = @register.seated_among(audience)
+  @lesson = next_lesson(@register, @timetable)
+  @this_break = Break()
+  @begin_lesson(edit post, audience)
 }
 
 fn Game.begin_lesson(edit self, edit post: Post, audience: [Text]) {
@@ -737,9 +678,8 @@ fn Game.end_lesson(edit self, edit post: Post, audience: [Text]) {
   if @register.has_everyone_taught() {
     post.tell_all(audience, narration.winners(@register.leaders()))
   } else {
-    post.tell_all(audience, narration.next_in_charge(@register.names[@register.in_charge + 1]))
-    post.tell_all(@players, narration.ready_prompt)
-    post.alarm = :set(@timetable.pace.break_time)
+    next_in_charge = @register.names[@register.in_charge + 1]
+    breaks.begin(edit post, audience, @players, next_in_charge, @timetable.pace)
   }
 }
 
