@@ -1,5 +1,7 @@
 // A game from the first lesson to the last: who plays each seat, how long each phase lasts, and
 // who is told what. `audience` is everyone who is connected to the room.
+part game/claims
+
 import random { Rng }
 import ./blackboard { blackboard_of }
 import ./breaks { Break }
@@ -9,7 +11,7 @@ import ./lesson { Lesson, Refusal, Seat, keeps_catches, keeps_schedule }
 import ./narration
 import ./notebook
 import ./pauses { Pauses }
-import ./post { Post, as_line }
+import ./post { AlarmRequest, Post, as_line }
 import ./register { Register, are_different, can_share_a_class }
 import ./scoreboard
 import ./scoring
@@ -70,72 +72,6 @@ pub type Game {
       @this_break.is_cut_short
     }
   }
-
-// How many phases have ended, counting a look as one. It's at most 62, at the bell.
-spec fn progress(lesson: Lesson) -> Int {
-  in_this_turn = match lesson.phase {
-    :window | :after_bell => 0
-    :calling => 1
-    :answering(_) => 2
-  }
-
-  3 * lesson.rolls.size + in_this_turn + lesson.looks.size
-}
-
-// True of the substitute, and of anyone who is only listening.
-spec fn Game.faces_blackboard(self, name: Str) -> Bool {
-  not @players.has(name) or @register.names.get(@lesson.substitute) == name
-}
-
-pub spec fn Game.has_seat_for(self, name: Str) -> Bool { @register.names.has(name) }
-
-spec fn Game.is_played_by(self, seat: Seat, name: Str) -> Bool {
-  @players.has(name) and @register.names.get(seat) == name
-}
-
-// True if `callee` is that seat's name or its number.
-spec fn Game.answers_to(self, seat: Seat, callee: Callee) -> Bool {
-  match callee {
-    :named(name) => @register.names.get(seat) == name
-    :numbered(number) => number == seat + 1
-  }
-}
-
-spec fn ends_the_reading(before: Game, after: Game) -> Bool {
-  before.is_in_break()
-    and breaks.ends_the_reading(before.this_break, before.players, after.this_break, after.players)
-}
-
-spec fn Game.is_voted_out(self) -> Bool { @is_in_break() and @this_break.is_carried(@players) }
-
-spec fn makes_a_turn_due(before: Game, after: Game) -> Bool {
-  before.lesson.phase is :answering(_) | :after_bell and after.lesson.phase is :window
-}
-
-spec fn ends_the_pause(before: Game, after: Game) -> Bool {
-  pauses.has_ended(before.pauses, after.pauses)
-}
-
-// True if the flights, the voices, the totals and the computer's dice are just as they were.
-spec fn changes_no_play(before: Game, after: Game) -> Bool {
-  after.lesson == before.lesson
-    and after.register == before.register
-    and identical(after.rng, before.rng)
-}
-
-spec fn Game.board(self) -> blackboard.Blackboard {
-  blackboard_of(@lesson, @register, @pauses.is_on)
-}
-
-spec fn Game.own_pause(self, name: Str) -> blackboard.OwnPause {
-  if @pauses.awaited.has(name) {
-    :awaited
-  } else if @pauses.asked.has(name) {
-    :used
-  } else {
-    :unused
-  }
-}
 
 pub fn Game.start(
   edit post: Post,
@@ -248,86 +184,21 @@ fn Game.is_computer(self, seat: Seat) -> Bool { not @players.has(@register.names
 pub fn Game.play(edit self, edit post: Post, audience: [Text], name: Str, move: Move) {
   proved require are_different(audience)
 
-  // Until the bell, the substitute is sent just what's in the script, which has nothing for a
-  // pupil's move.
+  // Until the bell, the substitute is sent just what's in the script.
   claim every reader in audience {
     if not @is_in_break() and @faces_blackboard(reader) {
       post.sent_to(reader)
-        == (old post).sent_to(reader)
-          + if @lesson.heard != old @lesson.heard {
-            blackboard.announcement(@board(), @players.has(reader))
-          } else if ends_the_pause(old self, self) {
-            blackboard.turn_opening(@board(), @players.has(reader))
-          } else if reader == name {
-            blackboard.reply(@board(), @players.has(reader), (old self).own_pause(reader), move)
-          } else {
-            []
-          }
+        == (old post).sent_to(reader) + script_for_move(old self, self, name, move, reader)
     }
   }
 
-  // A person flies and answers only for themselves, and flies for just as long as they asked.
-  claim every flight in @lesson.flights[old @lesson.flights.size..] {
-    @players.has(name) and @register.names[flight.pupil] == name and move == :fly(flight.length)
-  }
-
-  claim every voice in @lesson.voices {
-    (old @lesson.voices).has(voice)
-      or (@players.has(name) and @register.names[voice] == name and move is :here)
-  }
-
-  // A seated pupil's move counts, if it comes in time.
-  claim every seat in 0..@lesson.class_size {
-    if @is_played_by(seat, name) and seat != @lesson.substitute and not (old @lesson).is_out(seat) {
-      match move {
-        :here if old @lesson.phase is :answering(_) => @lesson.voices.has(seat)
-        :fly(length)
-          if old @lesson.phase is :window
-            and not @pauses.is_on
-            and @lesson.turn + length - 1 <= @lesson.last_turn => @lesson.is_out(seat)
-        else => true
-      }
-    }
-  }
-
-  // So does the substitute's, and the pupil who is called is the one whose name or number they
-  // gave.
-  claim if @is_played_by(@lesson.substitute, name) and old @lesson.phase is :calling {
-    match move {
-      :turn => old @lesson.looks.size == 2 or @lesson.looks.has(@lesson.turn)
-      :call(called) => every seat in 0..@lesson.class_size {
-        if @answers_to(seat, called) and seat != @lesson.substitute {
-          @lesson.phase == :answering(seat)
-        }
-      }
-      else => true
-    }
-  }
-
-  // Only the substitute's moves make a sound or end a phase.
-  claim if not @players.has(name) or name != @register.names[@lesson.substitute] {
-    @lesson.heard == old @lesson.heard and @lesson.phase == old @lesson.phase
-  }
-
-  // Asking for a pause, resuming, and anything that's typed during one leave the play as it was.
-  claim if old @pauses.is_on or move is :pause | :resume { changes_no_play(old self, self) }
-
-  claim pauses.follows_move(old @pauses, @pauses, @players, name, move)
-  claim if ends_the_pause(old self, self) { post.alarm == :set(@timetable.pace.window) }
-
-  spec may_vote = (old self).is_in_break() and (old @players).has(name)
-  claim breaks.follows_move(old @this_break, @this_break, may_vote, name, move)
-  claim @players == old @players
-
-  // A move can't put off the alarm. It sets a new one only by calling a name, or by being the last
-  // to finish reading or to resume, and it cancels it only by carrying the vote.
-  claim post.alarm == old post.alarm
-    or (old @lesson.phase is :calling
-      and @lesson.phase is :answering(_)
-      and post.alarm == :set(@timetable.pace.answer))
-    or (ends_the_reading(old self, self) and post.alarm == :set(0))
-    or (ends_the_pause(old self, self) and post.alarm == :set(@timetable.pace.window))
-    or @is_voted_out()
+  claim acts_only_for_the_mover(old self, self, name, move)
+  claim counts_a_pupils_move(old self, self, name, move)
+  claim counts_the_substitutes_move(old self, self, name, move)
+  claim is_silent_unless_teaching(old self, self, name)
+  claim keeps_the_pause_rules(old self, self, name, move)
+  claim keeps_the_voting_rules(old self, self, name, move)
+  claim never_puts_off_the_alarm(old self, self, old post.alarm, post.alarm)
 
   seat = @seat_played_by(name) else return post.tell(name, narration.only_listening)
   if @pauses.blocks(name, move) { return post.tell(name, narration.paused) }
@@ -442,12 +313,6 @@ pub fn Game.ring(edit self, edit post: Post, audience: [Text]) {
     }
   } catch _ {
     panic("the computer only makes legal moves")
-  }
-}
-
-spec fn is_paid(before: [Int], after: [Int], lesson: Lesson) -> Bool {
-  after.size == before.size and every seat in 0..lesson.class_size {
-    seat < after.size and after[seat] == before[seat] + scoring.points(lesson, seat)
   }
 }
 

@@ -3,7 +3,7 @@
 import ./command { Move }
 import ./lesson { Refusal }
 import ./narration
-import ./post { Post }
+import ./post { Post, as_line }
 import ./register { are_different }
 
 const pause_beats = 120  // the longest that a pause lasts, at any pace
@@ -34,6 +34,15 @@ pub fn Pauses.ask(edit self, edit post: Post, name: Str) {
 
 // Called when a turn is due. Nobody is told who asked.
 pub fn Pauses.begin_if_asked(edit self, edit post: Post, audience: [Text]) {
+  claim every reader in audience {
+    if are_different(audience) and not @awaited.is_empty() {
+      post.sent_to(reader)
+        == (old post).sent_to(reader)
+          + as_line(narration.paused)
+          + if @awaited.has(reader) { as_line(narration.resume_prompt) } else { [] }
+    }
+  }
+
   if @awaited.is_empty() { return }
 
   @is_on = true
