@@ -157,14 +157,7 @@ pub fn Game.leave(edit self, edit post: Post, audience: [Text], name: Str) {
   }
 
   claim pauses.follows_departure(old @pauses, @pauses, old @players, name)
-  claim if ends_the_pause(old self, self) { post.alarm == :set(@timetable.pace.window) }
-
-  // Leaving changes the alarm only if nobody else is still reading or still away, or if it carries
-  // the vote.
-  claim post.alarm == old post.alarm
-    or (ends_the_reading(old self, self) and post.alarm == :set(0))
-    or (ends_the_pause(old self, self) and post.alarm == :set(@timetable.pace.window))
-    or @is_voted_out()
+  claim never_puts_off_the_alarm(old self, self, old post.alarm, post.alarm)
 
   if not @players.has(name) { return }
 
@@ -241,34 +234,18 @@ pub fn Game.ring(edit self, edit post: Post, audience: [Text]) {
   // Until the bell, the substitute is sent just what's in the script.
   claim every reader in audience {
     if not (old self).is_in_break() and not @is_in_break() and @faces_blackboard(reader) {
-      post.sent_to(reader)
-        == (old post).sent_to(reader)
-          + if old @pauses.is_on {
-            blackboard.turn_opening(@board(), @players.has(reader))
-          } else {
-            blackboard.after_alarm(
-              old @lesson.phase,
-              @board(),
-              @players.has(reader),
-              @own_pause(reader),
-            )
-          }
+      post.sent_to(reader) == (old post).sent_to(reader) + script_for_alarm(old self, self, reader)
     }
   }
 
-  // There's always another alarm until the game is over, and its time depends on nothing secret.
-  claim match @lesson.phase {
-    :window if @pauses.is_on => post.alarm == :set(120)
-    :window => post.alarm == :set(@timetable.pace.window)
-    :calling if @players.has(@register.names[@lesson.substitute]) =>
-      post.alarm == :set(@timetable.pace.call)
-    :calling => post.alarm == :set(@timetable.pace.computer_call)
-    :answering(_) => post.alarm == :set(@timetable.pace.answer)
-    :after_bell => @is_over() or post.alarm == :set(@timetable.pace.break_time)
-  }
-
+  claim sets_the_next_alarm(self, post.alarm)
+  claim moves_the_game_on(old self, self)
+  claim pays_only_at_the_bell(old self, self)
   claim pauses.follows_alarm(old @pauses, @pauses, makes_a_turn_due(old self, self))
-  claim if old @pauses.is_on { changes_no_play(old self, self) }
+  claim (old @register.names).is_prefix_of(@register.names)
+
+  // Each break begins with no votes.
+  claim @this_break.votes.is_empty()
 
   // Everyone with a seat takes it at the bell and as a lesson begins, and nobody does in between.
   claim @players
@@ -277,28 +254,6 @@ pub fn Game.ring(edit self, edit post: Post, audience: [Text]) {
     } else {
       old @players
     }
-
-  // Each break begins with no votes.
-  claim @this_break.votes.is_empty()
-
-  // The next seat takes charge after a break, and at no other time. Any other alarm ends a
-  // pause or moves the lesson on.
-  claim if (old self).is_in_break() {
-    @register.in_charge == old @register.in_charge + 1 and progress(@lesson) == 0
-  } else if old @pauses.is_on {
-    not @pauses.is_on and @register == old @register
-  } else {
-    @register.in_charge == old @register.in_charge and progress(@lesson) > progress(old @lesson)
-  }
-
-  claim (old @register.names).is_prefix_of(@register.names)
-
-  // The bell adds each seat's points for the lesson to its total, and nothing else changes a total.
-  claim if not (old self).is_in_break() and @is_in_break() {
-    is_paid(old @register.scores, @register.scores, @lesson)
-  } else {
-    every seat, score in @register.scores { score == ((old @register.scores).get(seat) else 0) }
-  }
 
   {
     match @lesson.phase {

@@ -39,10 +39,6 @@ spec fn ends_the_reading(before: Game, after: Game) -> Bool {
 
 spec fn Game.is_voted_out(self) -> Bool { @is_in_break() and @this_break.is_carried(@players) }
 
-spec fn makes_a_turn_due(before: Game, after: Game) -> Bool {
-  before.lesson.phase is :answering(_) | :after_bell and after.lesson.phase is :window
-}
-
 spec fn ends_the_pause(before: Game, after: Game) -> Bool {
   pauses.has_ended(before.pauses, after.pauses)
 }
@@ -65,12 +61,6 @@ spec fn Game.own_pause(self, name: Str) -> blackboard.OwnPause {
     :used
   } else {
     :unused
-  }
-}
-
-spec fn is_paid(before: [Int], after: [Int], lesson: Lesson) -> Bool {
-  after.size == before.size and every seat in 0..lesson.class_size {
-    seat < after.size and after[seat] == before[seat] + scoring.points(lesson, seat)
   }
 }
 
@@ -159,8 +149,8 @@ spec fn keeps_the_voting_rules(before: Game, after: Game, name: Str, move: Move)
     and after.players == before.players
 }
 
-// A move sets a new alarm only by calling a name, or by being the last to finish reading or to
-// resume, and cancels it only by carrying the vote. The turn after a pause has its full time.
+// A move or a departure sets a new alarm only by calling a name, or by leaving nobody reading or
+// awaited, and cancels it only by carrying the vote. The turn after a pause has its full time.
 spec fn never_puts_off_the_alarm(
   before: Game,
   after: Game,
@@ -175,4 +165,64 @@ spec fn never_puts_off_the_alarm(
     or (is_call and alarm == :set(pace.answer))
     or (ends_the_reading(before, after) and alarm == :set(0))
     or after.is_voted_out()
+}
+
+// ---- What Game.ring claims ----
+
+// What's sent to a `reader` who faces the blackboard.
+spec fn script_for_alarm(before: Game, after: Game, reader: Str) -> [u8] {
+  is_teaching = after.players.has(reader)
+  if before.pauses.is_on {
+    blackboard.turn_opening(after.board(), is_teaching)
+  } else {
+    blackboard.after_alarm(before.lesson.phase, after.board(), is_teaching, after.own_pause(reader))
+  }
+}
+
+// There's always another alarm until the game is over, and its time depends on nothing secret.
+spec fn sets_the_next_alarm(after: Game, alarm: AlarmRequest) -> Bool {
+  pace = after.timetable.pace
+  match after.lesson.phase {
+    :window if after.pauses.is_on => alarm == :set(120)
+    :window => alarm == :set(pace.window)
+    :calling if after.players.has(after.register.names[after.lesson.substitute]) =>
+      alarm == :set(pace.call)
+    :calling => alarm == :set(pace.computer_call)
+    :answering(_) => alarm == :set(pace.answer)
+    :after_bell => after.is_over() or alarm == :set(pace.break_time)
+  }
+}
+
+// The next seat takes charge after a break, and at no other time. Any other alarm either ends a
+// pause, which changes no play, or moves the lesson on.
+spec fn moves_the_game_on(before: Game, after: Game) -> Bool {
+  if before.is_in_break() {
+    after.register.in_charge == before.register.in_charge + 1 and progress(after.lesson) == 0
+  } else if before.pauses.is_on {
+    not after.pauses.is_on and changes_no_play(before, after)
+  } else {
+    after.register.in_charge == before.register.in_charge
+      and progress(after.lesson) > progress(before.lesson)
+  }
+}
+
+// The bell adds each seat's points for the lesson to its total, and nothing else changes a total.
+spec fn pays_only_at_the_bell(before: Game, after: Game) -> Bool {
+  if not before.is_in_break() and after.is_in_break() {
+    is_paid(before.register.scores, after.register.scores, after.lesson)
+  } else {
+    every seat, score in after.register.scores {
+      score == (before.register.scores.get(seat) else 0)
+    }
+  }
+}
+
+spec fn is_paid(before: [Int], after: [Int], lesson: Lesson) -> Bool {
+  after.size == before.size and every seat in 0..lesson.class_size {
+    seat < after.size and after[seat] == before[seat] + scoring.points(lesson, seat)
+  }
+}
+
+spec fn makes_a_turn_due(before: Game, after: Game) -> Bool {
+  before.lesson.phase is :answering(_) | :after_bell and after.lesson.phase is :window
 }
