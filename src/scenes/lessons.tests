@@ -5,6 +5,54 @@ import ../main {
   five, gather, receive, receive_until, score_of, send, start_class, take_the_roll, with_server,
 }
 
+test "README.md's example of one turn runs as shown" with scenarios {
+  with_server(() => {
+    gather(five)
+    var sub = send("sub", "start\n")
+    var ann = receive("ann") + send("ann", "fly 3\n")
+    sub += receive_until("sub", "call NAME") + send("sub", "call ann\n")
+    var cy = receive("cy") + send("cy", "here\n")
+    sub += receive_until("sub", "--- Turn 2 ")
+    ann += receive("ann")
+    cy += receive("cy")
+
+    expect sub.starts_with("""
+
+      ===== LESSON 1 OF 5 =====
+      Sub is in charge of Ann, Bo, Cy and Di.
+
+      --- Turn 1 of 10. The substitute has 2 looks left. ---
+      You write on the blackboard, and listen.
+      Whoosh. (1)
+      > Type: call NAME or call #NUMBER (#2 Ann, #3 Bo, #4 Cy, #5 Di). Or first: turn (2 left)
+      The substitute calls: "Ann?"
+      "Here!" One voice. Ann is marked present.
+
+      """)
+    expect ann.contains("""
+      > Sit tight, or type: fly TURNS (up to 10)
+      Out you go, for 3 turns and 9 points.
+      Whoosh. (1)
+      The substitute calls: "Ann?"
+      That's you, and you're somewhere over the bike sheds.
+      "Here!" One voice. Ann is marked present.
+      You owe somebody a favor.
+
+      """)
+    expect cy.contains("""
+      > Sit tight, or type: fly TURNS (up to 10)
+      Whoosh. (1)
+      Empty seats: Ann.
+      The substitute calls: "Ann?"
+      > Ann is OUT! Leave it to Bo and Di, or quick, type: here
+      You say "here", and hope.
+      "Here!" One voice. Ann is marked present.
+      That was you.
+
+      """)
+  })
+}
+
 test "of players who start at once, one does" with scenarios {
   with_server(() => {
     gather(["ann", "bo"])
