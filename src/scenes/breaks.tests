@@ -2,8 +2,8 @@
 import tasks
 import server/scenarios { checkpoint, close, wait }
 import ../main {
-  catch_up, closing, expect_announced, gather, greeting, only_listening, play_until_bell, quit,
-  ready_prompt, receive, receive_until, send, start_class, with_server,
+  catch_up, closing, expect_announced, five, gather, greeting, only_listening, play_until_bell,
+  quit, ready_prompt, receive, receive_until, send, with_server,
 }
 
 test "the break ends when the last player who was still reading leaves" with scenarios {
@@ -19,8 +19,9 @@ test "the break ends when the last player who was still reading leaves" with sce
 
 test "when everyone votes or leaves at the same moment, the game stops once" with scenarios {
   with_server(() => {
-    start_class()
-    _ = play_until_bell("sub", last_turn: 10)
+    gather(five)
+    _ = send("sub", "set turns 6\nstart\n")
+    _ = play_until_bell("sub", last_turn: 6)
     _ = simulate(only: [], () => tasks.map(["ann", "bo", "cy", "di"], name => {
       send(name, if name == "di" { "quit\n" } else { "stop\nstop\nready\n" })
     }))
